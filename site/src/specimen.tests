@@ -1,0 +1,23 @@
+import ./design { Dial }
+
+test "the oldest cap is as wide as the dial says" {
+  expect grow(Design()).at(:elder).girth == 345_575  // That's 110 mm times pi.
+}
+
+test "every age has more gills than the last, and a closer spacing has more still" {
+  var close = Design()
+  close.turn(:gill_spacing, 20)
+  counts = Age.all.map(age => grow(Design()).at(age).gills.size)
+  for i in 1..5 { expect counts[i - 1] < counts[i] }
+  expect grow(close).at(:elder).gills.size > counts[4] * 3 / 2
+}
+
+test "the extremes all have long gills and short ones" {
+  var design = Design()
+  for dial in [Dial.cap_width, Dial.stem_width, Dial.gill_spacing] {
+    design.turn(dial, if each(true, false) { dial.low } else { dial.high })
+  }
+
+  specimen = grow(design)
+  expect 3 <= specimen.long_gills() < specimen.at(:elder).gills.size
+}
