@@ -1,0 +1,41 @@
+// The veil covers the button's cap, and can't stretch, so it tears as the cap grows under it. This
+// works on a map of the cap, which is a disc with the crown at its middle and the rim 1.0 away.
+import random
+import ./design { Design }
+import ./plane { Outline, Point, circle, mix, nearer_part, polar }
+
+const golden_angle = 2.399963
+
+pub data Patch { anchor: Point, outline: Outline }
+
+// The whole veil, cut along the lines where it will tear. Each part holds on at the nearest anchor.
+pub fn patches(design: Design) -> List<Patch> {
+  if not design.has_veil { return [] }
+
+  count = (mix(11.0, 3.3, design.share(:patch_size)).powi(2)).to_int_clamped(1, 200)
+  anchors = scatter(count, design.number)
+  anchors.map(anchor => {
+    var outline = circle(Point.zero(), 1.0, steps: 48)
+    for other in anchors.sorted_by(other => (other - anchor).length_squared())[1..] {
+      outline = nearer_part(outline, anchor, other)
+    }
+
+    Patch { anchor, outline }
+  })
+}
+
+// The patch on a cap that's `stretch` times as far from crown to rim as the button's was. It keeps
+// its real size, so it takes up less of the map.
+pub fn Patch.torn(self, stretch: F64) -> Patch {
+  Patch { anchor: @anchor, outline: @outline.map(corner => @anchor.mix(corner, 1.0 / stretch)) }
+}
+
+// Points that are set like a sunflower's seeds, and then jostled.
+fn scatter(count: Size, seed: Int) -> List<Point> {
+  var dice = random.new(seed)
+  List.filled_by(count, i => {
+    place = polar(((F64(i) + 0.3) / F64(count)).sqrt(), F64(i + seed) * golden_angle)
+      + polar(0.75 * dice.float() / F64(count).sqrt(), 7.0 * dice.float())
+    place / max(1.0, place.length() / 0.96)
+  })
+}
