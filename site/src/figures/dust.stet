@@ -1,0 +1,65 @@
+// Draws the spore print.
+import colors { rgb }
+import random { Rng }
+import ../plane { Outline, Point, circle, ease, mix, sweep }
+import ../specimen { Specimen, stem_girth }
+import ../spore_print { Ray, rays }
+import ./disc { Disc, radians }
+import ./marks { Marks, Paint, inked, thinned }
+
+// Pale spores wouldn't show on the paper, so they're caught on a dark card.
+const dark_card = rgb(40, 36, 38)
+const grains = 9000
+
+pub fn draw(specimen: Specimen, disc: Disc) -> Marks {
+  spores = specimen.design.spores
+  var marks = Marks()
+  if spores.is_pale {
+    marks += inked(circle(disc.middle, disc.radius + 12.0), :flat(dark_card))
+  }
+
+  fall =
+    [0.0, 0.3, 0.62, 0.74, 0.78, 0.74, 0.66, 0.25].map(opacity => thinned(spores.color, opacity))
+  marks.push(:fill(ray_outlines(specimen, disc), :radial(disc.middle, disc.radius, fall)))
+  marks.push(:dots(scatter(specimen, disc), thinned(spores.color, 0.55), 0.42))
+  marks
+}
+
+fn ray_outlines(specimen: Specimen, disc: Disc) -> List<Outline> {
+  claim result.size == specimen.at(:elder).gaps().size
+
+  hole = disc.radius_of(stem_girth(specimen.design))
+  rays(specimen).map(ray => {
+    radii = sweep(20, t => mix(hole, disc.radius, t))
+    radii.map(radius => across(ray, disc, radius, 0.0))
+      + radii.reversed().map(radius => across(ray, disc, radius, 1.0))
+  })
+}
+
+// A point that's some share of the way across a ray. The bare line under a gill narrows to nothing
+// just inside where the gill starts, so it's at its full width by the rim.
+fn across(ray: Ray, disc: Disc, radius: F64, share: F64) -> Point {
+  (from, to) = (radians(ray.gap.from), radians(ray.gap.to))
+  bare = (to - from) * 0.2
+  left = from + bare * ease(-8.0, 0.0, radius - disc.radius_of(ray.from_start))
+  right = to - bare * ease(-8.0, 0.0, radius - disc.radius_of(ray.to_start))
+
+  // The cap lay face down, so its print is its mirror image.
+  disc.at(radius, -mix(left, right, share))
+}
+
+// Loose grains. Most lie in their own ray, and a few have drifted.
+fn scatter(specimen: Specimen, disc: Disc) -> List<Point> {
+  all = rays(specimen)
+  hole = disc.radius_of(stem_girth(specimen.design))
+  var dice = random.new(specimen.design.number)
+  List.filled_by(grains, i => {
+    radius = if dice.chance(0.1) {
+      disc.radius + 3.0 * dice.normal()
+    } else {
+      mix(hole, disc.radius, dice.float().pow(0.7))
+    }
+
+    across(all[i % all.size], disc, radius, dice.float())
+  })
+}

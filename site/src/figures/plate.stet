@@ -1,0 +1,24 @@
+// Lays out the whole plate.
+import ../plane { point }
+import ../specimen { Specimen }
+import ../spore_print { rays }
+import ./disc { Disc }
+import ./dust
+import ./marks { Marks }
+import ./sheet { caption }
+
+// The three studies stand in a row under the five ages.
+const study_y = 868.0
+const study_radius = 150.0
+const study_caption_y = 1058.0
+
+pub fn draw(specimen: Specimen) -> Marks { sheet.draw() + print_study(specimen, 1290.0) }
+
+fn print_study(specimen: Specimen, x: F64) -> Marks {
+  dust.draw(specimen, study_disc(specimen, x))
+    + caption(point(x, study_caption_y), "8. Spore print", "{rays(specimen).size} rays")
+}
+
+fn study_disc(specimen: Specimen, x: F64) -> Disc {
+  Disc { middle: point(x, study_y), radius: study_radius, girth: specimen.at(:elder).girth }
+}

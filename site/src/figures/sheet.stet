@@ -1,0 +1,38 @@
+// The sheet of old paper that everything is drawn on.
+import random
+import ../plane { Outline, Point, point }
+import ./marks { Label, Marks, blend, ink, paper, thinned, umber }
+
+pub const width = 1600.0
+pub const height = 1200.0
+
+pub fn draw() -> Marks {
+  var dice = random.new(1)
+  tones = [0.0, 0.0, 0.0, 0.025, 0.11].map(share => blend(paper, umber, share))
+  flecks = List.filled_by(1500, _ => point(dice.float() * width, dice.float() * height))
+  [
+    :fill([border(0.0)], :radial(point(width, height) / 2.0, 1000.0, tones)),
+    :dots(flecks, thinned(umber, 0.1), 0.7),
+    :stroke([border(36.0)], ink, 2.0),
+    :stroke([border(43.0)], ink, 0.7),
+  ]
+}
+
+// A figure's title, and a line of detail under it.
+pub fn caption(at: Point, title: Str, detail: Str) -> Marks {
+  [
+    :words(Label { text: title, at, size: 23.0 }),
+    :words(Label { text: detail, at: at + point(0.0, 25.0), size: 20.0, lettering: :italic }),
+  ]
+}
+
+fn border(inset: F64) -> Outline {
+  (right, bottom) = (width - inset, height - inset)
+  [
+    point(inset, inset),
+    point(right, inset),
+    point(right, bottom),
+    point(inset, bottom),
+    point(inset, inset),
+  ]
+}
