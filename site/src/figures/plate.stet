@@ -5,6 +5,7 @@ import ../spore_print { rays }
 import ./disc { Disc }
 import ./dust
 import ./marks { Marks }
+import ./section
 import ./sheet { caption }
 
 // The three studies stand in a row under the five ages.
@@ -12,7 +13,14 @@ const study_y = 868.0
 const study_radius = 150.0
 const study_caption_y = 1058.0
 
-pub fn draw(specimen: Specimen) -> Marks { sheet.draw() + print_study(specimen, 1290.0) }
+pub fn draw(specimen: Specimen) -> Marks {
+  sheet.draw() + section_study(specimen, 310.0) + print_study(specimen, 1290.0)
+}
+
+fn section_study(specimen: Specimen, x: F64) -> Marks {
+  section.draw(specimen, point(x, study_y), point(420.0, 2.0 * study_radius))
+    + caption(point(x, study_caption_y), "6. Cut section", "of the mature cap")
+}
 
 fn print_study(specimen: Specimen, x: F64) -> Marks {
   dust.draw(specimen, study_disc(specimen, x))

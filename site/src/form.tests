@@ -1,0 +1,23 @@
+import ./design { Dial }
+
+test "the old mushroom has the measurements on the dials" {
+  form = Form(Design(), Age.elder.spread)
+  expect form.radius.is_near(55.0, 0.001) and form.stem_radius.is_near(8.0, 0.001)
+  expect form.stem_radius_at(form.rim_height()) == form.stem_radius
+  lowest = min(form.gill_edge(form.stem_radius, form.stem_radius), 0.0)
+  expect (form.rim_height() + lowest).is_near(115.0, 0.001)
+}
+
+test "the skin is over the flesh, and the flesh over the gills" (settings: [u8; 11], age: Age) {
+  var design = Design()
+  for i, dial in Dial.all {
+    design.turn(dial, dial.low + (dial.high - dial.low) * settings[i] / 255)
+  }
+
+  form = Form(design, age.spread)
+  for distance in sweep(12, t => mix(form.stem_radius, form.radius * 0.999, t)) {
+    expect form.top(distance) > form.roof(distance) >= form.gill_edge(form.stem_radius, distance)
+  }
+
+  for height in sweep(12, t => t * form.rim_height()) { expect form.stem_radius_at(height) > 0.0 }
+}
