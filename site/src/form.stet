@@ -88,12 +88,17 @@ pub fn Form.skin_length(self) -> F64 {
   math.sum_of_pairs(profile[1..], profile[..24], (a, b) => (a - b).length())
 }
 
-// The dial sets how much bare stem there is, so gills that run down it lift the cap higher.
-pub fn Form.rim_height(self) -> F64 {
+// The stem shoots up early, and the cap opens later.
+pub fn Form.bare_stem(self) -> F64 {
   squat = 1.15 * @button().radius
-  bare = mix(squat, F64(@design.get(:stem_height)), 1.0 - (1.0 - @maturity).powi(2))
-  bare + max(-@gill_edge(@stem_radius, @stem_radius), 0.0)
+  mix(squat, F64(@design.get(:stem_height)), 1.0 - (1.0 - @maturity).powi(2))
 }
+
+// The height where the bare stem ends. That's level with the rim, unless the gills come lower.
+pub fn Form.neck(self) -> F64 { min(@gill_edge(@stem_radius, @stem_radius), 0.0) }
+
+// How high the rim is above the ground.
+pub fn Form.rim_height(self) -> F64 { @bare_stem() - @neck() }
 
 // The stem's radius at this height above the ground.
 pub fn Form.stem_radius_at(self, height: F64) -> F64 {

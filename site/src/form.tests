@@ -1,4 +1,4 @@
-import ./design { Dial }
+import ./samples { Settings, dialed }
 
 test "the old mushroom has the measurements on the dials" {
   form = Form(Design(), Age.elder.spread)
@@ -8,13 +8,8 @@ test "the old mushroom has the measurements on the dials" {
   expect (form.rim_height() + lowest).is_near(115.0, 0.001)
 }
 
-test "the skin is over the flesh, and the flesh over the gills" (settings: [u8; 11], age: Age) {
-  var design = Design()
-  for i, dial in Dial.all {
-    design.turn(dial, dial.low + (dial.high - dial.low) * settings[i] / 255)
-  }
-
-  form = Form(design, age.spread)
+test "the skin is over the flesh, and the flesh over the gills" (settings: Settings, age: Age) {
+  form = Form(dialed(settings), age.spread)
   for distance in sweep(12, t => mix(form.stem_radius, form.radius * 0.999, t)) {
     expect form.top(distance) > form.roof(distance) >= form.gill_edge(form.stem_radius, distance)
   }

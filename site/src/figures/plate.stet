@@ -2,6 +2,7 @@
 import ../plane { point }
 import ../specimen { Specimen }
 import ../spore_print { rays }
+import ./ages
 import ./disc { Disc }
 import ./dust
 import ./marks { Marks }
@@ -14,7 +15,10 @@ const study_radius = 150.0
 const study_caption_y = 1058.0
 
 pub fn draw(specimen: Specimen) -> Marks {
-  sheet.draw() + section_study(specimen, 310.0) + print_study(specimen, 1290.0)
+  sheet.draw()
+    + ages.draw(specimen)
+    + section_study(specimen, 310.0)
+    + print_study(specimen, 1290.0)
 }
 
 fn section_study(specimen: Specimen, x: F64) -> Marks {

@@ -26,12 +26,10 @@ pub fn draw(specimen: Specimen, middle: Point, room: Point) -> Marks {
 
 fn fitted(form: Form, middle: Point, room: Point) -> Cut {
   top = sweep(20, t => form.top(t * form.radius)).max() else 0.0
-  bottom = max(under_gills(form) - 0.85 * form.radius, -0.8 * form.rim_height())
+  bottom = max(form.neck() - 0.85 * form.radius, -0.8 * form.rim_height())
   scale = min(room.x / (2.0 * form.radius), room.y / (top - bottom))
   Cut { form, origin: middle + point(0.0, (top + bottom) / 2.0 * scale), scale, bottom }
 }
-
-fn under_gills(form: Form) -> F64 { min(form.gill_edge(form.stem_radius, form.stem_radius), 0.0) }
 
 // Up to three of the gills between the first two long ones, with the longest first.
 fn first_short_gills(form: Form, gills: [Gill]) -> List<Gill> {
@@ -56,7 +54,7 @@ fn blade(cut: Cut, gill: Gill, side: F64) -> Marks {
 
 fn ring(cut: Cut, side: F64) -> Marks {
   size = cut.form.radius * 0.22
-  top = under_gills(cut.form) - 0.7 * size
+  top = cut.form.neck() - 0.7 * size
   spine = sweep(
     12,
     t => (

@@ -1,7 +1,9 @@
 // The colors of a mushroom, which change as it ages.
-import colors { Color }
+import colors { Color, rgb }
 import ../form { Form }
 import ./marks { blend, cream, umber }
+
+const buff = rgb(226, 190, 124)
 
 pub fn skin(form: Form) -> Color {
   faded = blend(form.design.pigment.color, cream, 0.1 * form.maturity)
@@ -14,5 +16,5 @@ pub fn gills(form: Form) -> Color {
 }
 
 pub fn stem(form: Form) -> Color {
-  blend(blend(cream, form.design.pigment.color, 0.1), umber, 0.03 + 0.08 * form.decline())
+  blend(blend(cream, form.design.pigment.color, 0.05), buff, 0.18 + 0.25 * form.decline())
 }

@@ -1,0 +1,51 @@
+// Draws the five ages in a row, all at one scale.
+import ../design { Design }
+import ../form { Form }
+import ../plane { Point, point }
+import ../specimen { Age, Specimen }
+import ./marks { Marks }
+import ./portrait
+import ./pose { Pose }
+import ./sheet { caption }
+
+const left_edge = 90.0
+const row_width = 1420.0
+const ground_y = 596.0
+const headroom = 440.0
+const caption_y = 660.0
+
+// Each age has at least this much of the row, beside its own width, so that its caption fits.
+const elbow_room = 56.0
+
+pub fn draw(specimen: Specimen) -> Marks {
+  var marks = Marks()
+  for i, pose in line_up(specimen.design) {
+    age = Age.all[i]
+    gills = specimen.at(age).gills
+    marks += portrait.draw(pose, gills)
+    marks += caption(point(pose.foot.x, caption_y), "{i + 1}. {age.label}", "{gills.size} gills")
+  }
+
+  marks
+}
+
+// Stands the ages side by side, as large as they'll go.
+fn line_up(design: Design) -> List<Pose> {
+  forms = Age.all.map(age => Form(design, age.spread))
+  reaches = forms.map(portrait.reach)
+  var breadth = 0.0, tallest = 0.0
+  for reach in reaches {
+    breadth += reach.left + reach.right
+    tallest = max(tallest, reach.up)
+  }
+
+  scale = min((row_width - 5.0 * elbow_room) / breadth, headroom / tallest)
+  space = (row_width - breadth * scale) / 5.0
+  var x = left_edge + space * 0.75, poses = List<Pose>()
+  for i, reach in reaches {
+    poses.push(Pose(forms[i], point(x + reach.left * scale, ground_y), scale))
+    x += (reach.left + reach.right) * scale + space * 0.95
+  }
+
+  poses
+}

@@ -1,0 +1,26 @@
+import ../design { PlateNumber }
+import ../samples { Settings, dialed }
+import ../specimen { grow }
+import ./blades
+
+test "the caps stand apart, inside the border and above the ground" (
+  settings: Settings,
+  number: PlateNumber,
+) {
+  set_time_limit(2m)
+  var taken_up_to = 50.0
+  for pose in line_up(dialed(settings, number: number)) {
+    outline = pose.skyline() + pose.rim()
+    expect outline.all(at => taken_up_to < at.x < 1550.0 and 150.0 < at.y < ground_y + 10.0)
+    taken_up_to = outline.map(at => at.x).max() else panic("no outline")
+  }
+}
+
+test "each age is drawn with a blade for each of its gills" {
+  specimen = grow(Design())
+  for i, pose in line_up(specimen.design) {
+    gills = specimen.at(Age.all[i]).gills
+    (behind, in_front) = blades.draw(pose, gills)
+    expect (behind + in_front).count(mark => mark is :fill(_, _)) == gills.size
+  }
+}

@@ -1,0 +1,100 @@
+// Draws the top of a cap, as an engraving with a wash of color over it.
+import math { tau }
+import random { Rng }
+import ../gills { Gill }
+import ../plane { Outline, Point, circle, ease, mix, point, sweep }
+import ./disc { radians }
+import ./marks { Mark, Marks, blend, cream, ink, ribbon, thinned }
+import ./pose { Pose }
+import ./tints
+
+pub fn draw(pose: Pose, gills: [Gill]) -> Marks {
+  outline = pose.skyline() + pose.near_rim()
+  color = tints.skin(pose.form)
+  deep = blend(color, ink, 0.7)
+  var dice = random.new(pose.form.design.number)
+  detail: Marks = washes(pose, outline) + [
+    :fill(engraving(pose, edit dice), :flat(thinned(deep, 0.6))),
+    :dots(stipple(pose, edit dice), thinned(deep, 0.45), 0.55),
+    :stroke(grooves(pose, gills), thinned(deep, 0.55), 0.8),
+  ]
+  [
+    :fill([outline], :flat(color)),
+    :inside([outline], detail),
+    :stroke([outline + outline[..1]], ink, 1.3),
+  ]
+}
+
+// A darker crown, a paler edge, a light from the upper left and a shadow on the right.
+fn washes(pose: Pose, outline: Outline) -> Marks {
+  form = pose.form
+  size = form.radius * pose.scale
+  deep = blend(tints.skin(form), ink, 0.7)
+  (left, right) = (pose.on_skin(form.radius, tau / 2.0), pose.on_skin(form.radius, 0.0))
+  shine = pose.on_skin(mix(0.62, 0.78, ease(0.5, 1.0, form.maturity)) * form.radius, 2.25)
+  var marks: Marks = [
+    :fill(
+      [outline],
+      :radial(pose.on_skin(0.0, 0.0), 0.8 * size, [0.45, 0.15, 0.0].map(it => thinned(deep, it))),
+    ),
+  ]
+  for width in [0.05, 0.1, 0.16, 0.23, 0.3] {
+    marks.push(:stroke([pose.near_rim()], thinned(cream, 0.06), width * size))
+  }
+
+  marks + [
+    :fill(
+      [outline],
+      :radial(shine, 0.75 * size, [0.55, 0.3, 0.1, 0.0].map(it => thinned(cream, it))),
+    ),
+    :fill(
+      [outline],
+      :linear(left, right, [0.15, 0.0, 0.0, 0.15, 0.4].map(it => thinned(deep, it))),
+    ),
+  ]
+}
+
+// Lines from the crown to the rim, which swell in the shade and vanish in the light.
+fn engraving(pose: Pose, edit dice: Rng) -> List<Outline> {
+  form = pose.form
+  count = (form.radius * pose.scale * 1.7).to_int_clamped(20, 320)
+  var lines = List<Outline>()
+  for i in 0..count {
+    angle = tau * (F64(i) + 0.5 * dice.float()) / F64(count)
+    (from, weight) = (0.05 + 0.4 * dice.float(), 1.6 + 1.2 * dice.float())
+    spine = sweep(14, t => form.distance_at(mix(from, 1.0, t))).filter_map(distance => {
+      lighting = pose.lighting(distance, angle)
+      if lighting.facing < -0.05 { return none }
+      some((pose.on_skin(distance, angle), weight * lighting.shade * distance / form.radius))
+    })
+
+    lines.push(ribbon(spine))
+  }
+
+  lines
+}
+
+fn stipple(pose: Pose, edit dice: Rng) -> List<Point> {
+  var points = List<Point>()
+  for _ in 0..((pose.form.radius * pose.scale).powi(2) * 0.5).to_int_clamped(0, 4000) {
+    (distance, angle) = (pose.form.distance_at(dice.float().sqrt()), tau * dice.float())
+    lighting = pose.lighting(distance, angle)
+    if dice.float() < 0.2 + lighting.shade and lighting.facing > 0.0 {
+      points.push(pose.on_skin(distance, angle))
+    }
+  }
+
+  points
+}
+
+// The flesh is thin at the rim, so each gill shows through as a groove.
+fn grooves(pose: Pose, gills: [Gill]) -> List<Outline> {
+  form = pose.form
+  gills.map(gill => {
+    angle = radians(gill.angle)
+    from = mix(0.8, 0.97, form.inner_end(gill) / form.radius)
+    sweep(4, t => form.distance_at(mix(from, 1.0, t)))
+      .filter(distance => pose.lighting(distance, angle).facing > 0.0)
+      .map(distance => pose.on_skin(distance, angle))
+  })
+}

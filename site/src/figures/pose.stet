@@ -1,0 +1,113 @@
+// Stands a form on the sheet, and says where each part of it is drawn and how it's lit. An angle
+// round the mushroom is 0.0 on the right, and a quarter turn at the front.
+import math { pi, tau }
+import vectors { vec3 }
+import ../form { Form }
+import ../plane { Outline, Point, ease, mix, point, sweep }
+
+const light = vec3(-0.58, 0.42, 0.7)
+
+pub type Pose {
+  pub form: Form,
+  pub foot: Point,
+  pub scale: F64,
+  // How much lower a thing is drawn for being nearer. It's negative if the cap is tipped back.
+  pub tilt: F64,
+  bare_stem: F64,
+  neck: F64,
+  slant: F64,
+  bow: F64,
+}
+
+// Young caps are seen from above, and open ones are tipped back to show their gills.
+pub fn Pose.new(form: Form, foot: Point, scale: F64) -> Pose {
+  whim = F64(form.design.number)
+  Pose {
+    form,
+    foot,
+    scale,
+    tilt: mix(0.3, -0.4, ease(0.5, 1.02, form.maturity)),
+    bare_stem: form.bare_stem(),
+    neck: form.neck(),
+    slant: 0.26 * form.design.share(:lean) + 0.07 * (whim + 9.0 * form.maturity).sin(),
+    bow: 0.025 * (2.0 * whim + 5.0 * form.maturity).sin(),
+  }
+}
+
+// The middle of the stem, at this height above the ground. Inside the cap, it runs straight.
+pub fn Pose.axis(self, height: F64) -> Point {
+  t = min(height / @bare_stem, 1.0)
+  sideways = @slant * (0.35 * t + 0.3 * t * t) + @bow * (pi * t).sin()
+  in_cap = point(0.0, -max(height - @bare_stem, 0.0)).rotate(@across(height))
+  @foot + (point(sideways, -t) * @bare_stem + in_cap) * @scale
+}
+
+// The direction across the stem, from left to right.
+fn Pose.across(self, height: F64) -> Point {
+  t = min(height / @bare_stem, 1.0)
+  point(1.0, @slant * (0.35 + 0.6 * t) + @bow * pi * (pi * t).cos()).normalize_or_zero()
+}
+
+// A point on a hoop round the stem. The foot is always seen from a little above.
+pub fn Pose.on_hoop(self, height: F64, radius: F64, angle: F64) -> Point {
+  tilt = mix(0.3, @tilt, ease(0.2, 1.0, height / @bare_stem))
+  @axis(height) + point(angle.cos(), angle.sin() * tilt).rotate(@across(height)) * (radius * @scale)
+}
+
+// A point of the cap, whose `height` is measured as a Form's is.
+pub fn Pose.in_cap(self, distance: F64, angle: F64, height: F64) -> Point {
+  lift = height + @wave(distance, angle) - @neck
+  upright = point(distance * angle.cos(), distance * angle.sin() * @tilt - lift)
+  @axis(@bare_stem) + upright.rotate(@across(@bare_stem)) * @scale
+}
+
+pub fn Pose.on_skin(self, distance: F64, angle: F64) -> Point {
+  @in_cap(distance, angle, @form.top(distance))
+}
+
+fn Pose.wave(self, distance: F64, angle: F64) -> F64 {
+  whim = F64(@form.design.number)
+  size = (0.008 + 0.075 * @form.design.share(:waves)) * (@form.maturity + 0.4 * @form.decline())
+  ripple = 0.6 * (5.0 * angle + whim).sin()
+    + 0.45 * (8.0 * angle + 3.0 * whim).sin()
+    + 0.15 * (17.0 * angle).sin()
+  @form.radius * size * ripple * (distance / @form.radius).powi(3)
+}
+
+// `facing` is positive where the skin can be seen. `shade` runs from 0.0 in full light to 1.0.
+pub data Lighting { facing: F64, shade: F64 }
+
+pub fn Pose.lighting(self, distance: F64, angle: F64) -> Lighting {
+  step = @form.radius * 0.004
+  outer = max(distance, step)
+  here = @form.top(outer) + @wave(outer, angle)
+  fall = (@form.top(outer - step) + @wave(outer - step, angle) - here) / step
+  twist = (@wave(outer, angle - 0.01) - @wave(outer, angle)) / (0.01 * outer)
+  level = point(fall, twist).rotate(point(angle.cos(), angle.sin()))
+  normal = vec3(level.x, level.y, 1.0).normalize_or_zero()
+  Lighting { facing: normal.y + normal.z * @tilt, shade: (1.0 - normal.dot(light)).clamp(0.0, 1.0) }
+}
+
+// The front half of the rim, from right to left.
+pub fn Pose.near_rim(self) -> Outline { sweep(90, t => @in_cap(@form.radius, t * pi, 0.0)) }
+
+pub fn Pose.rim(self) -> Outline { sweep(180, t => @in_cap(@form.radius, t * tau, 0.0)) }
+
+// The upper edge of the cap, from left to right.
+pub fn Pose.skyline(self) -> Outline {
+  down = @across(@bare_stem).perpendicular()
+  sweep(72, t => {
+    (x, depth) = (-@form.radius * (t * pi).cos(), @form.radius * (t * pi).sin())
+    slice =
+      sweep(32, s => depth * (s * pi).cos()).map(near => @on_skin(x.hypot(near), near.atan2(x)))
+    slice.min_by(at => at.dot(down)) else panic("a sweep is never empty")
+  })
+}
+
+// All of the sheet that the front of the cap doesn't hide.
+pub fn Pose.below_cap(self) -> Outline {
+  rim = @near_rim()
+  right = @across(@bare_stem) * 2000.0
+  (first, last, down) = (rim[0], rim[rim.size - 1], right.perpendicular())
+  rim + [last - right, last - right + down, first + right + down, first + right]
+}
