@@ -82,10 +82,14 @@ pub fn Form.distance_at(self, along_skin: F64) -> F64 {
   @radius * (min(along_skin, 1.0) * curl).sin() / curl.sin()
 }
 
-// The distance over the skin from the crown to the rim.
-pub fn Form.skin_length(self) -> F64 {
-  profile = sweep(24, t => point(@distance_at(t), @top(@distance_at(t))))
-  math.sum_of_pairs(profile[1..], profile[..24], (a, b) => (a - b).length())
+// How many times the cap's skin has outgrown the veil that covered the button. That's less than the
+// cap has widened, since part of its width comes from flattening out.
+pub fn Form.veil_stretch(self) -> F64 { (@radius / @button().radius).pow(0.72) }
+
+// How far the ring hangs down. It stays inside the cap until that opens.
+pub fn Form.ring_size(self) -> F64 {
+  if not @design.has_ring { return 0.0 }
+  min(0.3 * @radius, 0.18 * @bare_stem()) * ease(0.2, 0.55, @maturity)
 }
 
 // The stem shoots up early, and the cap opens later.

@@ -16,3 +16,12 @@ test "the skin is over the flesh, and the flesh over the gills" (settings: Setti
 
   for height in sweep(12, t => t * form.rim_height()) { expect form.stem_radius_at(height) > 0.0 }
 }
+
+test "the veil fits the button, and is outgrown at every later age" (settings: Settings, age: Age) {
+  stretch = Form(dialed(settings), age.spread).veil_stretch()
+  expect if age == :button { stretch == 1.0 } else { stretch > 1.0 }
+}
+
+test "a small flat cap on a stout stem still tears its veil" {
+  expect Form(dialed([0, 6, 94, 0, 0, 245, 0, 0, 0, 0, 0]), Age.elder.spread).veil_stretch() > 1.2
+}

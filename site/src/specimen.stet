@@ -1,6 +1,7 @@
 // Grows a design through its five ages.
 import ./design { Design }
 import ./gills { Girth, Spacing, Underside }
+import ./veil { Patch, patches }
 
 // `spread` is how far the rim has come from the stem, in thousandths of the whole way.
 pub table Age | label: Str | spread: Spread {
@@ -13,7 +14,11 @@ pub table Age | label: Str | spread: Spread {
 
 pub type Spread = Int where 0 <= it <= 1000
 
-pub type Specimen { pub readonly design: Design, undersides: List<Underside> }
+pub type Specimen {
+  pub readonly design: Design,
+  pub readonly veil: List<Patch>,
+  undersides: List<Underside>,
+}
   claim @undersides.size == Age.all.size
   // Each age has the chosen spacing, and a cap of the size that's drawn.
   claim every age: Age {
@@ -36,7 +41,7 @@ pub fn grow(design: Design) -> Specimen {
     undersides.push(underside)
   }
 
-  Specimen { design, undersides }
+  Specimen { design, veil: patches(design).map(patch => patch.frayed()), undersides }
 }
 
 pub fn Specimen.at(self, age: Age) -> read Underside { @undersides[Int(age)] }

@@ -22,7 +22,7 @@ pub fn draw(specimen: Specimen) -> Marks {
   for i, pose in line_up(specimen.design) {
     age = Age.all[i]
     gills = specimen.at(age).gills
-    marks += portrait.draw(pose, gills)
+    marks += portrait.draw(pose, gills, specimen.veil)
     marks += caption(point(pose.foot.x, caption_y), "{i + 1}. {age.label}", "{gills.size} gills")
   }
 

@@ -2,17 +2,22 @@
 import ../form { Form }
 import ../gills { Gill }
 import ../plane { Point }
+import ../veil { Patch }
 import ./blades
 import ./cap
 import ./marks { Marks }
 import ./pose { Pose }
+import ./remnants
 import ./stem
 
-pub fn draw(pose: Pose, gills: [Gill]) -> Marks {
-  (behind, in_front) = blades.draw(pose, gills)
-  under = blades.backdrop(pose) + behind + stem.draw(pose) + in_front
-  var marks: Marks = [:inside([pose.below_cap()], under)]
-  marks + cap.draw(pose, gills)
+pub fn draw(pose: Pose, gills: [Gill], veil: [Patch]) -> Marks {
+  (far_gills, near_gills) = blades.draw(pose, gills)
+  (far_ring, near_ring) = remnants.ring(pose)
+  (far_cup, near_cup) = remnants.cup(pose)
+  behind = blades.backdrop(pose) + far_gills + far_ring + far_cup
+  under = behind + stem.draw(pose) + near_ring + near_gills + near_cup
+  unhidden: Marks = [:inside([pose.below_cap()], under)]
+  unhidden + cap.draw(pose, gills) + remnants.patches(pose, veil)
 }
 
 // How far a mushroom extends from its foot, in millimeters.

@@ -5,6 +5,7 @@ import ../form { Form }
 import ../gills { Gill }
 import ../plane { Outline, Point, ease, mix, point, sweep }
 import ../specimen { Age, Specimen }
+import ../veil { Patch }
 import ./marks { Marks, blend, cream, ink, inked, ribbon, thinned, umber }
 import ./tints
 
@@ -21,6 +22,7 @@ pub fn draw(specimen: Specimen, middle: Point, room: Point) -> Marks {
   var marks = blade(cut, gills[0], -1.0) + blade(cut, gills[0], 1.0)
   for gill in first_short_gills(cut.form, gills) { marks += blade(cut, gill, 1.0) }
   if specimen.design.has_ring { marks += ring(cut, -1.0) + ring(cut, 1.0) }
+  for patch in specimen.veil { marks += sliced(cut, patch.torn(cut.form.veil_stretch())) }
   marks + flesh(cut)
 }
 
@@ -53,7 +55,7 @@ fn blade(cut: Cut, gill: Gill, side: F64) -> Marks {
 }
 
 fn ring(cut: Cut, side: F64) -> Marks {
-  size = cut.form.radius * 0.22
+  size = cut.form.ring_size()
   top = cut.form.neck() - 0.7 * size
   spine = sweep(
     12,
@@ -63,6 +65,19 @@ fn ring(cut: Cut, side: F64) -> Marks {
     ),
   )
   inked(ribbon(spine), :flat(cream), width: 0.9)
+}
+
+// A patch shows as a bump on the skin, if the knife passes through it or just in front of it.
+fn sliced(cut: Cut, patch: Patch) -> Marks {
+  met = patch.outline.filter(at => -0.1 < at.y < 0.02).map(at => at.x)
+  (some(from), some(to)) = (met.min(), met.max()) else return []
+  bump = sweep(12, t => {
+    along = mix(from, to, t)
+    distance = cut.form.distance_at(along.abs())
+    (cut.at(distance.copysign(along), cut.form.top(distance)), 13.0 * (t * (1.0 - t)).pow(0.3))
+  })
+
+  inked(ribbon(bump), :flat(cream), width: 0.9)
 }
 
 fn flesh(cut: Cut) -> Marks {
