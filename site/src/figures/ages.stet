@@ -3,6 +3,7 @@ import ../design { Design }
 import ../form { Form }
 import ../plane { Point, point }
 import ../specimen { Age, Specimen }
+import ./chart
 import ./marks { Marks }
 import ./portrait
 import ./pose { Pose }
@@ -24,6 +25,7 @@ pub fn draw(specimen: Specimen) -> Marks {
     gills = specimen.at(age).gills
     marks += portrait.draw(pose, gills, specimen.veil)
     marks += caption(point(pose.foot.x, caption_y), "{i + 1}. {age.label}", "{gills.size} gills")
+    marks += chart.key(age, point(pose.foot.x - 50.0, caption_y + 19.0))
   }
 
   marks

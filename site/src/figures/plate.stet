@@ -3,6 +3,7 @@ import ../plane { point }
 import ../specimen { Specimen }
 import ../spore_print { rays }
 import ./ages
+import ./chart
 import ./disc { Disc }
 import ./dust
 import ./marks { Marks }
@@ -18,12 +19,23 @@ pub fn draw(specimen: Specimen) -> Marks {
   sheet.draw()
     + ages.draw(specimen)
     + section_study(specimen, 310.0)
+    + gill_study(specimen, 815.0)
     + print_study(specimen, 1290.0)
 }
 
 fn section_study(specimen: Specimen, x: F64) -> Marks {
   section.draw(specimen, point(x, study_y), point(420.0, 2.0 * study_radius))
     + caption(point(x, study_caption_y), "6. Cut section", "of the mature cap")
+}
+
+fn gill_study(specimen: Specimen, x: F64) -> Marks {
+  long = specimen.long_gills()
+  short = specimen.at(:elder).gills.size - long
+  chart.draw(specimen.design, specimen.at(:elder), study_disc(specimen, x)) + caption(
+    point(x, study_caption_y),
+    "7. The gills, inked by age",
+    "{long} long and {short} short",
+  )
 }
 
 fn print_study(specimen: Specimen, x: F64) -> Marks {
