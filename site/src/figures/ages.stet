@@ -4,10 +4,11 @@ import ../form { Form }
 import ../plane { Point, point }
 import ../specimen { Age, Specimen }
 import ./chart
+import ./ground { Tuft }
 import ./marks { Marks }
 import ./portrait
 import ./pose { Pose }
-import ./sheet { caption }
+import ./sheet { caption, scale_bar }
 
 const left_edge = 90.0
 const row_width = 1420.0
@@ -19,11 +20,18 @@ const caption_y = 660.0
 const elbow_room = 56.0
 
 pub fn draw(specimen: Specimen) -> Marks {
-  var marks = Marks()
-  for i, pose in line_up(specimen.design) {
+  poses = line_up(specimen.design)
+  var marks = scale_bar(point(left_edge, 190.0), poses[0].scale)
+  for i, pose in poses {
     age = Age.all[i]
     gills = specimen.at(age).gills
-    marks += portrait.draw(pose, gills, specimen.veil)
+    tuft = Tuft {
+      foot: pose.foot,
+      reach: 72.0 + 11.0 * F64(i),
+      seed: 5 * specimen.design.number + i,
+    }
+
+    marks += portrait.draw(pose, gills, specimen.veil, tuft)
     marks += caption(point(pose.foot.x, caption_y), "{i + 1}. {age.label}", "{gills.size} gills")
     marks += chart.key(age, point(pose.foot.x - 50.0, caption_y + 19.0))
   }

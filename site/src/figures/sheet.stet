@@ -1,6 +1,6 @@
 // The sheet of old paper that everything is drawn on.
 import random
-import ../plane { Outline, Point, point }
+import ../plane { Outline, Point, point, sweep }
 import ./marks { Label, Marks, blend, ink, paper, thinned, umber }
 
 pub const width = 1600.0
@@ -23,6 +23,22 @@ pub fn caption(at: Point, title: Str, detail: Str) -> Marks {
   [
     :words(Label { text: title, at, size: 23.0 }),
     :words(Label { text: detail, at: at + point(0.0, 25.0), size: 20.0, lettering: :italic }),
+  ]
+}
+
+// A rule three centimeters long, for a figure that's drawn at `scale` to the millimeter.
+pub fn scale_bar(left: Point, scale: F64) -> Marks {
+  ticks = sweep(3, t => left + point(30.0 * t * scale, 0.0))
+  var lines: List<Outline> = [ticks]
+  for at in ticks { lines.push([at, at - point(0.0, 7.0)]) }
+  [
+    :stroke(lines, ink, 1.1),
+    :words(Label {
+      text: "3 cm",
+      at: left + point(15.0 * scale, 24.0),
+      size: 20.0,
+      lettering: :italic,
+    }),
   ]
 }
 
