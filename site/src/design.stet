@@ -49,6 +49,7 @@ pub type Design {
   pub has_veil: Bool,
   pub has_ring: Bool,
   pub number: PlateNumber,
+  pub name: Text = "",
 }
   claim @settings.size == Dial.all.size
   claim every dial: Dial { dial.low <= @settings[Int(dial)] <= dial.high }

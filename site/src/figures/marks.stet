@@ -16,13 +16,7 @@ pub type Paint =
 pub type Lettering = roman | italic | spaced
 
 // `at` is the middle of the baseline. Words that are longer than `room` are squeezed to fit.
-pub data Label {
-  text: Text,
-  at: Point,
-  size: F64,
-  lettering: Lettering = :roman,
-  room: F64 = 1400.0,
-}
+pub data Label { text: Text, at: Point, size: F64, lettering: Lettering, room: F64 }
 
 pub type Mark =
   | fill(outlines: List<Outline>, paint: Paint)
@@ -32,6 +26,16 @@ pub type Mark =
   | inside(outlines: List<Outline>, marks: List<Mark>)
 
 pub type Marks = List<Mark>
+
+pub fn label(
+  text: Str,
+  at: Point,
+  size: F64,
+  lettering: Lettering = :roman,
+  room: F64 = 1440.0,
+) -> Mark {
+  :words(Label { text, at, size, lettering, room })
+}
 
 // A painted shape with a line of ink round it.
 pub fn inked(outline: Outline, paint: Paint, width: F64 = 1.2) -> Marks {

@@ -16,7 +16,7 @@ const study_radius = 150.0
 const study_caption_y = 1058.0
 
 pub fn draw(specimen: Specimen) -> Marks {
-  sheet.draw()
+  sheet.draw(specimen.design)
     + ages.draw(specimen)
     + section_study(specimen, 310.0)
     + gill_study(specimen, 815.0)

@@ -1,12 +1,16 @@
 // The sheet of old paper that everything is drawn on.
 import random
+import ../design { Design }
 import ../plane { Outline, Point, point, sweep }
-import ./marks { Label, Marks, blend, ink, paper, thinned, umber }
+import ../words
+import ./marks { Marks, blend, ink, label, paper, thinned, umber }
 
 pub const width = 1600.0
 pub const height = 1200.0
 
-pub fn draw() -> Marks {
+pub fn draw(design: Design) -> Marks { blank() + lettering(design) }
+
+fn blank() -> Marks {
   var dice = random.new(1)
   tones = [0.0, 0.0, 0.0, 0.025, 0.11].map(share => blend(paper, umber, share))
   flecks = List.filled_by(1500, _ => point(dice.float() * width, dice.float() * height))
@@ -18,12 +22,25 @@ pub fn draw() -> Marks {
   ]
 }
 
+// The mushroom's name along the top, and its description along the bottom.
+fn lettering(design: Design) -> Marks {
+  [
+    label("FUNGI IMAGINARII", point(196.0, 92.0), 18.0, lettering: :spaced),
+    label(
+      "PLATE {words.roman(design.number)}",
+      point(1420.0, 92.0),
+      18.0,
+      lettering: :spaced,
+      room: 220.0,
+    ),
+    label(words.name(design), point(800.0, 112.0), 50.0, lettering: :italic, room: 920.0),
+    label(words.description(design), point(800.0, 1132.0), 20.0),
+  ]
+}
+
 // A figure's title, and a line of detail under it.
 pub fn caption(at: Point, title: Str, detail: Str) -> Marks {
-  [
-    :words(Label { text: title, at, size: 23.0 }),
-    :words(Label { text: detail, at: at + point(0.0, 25.0), size: 20.0, lettering: :italic }),
-  ]
+  [label(title, at, 23.0), label(detail, at + point(0.0, 25.0), 20.0, lettering: :italic)]
 }
 
 // A rule three centimeters long, for a figure that's drawn at `scale` to the millimeter.
@@ -33,12 +50,7 @@ pub fn scale_bar(left: Point, scale: F64) -> Marks {
   for at in ticks { lines.push([at, at - point(0.0, 7.0)]) }
   [
     :stroke(lines, ink, 1.1),
-    :words(Label {
-      text: "3 cm",
-      at: left + point(15.0 * scale, 24.0),
-      size: 20.0,
-      lettering: :italic,
-    }),
+    label("3 cm", left + point(15.0 * scale, 24.0), 20.0, lettering: :italic),
   ]
 }
 

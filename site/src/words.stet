@@ -1,0 +1,90 @@
+// Names a mushroom and describes it, as a field guide would.
+import ./design { Design, Dial, PlateNumber }
+
+const roots: List<Text> = [
+  "Somniol", "Vesperul", "Susurr", "Crepuscul", "Numquam", "Fabellin", "Nusquam",
+]
+
+// The name that its maker gave it, or else a Latin one that suits its looks.
+pub fn name(design: Design) -> Text {
+  if design.name.is_blank() { latin_name(design) } else { design.name.trim() }
+}
+
+pub fn latin_name(design: Design) -> Text {
+  root = roots[design.number % roots.size]
+  "{root}{genus_ending(design.has_veil, design.get(:crown))} {design.pigment.latin}{feature(design)}"
+}
+
+table genus_ending(has_veil: Bool, crown: Int) -> Str {
+  true  | _          => "ita"
+  false | -100..=-30 => "ocybe"
+  false | 40..=100   => "ella"
+  _     | _          => "aria"
+}
+
+// The Latin for what's most striking about it.
+fn feature(design: Design) -> Text {
+  if design.get(:crown) <= -60 { return "cyathea" }
+  if design.get(:dome) >= 75 { return "campanula" }
+  if design.get(:waves) >= 70 { return "undulata" }
+  if design.get(:crown) >= 60 { return "umbonata" }
+  if design.get(:stem_height) >= 14 * design.get(:stem_width) { return "gracilis" }
+  if design.has_veil { "velata" } else { "pileata" }
+}
+
+// What a dial's setting means. A cap's or a stem's word has to fit the description too.
+pub fn reading(dial: Dial, setting: Int) -> Text {
+  match dial {
+    :cap_width | :stem_height | :stem_width => "{setting} mm"
+    :gill_spacing => "{setting / 10}.{setting % 10} mm"
+    else => word(dial, setting)
+  }
+}
+
+table word(dial: Dial, setting: Int) -> Str {
+  :dome       | 0..=19     => "flat"
+  :dome       | 20..=74    => "domed"
+  :dome       | _          => "bell-shaped"
+  :crown      | -100..=-60 => "funneled"
+  :crown      | -59..=-20  => "dished"
+  :crown      | -19..=29   => "rounded"
+  :crown      | _          => "peaked"
+  :waves      | 0..=24     => "even"
+  :waves      | 25..=69    => "wavy"
+  :waves      | _          => "frilled"
+  :foot       | -50..=-20  => "tapering"
+  :foot       | -19..=29   => "plain"
+  :foot       | _          => "bulbous"
+  :lean       | -100..=-15 => "left"
+  :lean       | -14..=14   => "upright"
+  :lean       | _          => "right"
+  :gill_reach | 0..=9      => "free"
+  :gill_reach | 10..=39    => "attached"
+  :gill_reach | _          => "running down"
+  _           | 0..=33     => "small"
+  _           | 34..=66    => "medium"
+  _           | _          => "large"
+}
+
+pub fn description(design: Design) -> Text {
+  veil = if design.has_veil { ", patched with veil" } else { "" }
+  ring = if design.has_ring { ", ringed" } else { "" }
+
+  // A hollow crown takes the dome away with it.
+  shape = if design.get(:crown) <= -20 { Dial.crown } else { Dial.dome }
+  [
+    "Cap {say(design, :cap_width)}, {design.pigment.name}, {say(design, shape)}{veil}.",
+    "Stem {design.get(:stem_height)} × {say(design, :stem_width)}, {say(design, :foot)}{ring}.",
+    "Gills {say(design, :gill_reach)}, at most {say(design, :gill_spacing)} apart.",
+    "Spores {design.spores.name}.",
+  ].join(" ")
+}
+
+fn say(design: Design, dial: Dial) -> Text { reading(dial, design.get(dial)) }
+
+pub fn roman(number: PlateNumber) -> Text {
+  hundreds = ["", "C", "CC", "CCC", "CD", "D", "DC", "DCC", "DCCC", "CM"]
+  tens = ["", "X", "XX", "XXX", "XL", "L", "LX", "LXX", "LXXX", "XC"]
+  ones = ["", "I", "II", "III", "IV", "V", "VI", "VII", "VIII", "IX"]
+  "{hundreds[number / 100]}{tens[number / 10 % 10]}{ones[number % 10]}"
+}

@@ -1,0 +1,28 @@
+expect roman(27) == "XXVII" and roman(409) == "CDIX" and roman(994) == "CMXCIV"
+
+test "the name follows the mushroom's looks, until it's given one" {
+  var design = Design()
+  expect name(design) == "Nusquamita glaucovelata"
+  design.has_veil = false
+  design.pigment = :saffron
+  design.turn(:crown, -80)
+  design.name = "  "
+  expect name(design) == "Nusquamocybe croceocyathea"
+  design.name = " Moon cup "
+  expect name(design) == "Moon cup"
+}
+
+test "the description gives the dials' settings" {
+  var design = Design()
+  expect description(design)
+    == "Cap 110 mm, verdigris, domed, patched with veil. "
+      + "Stem 115 × 16 mm, bulbous, ringed. Gills attached, at most 4.0 mm apart. Spores rust."
+  design.has_veil = false
+  design.has_ring = false
+  design.turn(:crown, -80)
+  design.turn(:gill_spacing, 25)
+  design.turn(:gill_reach, 0)
+  expect description(design)
+    == "Cap 110 mm, verdigris, funneled. "
+      + "Stem 115 × 16 mm, bulbous. Gills free, at most 2.5 mm apart. Spores rust."
+}
