@@ -1,5 +1,89 @@
 @import "stet/look";
 
-@palette { color: #3f5a3c; gray: warm }
+@palette { color: #d2b273; gray: warm }
 
-canvas { display: block; width: 100%; aspect-ratio: 4 / 3; }
+:root {
+  --font-heading: "Iowan Old Style", "Palatino Linotype", Palatino, Georgia, "Liberation Serif", serif;
+  --baize: #18211b;
+  --panel: #212b23;
+  --rule: #3a473b;
+  --brass: #d2b273;
+  color-scheme: dark;
+  background: var(--baize);
+}
+
+.studio {
+  display: grid;
+  grid-template:
+    "title stage" auto
+    "controls stage" minmax(0, 1fr) / 23rem minmax(0, 1fr);
+  height: 100dvh;
+  background: var(--baize);
+}
+
+.studio > hgroup { grid-area: title; padding: 1rem 1.25rem 0.5rem; background: var(--panel); }
+h1 { font: italic 1.7rem/1.2 var(--font-heading); }
+hgroup p { font-size: 0.8125rem; }
+
+/* The picture is as large as will fit beside the dials. */
+.stage { grid-area: stage; display: grid; place-items: center; margin: 1.25rem; container-type: size; }
+.frame { width: min(100cqw, 100cqh * 4 / 3); box-shadow: 0 0.5rem 2rem #0009; }
+canvas { display: block; width: 100%; aspect-ratio: 4 / 3; background: #f5edd9; }
+
+.controls {
+  grid-area: controls;
+  padding: 0.25rem 1.25rem 1rem;
+  overflow-y: auto;
+  font-size: 0.8125rem;
+  background: var(--panel);
+}
+
+.controls label { white-space: nowrap; font-size: inherit; font-weight: 400; }
+.controls fieldset { display: grid; gap: 0; margin: 0 0 0.6rem; padding: 0; border: 0; }
+
+.controls legend {
+  width: 100%;
+  margin-bottom: 0.3rem;
+  padding: 0 0 0.15rem;
+  border-bottom: 1px solid var(--rule);
+  color: var(--brass);
+  font: italic 1.1rem var(--font-heading);
+}
+
+.dial, .name {
+  display: grid;
+  grid-template-columns: 5rem minmax(0, 1fr) 5rem;
+  gap: 0.5rem;
+  align-items: center;
+  min-height: 1.9rem;
+}
+
+.controls small { margin-top: 0.2rem; color: var(--muted-foreground); font-size: 0.75rem; }
+.dial.off { opacity: 0.5; }
+.dial input[type="range"] { width: 100%; min-width: 0; min-height: 0; height: 1.5rem; accent-color: var(--brass); }
+.reading { color: var(--muted-foreground); text-align: end; white-space: nowrap; font-variant-numeric: tabular-nums; }
+.name input { grid-column: 2 / -1; font: italic 1rem var(--font-heading); }
+.switches { display: flex; flex-wrap: wrap; gap: 0 1.5rem; align-items: center; min-height: 2rem; }
+.swatches { grid-column: 2 / -1; display: flex; flex-wrap: wrap; gap: 0.4rem; }
+
+.swatches input {
+  appearance: none;
+  width: 1.3rem;
+  height: 1.3rem;
+  margin: 0;
+  border: 1px solid #fff5;
+  border-radius: 50%;
+  cursor: pointer;
+}
+
+.swatches input:checked { box-shadow: 0 0 0 2px var(--panel), 0 0 0 4px var(--brass); }
+.swatches input:focus-visible { outline-offset: 5px; }
+
+/* On a narrow screen, the picture stays in view while the dials scroll under it. */
+@media screen and (max-width: 52rem) and (orientation: portrait) {
+  .studio { display: block; height: auto; }
+  .stage { position: sticky; top: 0; z-index: 1; margin: 0; container-type: normal; }
+  .frame { width: 100%; }
+  .controls { padding-top: 1rem; }
+  .dial, .switches { min-height: 2.5rem; }
+}

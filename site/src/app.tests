@@ -1,12 +1,23 @@
-import test_tabs { open_tab }
+import test_tabs { css, open_tab }
 import ./design { Design }
 import ./looking { stripes_round }
 import ./plane { point }
 import ./specimen { grow }
 
-test "the painted spore print has a ray for each gap of the oldest cap" with test_tabs {
+with test_tabs
+
+test "the painted gills, the painted rays and the page's words agree" {
+  set_time_limit(2m)
+  (spacing, spores) = each((40, "Rust spores"), (80, "White spores"))
   tab = open_tab("/")
-  tab.resize(1280, 1000, pixel_ratio: 2.0)
-  expect stripes_round(tab, point(1290.0, 868.0), 146.0, 900)
-    == grow(Design()).at(:elder).gaps().size
+  tab.resize(1280, 800, pixel_ratio: 3.0)
+  tab.type("Gill spacing", "{spacing}")
+  tab.click(spores)
+  var design = Design()
+  design.turn(:gill_spacing, spacing)
+  gaps = grow(design).at(:elder).gaps().size
+  expect stripes_round(tab, point(815.0, 868.0), 148.5, 1200) == gaps
+  expect stripes_round(tab, point(1290.0, 868.0), 148.0, 1200) == gaps
+  expect tab.name_of(css("canvas"))
+    .ends_with(", {gaps} gills, and its spore print has {gaps} rays.")
 }

@@ -9,8 +9,14 @@ pub view Easel(marks: Marks, label: Str) {
 
   fn watch(element: HTMLCanvasElement) {
     @canvas = element
-    ResizeObserver(_ => @screen_pixels = F64(element.client_width) * window.device_pixel_ratio)
-      .observe(element)
+    ResizeObserver(_ => measure(element)).observe(element)
+
+    // A window that moves to a sharper screen keeps its size, so the observer doesn't hear of it.
+    window.match_media("(min-resolution: 1.5dppx)").on_change(_ => measure(element))
+  }
+
+  fn measure(element: HTMLCanvasElement) {
+    @screen_pixels = F64(element.client_width) * window.device_pixel_ratio
   }
 
   task repaint {

@@ -12,8 +12,10 @@ pub fn colors_at(tab: BrowserTab, points: [Point]) -> List<TestColor> {
 // How many dark stripes a walk round this circle crosses.
 pub fn stripes_round(tab: BrowserTab, middle: Point, radius: F64, steps: Size) -> Int {
   walk = List.filled_by(steps, i => middle + polar(radius, tau * F64(i) / F64(steps)))
-  lights = colors_at(tab, walk).map(color => color.r + color.g + color.b)
-  halfway = ((lights.min() else 0) + (lights.max() else 0)) / 2
+  lights = colors_at(tab, walk).map(color => min(color.r, min(color.g, color.b)))
+
+  // The very lightest and darkest are left out, since those may be single grains of dust.
+  halfway = (lights.sorted()[steps / 7] + lights.sorted()[steps - steps / 7]) / 2
   var stripes = 0
   for i, light in lights {
     if light >= halfway and lights[(i + 1) % steps] < halfway { stripes += 1 }

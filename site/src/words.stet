@@ -1,5 +1,7 @@
 // Names a mushroom and describes it, as a field guide would.
 import ./design { Design, Dial, PlateNumber }
+import ./specimen { Age, Specimen }
+import ./spore_print { rays }
 
 const roots: List<Text> = [
   "Somniol", "Vesperul", "Susurr", "Crepuscul", "Numquam", "Fabellin", "Nusquam",
@@ -78,6 +80,13 @@ pub fn description(design: Design) -> Text {
     "Gills {say(design, :gill_reach)}, at most {say(design, :gill_spacing)} apart.",
     "Spores {design.spores.name}.",
   ].join(" ")
+}
+
+// What the plate shows, for someone who can't see it.
+pub fn summary(specimen: Specimen) -> Text {
+  counts = Age.all.map(age => "{specimen.at(age).gills.size}").join(", ")
+  "A plate of {name(specimen.design)}. {description(specimen.design)} "
+    + "Its five ages have {counts} gills, and its spore print has {rays(specimen).size} rays."
 }
 
 fn say(design: Design, dial: Dial) -> Text { reading(dial, design.get(dial)) }

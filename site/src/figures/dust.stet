@@ -19,7 +19,7 @@ pub fn draw(specimen: Specimen, disc: Disc) -> Marks {
   }
 
   fall =
-    [0.0, 0.3, 0.62, 0.74, 0.78, 0.74, 0.66, 0.25].map(opacity => thinned(spores.color, opacity))
+    [0.0, 0.3, 0.62, 0.74, 0.78, 0.72, 0.62, 0.52].map(opacity => thinned(spores.color, opacity))
   marks.push(:fill(ray_outlines(specimen, disc), :radial(disc.middle, disc.radius, fall)))
   marks.push(:dots(scatter(specimen, disc), thinned(spores.color, 0.55), 0.42))
   marks

@@ -1,0 +1,124 @@
+// The controls that shape the mushroom.
+import colors { Color }
+import ./design { Dial, Pigment, Spores }
+import ./studio
+import ./words
+
+pub view Dials() {
+  <div class="dials">
+    <fieldset>
+      <legend>"Cap"</legend>
+      <Sliders dials={[:cap_width, :dome, :crown, :waves]}/>
+      <Swatches label="Color">
+        for pigment in Pigment.all {
+          <Swatch
+            name="pigment"
+            label="{pigment.label} cap"
+            color={pigment.color}
+            is_chosen={studio.design.pigment == pigment}
+            on.choose={studio.adjust(it => it.pigment = pigment)}
+          />
+        }
+      </Swatches>
+    </fieldset>
+    <fieldset>
+      <legend>"Stem"</legend>
+      <Sliders dials={[:stem_height, :stem_width, :foot, :lean]}/>
+    </fieldset>
+    <fieldset>
+      <legend>"Gills"</legend>
+      <Sliders dials={[:gill_spacing, :gill_reach]}/>
+      <Swatches label="Spores">
+        for spores in Spores.all {
+          <Swatch
+            name="spores"
+            label="{spores.label} spores"
+            color={spores.color}
+            is_chosen={studio.design.spores == spores}
+            on.choose={studio.adjust(it => it.spores = spores)}
+          />
+        }
+      </Swatches>
+      <small>"A new gill starts wherever a gap passes the spacing."</small>
+    </fieldset>
+    <Veil/>
+  </div>
+}
+
+view Veil() {
+  <fieldset>
+    <legend>"Veil"</legend>
+    <div class="switches">
+      <Switch
+        label="Over the young cap"
+        is_on={studio.design.has_veil}
+        on.flip={studio.adjust(it => it.has_veil = value)}
+      />
+      <Switch
+        label="Stem ring"
+        is_on={studio.design.has_ring}
+        on.flip={studio.adjust(it => it.has_ring = value)}
+      />
+    </div>
+    <Sliders dials={[:patch_size]} is_disabled={not studio.design.has_veil}/>
+  </fieldset>
+}
+
+pub view NameField() {
+  <label class="name">
+    "Name"
+    <input
+      maxlength="60"
+      autocomplete="off"
+      spellcheck="false"
+      placeholder={words.latin_name(studio.design)}
+      value={studio.design.name}
+      on.input={studio.adjust(it => it.name = copy value)}
+    />
+  </label>
+}
+
+view Sliders(dials: [Dial], is_disabled: Bool = false) {
+  for dial in dials {
+    reading = words.reading(dial, studio.design.get(dial))
+    <div class="dial" class.off={is_disabled}>
+      <label for="dial-{dial.name}">{dial.label}</label>
+      <input
+        type="range"
+        id="dial-{dial.name}"
+        min={dial.low}
+        max={dial.high}
+        disabled={is_disabled}
+        aria-valuetext={reading}
+        value={studio.design.get(dial)}
+        on.input={studio.adjust(it => it.turn(dial, value))}
+      />
+      <span class="reading" aria-hidden="true">{reading}</span>
+    </div>
+  }
+}
+
+view Swatches(label: Str, children: view()) {
+  <div class="dial" role="radiogroup" aria-label={label}>
+    <span>{label}</span>
+    <div class="swatches">children()</div>
+  </div>
+}
+
+view Swatch(name: HtmlName, label: Str, color: Color, is_chosen: Bool, on.choose) {
+  <input
+    type="radio"
+    name={name}
+    aria-label={label}
+    data-tip={label}
+    style.background-color="{color}"
+    checked={is_chosen}
+    on.change={on.choose()}
+  />
+}
+
+view Switch(label: Str, is_on: Bool, on.flip: Bool) {
+  <label>
+    <input type="checkbox" role="switch" checked={is_on} on.change={on.flip(checked)}/>{label}
+  </label>
+}
