@@ -6,7 +6,7 @@ import ./studio
 import ./words
 
 view Page() {
-  live marks = plate.draw(studio.specimen)
+  live marks = plate.draw(studio.specimen, studio.finish)
 
   <main class="studio dark">
     <hgroup>

@@ -1,4 +1,4 @@
-import test_tabs { css, open_tab }
+import test_tabs { css, open_tab, wait }
 import ./design { Design }
 import ./looking { stripes_round }
 import ./plane { point }
@@ -13,6 +13,7 @@ test "the painted gills, the painted rays and the page's words agree" {
   tab.resize(1280, 800, pixel_ratio: 3.0)
   tab.type("Gill spacing", "{spacing}")
   tab.click(spores)
+  wait(1s)
   var design = Design()
   design.turn(:gill_spacing, spacing)
   gaps = grow(design).at(:elder).gaps().size

@@ -43,10 +43,10 @@ fn paint_mark(pen: CanvasRenderingContext2D, mark: Mark) {
     }
     :dots(points, color, radius) => stipple(pen, points, color, radius)
     :words(label) => write(pen, label)
-    :inside(outlines, marks) => {
+    :inside(outline, marks) => {
       pen.save()
       pen.begin_path()
-      for outline in outlines { follow(pen, outline) }
+      follow(pen, outline)
       pen.clip()
       for inner in marks { paint_mark(pen, inner) }
       pen.restore()
@@ -81,6 +81,12 @@ fn with_stops(gradient: CanvasGradient, colors: [Color]) -> CanvasGradient {
 fn stipple(pen: CanvasRenderingContext2D, points: [Point], color: Color, radius: F64) {
   pen.fill_style = "{color}"
   for at in points {
+    // A square is far quicker to paint, and at this size it looks the same.
+    if radius < 1.0 {
+      pen.fill_rect(at.x - 0.9 * radius, at.y - 0.9 * radius, 1.8 * radius, 1.8 * radius)
+      continue
+    }
+
     pen.begin_path()
     pen.arc(at.x, at.y, radius, 0, tau)
     pen.fill()

@@ -44,3 +44,16 @@ pub fn nearer_part(outline: [Point], site: Point, other: Point) -> Outline {
 
   part
 }
+
+// A function from 0.0 to 1.0 that's been worked out in advance, for one that's slow and much used.
+pub type Curve { values: List<F64> }
+
+pub fn Curve.new(steps: Size, f: fn(F64) -> F64) -> Curve { Curve { values: sweep(steps, f) } }
+
+pub fn Curve.at(self, t: F64) -> F64 {
+  place = t.clamp(0.0, 1.0) * F64(@values.size - 1)
+  before = place.to_int_clamped(0, @values.size - 2)
+  mix(@values[before], @values[before + 1], place - F64(before))
+}
+
+expect [0.0, 0.25, 1.0].map(t => Curve(2, x => x * x).at(t)) == [0.0, 0.125, 1.0]

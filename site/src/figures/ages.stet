@@ -5,7 +5,7 @@ import ../plane { Point, point }
 import ../specimen { Age, Specimen }
 import ./chart
 import ./ground { Tuft }
-import ./marks { Marks }
+import ./marks { Finish, Marks }
 import ./portrait
 import ./pose { Pose }
 import ./sheet { caption, scale_bar }
@@ -19,7 +19,7 @@ const caption_y = 660.0
 // Each age has at least this much of the row, beside its own width, so that its caption fits.
 const elbow_room = 56.0
 
-pub fn draw(specimen: Specimen) -> Marks {
+pub fn draw(specimen: Specimen, finish: Finish) -> Marks {
   poses = line_up(specimen.design)
   var marks = scale_bar(point(left_edge, 190.0), poses[0].scale)
   for i, pose in poses {
@@ -31,7 +31,7 @@ pub fn draw(specimen: Specimen) -> Marks {
       seed: 5 * specimen.design.number + i,
     }
 
-    marks += portrait.draw(pose, gills, specimen.veil, tuft)
+    marks += portrait.draw(pose, gills, specimen.veil, tuft, finish)
     marks += caption(point(pose.foot.x, caption_y), "{i + 1}. {age.label}", "{gills.size} gills")
     marks += chart.key(age, point(pose.foot.x - 50.0, caption_y + 19.0))
   }

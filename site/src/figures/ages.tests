@@ -26,7 +26,7 @@ test "each age is drawn with a blade for each of its gills" {
 }
 
 test "the scale bar measures the old cap at its 110 mm" {
-  :stroke(lines, _, _) = draw(grow(Design()))[0] else panic("the scale bar comes first")
+  :stroke(lines, _, _) = draw(grow(Design()), :wash)[0] else panic("the scale bar comes first")
   three_cm = lines[0][3].x - lines[0][0].x
   rim = line_up(Design())[4].near_rim()
   expect (30.0 * (rim[0] - rim[rim.size - 1]).length() / three_cm).is_near(110.0, 0.2)

@@ -1,56 +1,45 @@
 // Draws the top of a cap, as an engraving with a wash of color over it.
+import colors { Color }
 import math { tau }
 import random { Rng }
 import ../gills { Gill }
 import ../plane { Outline, Point, circle, ease, mix, point, sweep }
 import ./disc { radians }
-import ./marks { Mark, Marks, blend, cream, ink, ribbon, thinned }
+import ./marks { Finish, Mark, Marks, blend, cream, fading, ink, inked, ribbon, thinned }
 import ./pose { Pose }
 import ./tints
 
-pub fn draw(pose: Pose, gills: [Gill]) -> Marks {
+pub fn draw(pose: Pose, gills: [Gill], finish: Finish) -> Marks {
   outline = pose.skyline() + pose.near_rim()
   color = tints.skin(pose.form)
   deep = blend(color, ink, 0.7)
-  var dice = random.new(pose.form.design.number)
-  detail: Marks = washes(pose, outline) + [
-    :fill(engraving(pose, edit dice), :flat(thinned(deep, 0.6))),
-    :dots(stipple(pose, edit dice), thinned(deep, 0.45), 0.55),
-    :stroke(grooves(pose, gills), thinned(deep, 0.55), 0.8),
-  ]
-  [
-    :fill([outline], :flat(color)),
-    :inside([outline], detail),
-    :stroke([outline + outline[..1]], ink, 1.3),
-  ]
+  var detail = washes(pose, outline, deep)
+  detail.push(:stroke(grooves(pose, gills), thinned(deep, 0.55), 0.8))
+  if finish == :engraved {
+    var dice = random.new(pose.form.design.number)
+    detail.push(:fill(engraving(pose, edit dice), :flat(thinned(deep, 0.6))))
+    detail.push(:dots(stipple(pose, edit dice), thinned(deep, 0.45), 0.55))
+  }
+
+  inked(outline, :flat(color), detail: detail)
 }
 
 // A darker crown, a paler edge, a light from the upper left and a shadow on the right.
-fn washes(pose: Pose, outline: Outline) -> Marks {
+fn washes(pose: Pose, outline: Outline, deep: Color) -> Marks {
   form = pose.form
   size = form.radius * pose.scale
-  deep = blend(tints.skin(form), ink, 0.7)
-  (left, right) = (pose.on_skin(form.radius, tau / 2.0), pose.on_skin(form.radius, 0.0))
+  rim = pose.near_rim()
+  crown = pose.on_skin(0.0, 0.0)
   shine = pose.on_skin(mix(0.62, 0.78, ease(0.5, 1.0, form.maturity)) * form.radius, 2.25)
-  var marks: Marks = [
-    :fill(
-      [outline],
-      :radial(pose.on_skin(0.0, 0.0), 0.8 * size, [0.45, 0.15, 0.0].map(it => thinned(deep, it))),
-    ),
-  ]
-  for width in [0.05, 0.1, 0.16, 0.23, 0.3] {
-    marks.push(:stroke([pose.near_rim()], thinned(cream, 0.06), width * size))
+  var marks = Marks()
+  marks.push(:fill([outline], :radial(crown, 0.8 * size, fading(deep, [0.45, 0.15, 0.0]))))
+  for coat in 1..=5 {
+    marks.push(:stroke([rim], thinned(cream, 0.06), 0.06 * F64(coat) * size))
   }
 
   marks + [
-    :fill(
-      [outline],
-      :radial(shine, 0.75 * size, [0.55, 0.3, 0.1, 0.0].map(it => thinned(cream, it))),
-    ),
-    :fill(
-      [outline],
-      :linear(left, right, [0.15, 0.0, 0.0, 0.15, 0.4].map(it => thinned(deep, it))),
-    ),
+    :fill([outline], :radial(shine, 0.75 * size, fading(cream, [0.55, 0.3, 0.1, 0.0]))),
+    :fill([outline], :linear(rim[0], rim[rim.size - 1], fading(deep, [0.4, 0.15, 0.0, 0.0, 0.15]))),
   ]
 }
 

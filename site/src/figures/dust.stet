@@ -5,23 +5,25 @@ import ../plane { Outline, Point, circle, ease, mix, sweep }
 import ../specimen { Specimen, stem_girth }
 import ../spore_print { Ray, rays }
 import ./disc { Disc, radians }
-import ./marks { Marks, Paint, inked, thinned }
+import ./marks { Finish, Marks, Paint, fading, inked, thinned }
 
 // Pale spores wouldn't show on the paper, so they're caught on a dark card.
 const dark_card = rgb(40, 36, 38)
 const grains = 9000
 
-pub fn draw(specimen: Specimen, disc: Disc) -> Marks {
+pub fn draw(specimen: Specimen, disc: Disc, finish: Finish) -> Marks {
   spores = specimen.design.spores
   var marks = Marks()
   if spores.is_pale {
     marks += inked(circle(disc.middle, disc.radius + 12.0), :flat(dark_card))
   }
 
-  fall =
-    [0.0, 0.3, 0.62, 0.74, 0.78, 0.72, 0.62, 0.52].map(opacity => thinned(spores.color, opacity))
+  fall = fading(spores.color, [0.0, 0.3, 0.62, 0.74, 0.78, 0.72, 0.62, 0.52])
   marks.push(:fill(ray_outlines(specimen, disc), :radial(disc.middle, disc.radius, fall)))
-  marks.push(:dots(scatter(specimen, disc), thinned(spores.color, 0.55), 0.42))
+  if finish == :engraved {
+    marks.push(:dots(scatter(specimen, disc), thinned(spores.color, 0.55), 0.42))
+  }
+
   marks
 }
 

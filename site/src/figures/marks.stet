@@ -13,6 +13,9 @@ pub type Paint =
   | linear(from: Point, to: Point, colors: List<Color>)
   | radial(middle: Point, radius: F64, colors: List<Color>)
 
+// A wash leaves out the thousands of fine lines and dots, so that it can keep up with a dial.
+pub type Finish = wash | engraved
+
 pub type Lettering = roman | italic | spaced
 
 // `at` is the middle of the baseline. Words that are longer than `room` are squeezed to fit.
@@ -23,7 +26,7 @@ pub type Mark =
   | stroke(lines: List<Outline>, color: Color, width: F64)
   | dots(points: List<Point>, color: Color, radius: F64)
   | words(Label)
-  | inside(outlines: List<Outline>, marks: List<Mark>)
+  | inside(outline: Outline, marks: List<Mark>)
 
 pub type Marks = List<Mark>
 
@@ -37,9 +40,11 @@ pub fn label(
   :words(Label { text, at, size, lettering, room })
 }
 
-// A painted shape with a line of ink round it.
-pub fn inked(outline: Outline, paint: Paint, width: F64 = 1.2) -> Marks {
-  [:fill([outline], paint), :stroke([outline + outline[..1]], ink, width)]
+// A painted shape with a line of ink round it. Its `detail` is kept inside that line.
+pub fn inked(outline: Outline, paint: Paint, width: F64 = 1.2, detail: Marks = []) -> Marks {
+  var marks: Marks = [:fill([outline], paint)]
+  if not detail.is_empty() { marks.push(:inside(outline, detail)) }
+  marks + [:stroke([outline + outline[..1]], ink, width)]
 }
 
 // A line that swells and thins, as an engraver's does. Each point comes with its width.
@@ -62,4 +67,9 @@ pub fn blend(from: Color, to: Color, share: F64) -> Color {
 
 pub fn thinned(color: Color, opacity: F64) -> Color {
   color.with_alpha(u8((opacity * 255.0).to_int_clamped(0, 255)))
+}
+
+// One color at several opacities, for a gradient.
+pub fn fading(color: Color, opacities: [F64]) -> List<Color> {
+  opacities.map(opacity => thinned(color, opacity))
 }

@@ -6,7 +6,7 @@ import ./ages
 import ./chart
 import ./disc { Disc }
 import ./dust
-import ./marks { Marks }
+import ./marks { Finish, Marks }
 import ./section
 import ./sheet { caption }
 
@@ -15,12 +15,12 @@ const study_y = 868.0
 const study_radius = 150.0
 const study_caption_y = 1058.0
 
-pub fn draw(specimen: Specimen) -> Marks {
+pub fn draw(specimen: Specimen, finish: Finish) -> Marks {
   sheet.draw(specimen.design)
-    + ages.draw(specimen)
+    + ages.draw(specimen, finish)
     + section_study(specimen, 310.0)
     + gill_study(specimen, 815.0)
-    + print_study(specimen, 1290.0)
+    + print_study(specimen, 1290.0, finish)
 }
 
 fn section_study(specimen: Specimen, x: F64) -> Marks {
@@ -38,8 +38,8 @@ fn gill_study(specimen: Specimen, x: F64) -> Marks {
   )
 }
 
-fn print_study(specimen: Specimen, x: F64) -> Marks {
-  dust.draw(specimen, study_disc(specimen, x))
+fn print_study(specimen: Specimen, x: F64, finish: Finish) -> Marks {
+  dust.draw(specimen, study_disc(specimen, x), finish)
     + caption(point(x, study_caption_y), "8. Spore print", "{rays(specimen).size} rays")
 }
 

@@ -3,7 +3,8 @@ import ../specimen { grow }
 
 test "the plate's captions give the counts of the gills that it draws" {
   specimen = grow(Design())
-  texts = draw(specimen).filter_map(mark => if mark is :words(it) { some(it.text) } else { none })
+  texts = draw(specimen, :engraved)
+    .filter_map(mark => if mark is :words(it) { some(it.text) } else { none })
   oldest = specimen.at(:elder).gills
   long = oldest.count(gill => gill.start <= 50_265)  // That's the girth of a 16 mm stem.
   expect texts[..3] == ["FUNGI IMAGINARII", "PLATE XXVII", "Nusquamita glaucovelata"]

@@ -6,19 +6,23 @@ import ../veil { Patch }
 import ./blades
 import ./cap
 import ./ground { Tuft }
-import ./marks { Marks }
+import ./marks { Finish, Marks }
 import ./pose { Pose }
 import ./remnants
 import ./stem
 
-pub fn draw(pose: Pose, gills: [Gill], veil: [Patch], tuft: Tuft) -> Marks {
+pub fn draw(pose: Pose, gills: [Gill], veil: [Patch], tuft: Tuft, finish: Finish) -> Marks {
   (far_gills, near_gills) = blades.draw(pose, gills)
   (far_ring, near_ring) = remnants.ring(pose)
   (far_cup, near_cup) = remnants.cup(pose)
   behind = blades.backdrop(pose) + far_gills + far_ring + far_cup
-  under = behind + stem.draw(pose) + near_ring + near_gills + near_cup
-  unhidden: Marks = [:inside([pose.below_cap()], under)]
-  tuft.behind() + unhidden + cap.draw(pose, gills) + remnants.patches(pose, veil) + tuft.in_front()
+  under = behind + stem.draw(pose, finish) + near_ring + near_gills + near_cup
+  unhidden: Marks = [:inside(pose.below_cap(), under)]
+  tuft.behind()
+    + unhidden
+    + cap.draw(pose, gills, finish)
+    + remnants.patches(pose, veil)
+    + tuft.in_front()
 }
 
 // How far a mushroom extends from its foot, in millimeters.

@@ -3,7 +3,7 @@
 import math { pi, tau }
 import vectors { vec3 }
 import ../form { Form }
-import ../plane { Outline, Point, ease, mix, point, sweep }
+import ../plane { Curve, Outline, Point, ease, mix, point, sweep }
 
 const light = vec3(-0.58, 0.42, 0.7)
 
@@ -17,12 +17,17 @@ pub type Pose {
   neck: F64,
   slant: F64,
   bow: F64,
+  skin: Curve,
+  ripples: Curve,
+  stem: Curve,
+  cap_base: Point = Point.zero(),
+  cap_across: Point = Point.zero(),
 }
 
 // Young caps are seen from above, and open ones are tipped back to show their gills.
 pub fn Pose.new(form: Form, foot: Point, scale: F64) -> Pose {
   whim = F64(form.design.number)
-  Pose {
+  var pose = Pose {
     form,
     foot,
     scale,
@@ -31,7 +36,22 @@ pub fn Pose.new(form: Form, foot: Point, scale: F64) -> Pose {
     neck: form.neck(),
     slant: 0.26 * form.design.share(:lean) + 0.07 * (whim + 9.0 * form.maturity).sin(),
     bow: 0.025 * (2.0 * whim + 5.0 * form.maturity).sin(),
+    skin: Curve(96, t => form.top(form.radius * (1.0 - t * t))),
+    ripples: Curve(360, t => ripple(form, t * tau)),
+    stem: Curve(64, t => form.stem_radius_at(t * form.rim_height())),
   }
+
+  pose.cap_base = pose.axis(pose.bare_stem)
+  pose.cap_across = pose.across(pose.bare_stem)
+  pose
+}
+
+// How far the rim rises or dips at this angle.
+fn ripple(form: Form, angle: F64) -> F64 {
+  whim = F64(form.design.number)
+  size = (0.008 + 0.075 * form.design.share(:waves)) * (form.maturity + 0.4 * form.decline())
+  lobes = 0.6 * (5.0 * angle + whim).sin() + 0.45 * (8.0 * angle + 3.0 * whim).sin()
+  form.radius * size * (lobes + 0.15 * (17.0 * angle).sin())
 }
 
 // The middle of the stem, at this height above the ground. Inside the cap, it runs straight.
@@ -54,24 +74,29 @@ pub fn Pose.on_hoop(self, height: F64, radius: F64, angle: F64) -> Point {
   @axis(height) + point(angle.cos(), angle.sin() * tilt).rotate(@across(height)) * (radius * @scale)
 }
 
+// The foot is rounded off where it meets the ground.
+pub fn Pose.on_stem(self, height: F64, angle: F64) -> Point {
+  rounding = mix(0.6, 1.0, ease(-0.6, 0.7, height / @form.stem_radius))
+  @on_hoop(height, @stem.at(height / (@bare_stem - @neck)) * rounding, angle)
+}
+
 // A point of the cap, whose `height` is measured as a Form's is.
 pub fn Pose.in_cap(self, distance: F64, angle: F64, height: F64) -> Point {
   lift = height + @wave(distance, angle) - @neck
   upright = point(distance * angle.cos(), distance * angle.sin() * @tilt - lift)
-  @axis(@bare_stem) + upright.rotate(@across(@bare_stem)) * @scale
+  @cap_base + upright.rotate(@cap_across) * @scale
 }
 
 pub fn Pose.on_skin(self, distance: F64, angle: F64) -> Point {
-  @in_cap(distance, angle, @form.top(distance))
+  @in_cap(distance, angle, @top(distance))
 }
 
+// The skin is steepest at the rim, so its samples are closest there.
+fn Pose.top(self, distance: F64) -> F64 { @skin.at(max(1.0 - distance / @form.radius, 0.0).sqrt()) }
+
 fn Pose.wave(self, distance: F64, angle: F64) -> F64 {
-  whim = F64(@form.design.number)
-  size = (0.008 + 0.075 * @form.design.share(:waves)) * (@form.maturity + 0.4 * @form.decline())
-  ripple = 0.6 * (5.0 * angle + whim).sin()
-    + 0.45 * (8.0 * angle + 3.0 * whim).sin()
-    + 0.15 * (17.0 * angle).sin()
-  @form.radius * size * ripple * (distance / @form.radius).powi(3)
+  outward = distance / @form.radius
+  @ripples.at(angle / tau - (angle / tau).floor()) * outward * outward * outward
 }
 
 // `facing` is positive where the skin can be seen. `shade` runs from 0.0 in full light to 1.0.
@@ -80,8 +105,8 @@ pub data Lighting { facing: F64, shade: F64 }
 pub fn Pose.lighting(self, distance: F64, angle: F64) -> Lighting {
   step = @form.radius * 0.004
   outer = max(distance, step)
-  here = @form.top(outer) + @wave(outer, angle)
-  fall = (@form.top(outer - step) + @wave(outer - step, angle) - here) / step
+  here = @top(outer) + @wave(outer, angle)
+  fall = (@top(outer - step) + @wave(outer - step, angle) - here) / step
   twist = (@wave(outer, angle - 0.01) - @wave(outer, angle)) / (0.01 * outer)
   level = point(fall, twist).rotate(point(angle.cos(), angle.sin()))
   normal = vec3(level.x, level.y, 1.0).normalize_or_zero()
@@ -95,7 +120,7 @@ pub fn Pose.rim(self) -> Outline { sweep(180, t => @in_cap(@form.radius, t * tau
 
 // The upper edge of the cap, from left to right.
 pub fn Pose.skyline(self) -> Outline {
-  down = @across(@bare_stem).perpendicular()
+  down = @cap_across.perpendicular()
   sweep(72, t => {
     (x, depth) = (-@form.radius * (t * pi).cos(), @form.radius * (t * pi).sin())
     slice =
@@ -107,7 +132,7 @@ pub fn Pose.skyline(self) -> Outline {
 // All of the sheet that the front of the cap doesn't hide.
 pub fn Pose.below_cap(self) -> Outline {
   rim = @near_rim()
-  right = @across(@bare_stem) * 2000.0
+  right = @cap_across * 2000.0
   (first, last, down) = (rim[0], rim[rim.size - 1], right.perpendicular())
   rim + [last - right, last - right + down, first + right + down, first + right]
 }

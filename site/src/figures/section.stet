@@ -87,7 +87,7 @@ fn flesh(cut: Cut) -> Marks {
   var grain: Marks = [:stroke(fibers(cut), thinned(umber, 0.3), 0.5)]
   for width in [34.0, 26.0, 18.0, 12.0] { grain.push(:stroke(skin, thinned(color, 0.09), width)) }
   grain.push(:stroke(skin, color, 6.0))
-  [:fill([outline], :flat(cream)), :inside([outline], grain), :stroke([outline], ink, 1.3)]
+  inked(outline, :flat(cream), detail: grain)
 }
 
 fn skin_line(cut: Cut, side: F64) -> Outline {
