@@ -38,6 +38,8 @@ canvas { display: block; width: 100%; aspect-ratio: 4 / 3; background: #f5edd9; 
   background: var(--panel);
 }
 
+.controls > .row { gap: 0.25rem; margin-bottom: 0.6rem; }
+.controls > .row > :first-child { flex: 1; }
 .controls label { white-space: nowrap; font-size: inherit; font-weight: 400; }
 .controls fieldset { display: grid; gap: 0; margin: 0 0 0.6rem; padding: 0; border: 0; }
 

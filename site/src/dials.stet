@@ -74,6 +74,7 @@ pub view NameField() {
       placeholder={words.latin_name(studio.design)}
       value={studio.design.name}
       on.input={studio.try_out(it => it.name = copy value)}
+      on.change={studio.settle()}
     />
   </label>
 }
@@ -92,6 +93,7 @@ view Sliders(dials: [Dial], is_disabled: Bool = false) {
         aria-valuetext={reading}
         value={studio.design.get(dial)}
         on.input={studio.try_out(it => it.turn(dial, value))}
+        on.change={studio.settle()}
       />
       <span class="reading" aria-hidden="true">{reading}</span>
     </div>
