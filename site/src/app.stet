@@ -1,4 +1,5 @@
 import widgets/shortcuts { Command }
+import widgets/toasts { ToastList }
 import widgets/tooltips { Tooltips }
 import ./dials { Dials, NameField }
 import ./easel { Easel }
@@ -41,5 +42,6 @@ view Page() {
       <NameField/>
     </section>
     <Tooltips/>
+    <ToastList/>
   </main>
 }

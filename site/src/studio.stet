@@ -1,11 +1,14 @@
 // The design that's being worked on, and its history.
+import router
 import extra/undo { History }
+import widgets/toasts
 import ./design { Design }
 import ./figures/marks { Finish }
 import ./forage
+import ./link
 import ./specimen { grow }
 
-pub var design = Design()
+pub var design = linked_design() else Design()
 
 // The design as it was before the gesture that's under way, if there is one.
 var settled = @design
@@ -16,10 +19,37 @@ pub live finish: Finish = if hurry.running { :wash } else { :engraved }
 pub live can_undo = @history.can_undo() or @design != @settled
 pub live can_redo = @history.can_redo() and @design == @settled
 
+// The address holds the whole design, so it can be reloaded, bookmarked or sent to a friend.
+fn linked_design() -> Design? {
+  link.read(try router.query("plate"), router.query("name") else "")
+}
+
+task report_damaged_link {
+  if router.query("plate") is not none and linked_design() is none {
+    toasts.show("That link is damaged, so here is a mushroom to start from.", kind: :warning)
+  }
+}
+
+// This waits for a pause, since a browser limits how often the address may change.
+action update_address_soon() {
+  restart if running
+
+  await sleep(300ms)
+  update_address()
+}
+
+pub fn update_address() {
+  code = link.code(@design)
+  router.replace(
+    if @design.name.is_empty() { "?plate={code}" } else { "?plate={code}&name={@design.name}" }
+  )
+}
+
 // One of a quick run of changes, as a dial is dragged or a name is typed.
 pub fn try_out(change: fn(edit Design)) {
   change(edit @design)
   hurry()
+  update_address_soon()
 }
 
 action hurry() {
@@ -31,7 +61,12 @@ action hurry() {
 // Ends a run of changes, which is then undone as one step.
 pub fn settle() {
   if @design != @settled { @history.record(@settled) }
+  keep()
+}
+
+fn keep() {
   @settled = @design
+  update_address_soon()
 }
 
 // A change that's a step by itself.
@@ -49,11 +84,11 @@ pub fn find_another() {
 pub fn step_back() {
   settle()
   @history.undo(edit @design)
-  @settled = @design
+  keep()
 }
 
 pub fn step_forward() {
   settle()
   @history.redo(edit @design)
-  @settled = @design
+  keep()
 }

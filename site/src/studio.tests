@@ -1,4 +1,4 @@
-import test_tabs { css, open_tab }
+import test_tabs { css, open_tab, wait }
 
 with test_tabs
 
@@ -34,4 +34,21 @@ test "a whole drag is one step, and a new change ends what could be redone" {
   expect tab.value("Cap width") == "110" and tab.is_checked("Plum cap") and tab.is_enabled("Redo")
   tab.type("Name", "E")
   expect tab.is_disabled("Redo")
+}
+
+test "a reload keeps the mushroom, with a name that's only half typed" {
+  tab = open_tab("/")
+  tab.click("Find another")
+  tab.type("Name", "É & #1")
+  before = tab.name_of(css("canvas"))
+  wait(1s)
+  tab.reload()
+  expect tab.name_of(css("canvas")) == before and tab.value("Name") == "É & #1"
+  expect tab.count(css(".toast")) == 0
+}
+
+test "a damaged link says so, and still gives a mushroom" {
+  tab = open_tab("/?plate=27_plum")
+  expect tab.has_text(css(".toast"), "That link is damaged")
+  expect tab.is_checked("Verdigris cap")
 }

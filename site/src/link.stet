@@ -1,0 +1,29 @@
+// A design as a short code for the page's address, such as "27_plum_rust_veil_ring_110_45_…".
+import ./design { Design, Dial, Pigment, PlateNumber, Spores }
+
+// This is room for the 60 characters that the name's field takes.
+const longest_name_bytes = 240
+
+// The name isn't in the code, since it can be any text.
+pub fn code(design: Design) -> Text {
+  veil = if design.has_veil { "veil" } else { "no" }
+  ring = if design.has_ring { "ring" } else { "no" }
+  settings = Dial.all.map(dial => "{design.get(dial)}").join("_")
+  "{design.number}_{design.pigment.name}_{design.spores.name}_{veil}_{ring}_{settings}"
+}
+
+// This is none unless `text` is just what `code` gives for some design.
+pub fn read(text: Str, name: Str) -> Design? {
+  parts = text.split('_').list()
+  if parts.size != 5 + Dial.all.size { return none }
+
+  var design = Design()
+  design.number = try PlateNumber.of(try parts[0].to_int())
+  design.pigment = try Pigment.from_name(parts[1])
+  design.spores = try Spores.from_name(parts[2])
+  design.has_veil = parts[3] == "veil"
+  design.has_ring = parts[4] == "ring"
+  design.name = name.first_bytes(longest_name_bytes)
+  for i, dial in Dial.all { design.turn(dial, try parts[5 + i].to_int()) }
+  if code(design) == text { design } else { none }
+}
