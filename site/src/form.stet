@@ -55,7 +55,20 @@ pub fn Form.top(self, distance: F64) -> F64 {
 // The underside of the flesh, which the gills hang from.
 pub fn Form.roof(self, distance: F64) -> F64 {
   inward = max(1.0 - distance / @radius, 0.0)
-  0.72 * @dome(distance) - @sag(distance) - 0.2 * @radius * inward.pow(1.3)
+  0.72 * @dome(distance)
+    - @sag(distance)
+    - 0.2 * @radius * inward.pow(1.3)
+    - 0.7 * @descent(distance)
+}
+
+// From 0.0 at the stem to 1.0 at the rim.
+fn Form.outward(self, distance: F64) -> F64 {
+  ((distance - @stem_radius) / (@radius - @stem_radius)).clamp(0.0, 1.0)
+}
+
+// How far the gills have run down the stem. The flesh follows them most of the way.
+fn Form.descent(self, distance: F64) -> F64 {
+  0.5 * @radius * @design.share(:gill_reach) * @maturity * (1.0 - @outward(distance)).powi(4)
 }
 
 // How far from the axis a gill begins.
@@ -63,16 +76,15 @@ pub fn Form.inner_end(self, gill: Gill) -> F64 { max(radius_of(gill.start), @ste
 
 // The height of the lower edge of a gill that begins at `inner_end`.
 pub fn Form.gill_edge(self, inner_end: F64, distance: F64) -> F64 {
-  outward = ((distance - @stem_radius) / (@radius - @stem_radius)).clamp(0.0, 1.0)
+  outward = @outward(distance)
   belly = (0.12 * @radius + 0.2 * @dome(distance)) * max((pi * outward).sin(), 0.0).pow(0.6)
-  down_stem = 0.55 * @radius * @design.share(:gill_reach) * @maturity * (1.0 - outward).powi(3)
   taper = if inner_end <= @stem_radius {
     1.0
   } else {
     0.9 * ease(0.0, 0.14 * @radius, distance - inner_end).sqrt()
   }
 
-  @roof(distance) - taper * belly.hypot(down_stem)
+  @roof(distance) - taper * belly.hypot(0.3 * @descent(distance))
 }
 
 // The distance from the axis of a place on the veil's map, which runs over the skin from the crown
@@ -109,7 +121,10 @@ pub fn Form.stem_radius_at(self, height: F64) -> F64 {
   foot = @design.share(:foot)
   low = max(1.0 - height / @rim_height(), 0.0)
   bulb = max(foot, 0.0) * 0.8 * hump((height / @stem_radius - 0.9) / 1.5) * ease(0.0, 0.4, low)
-  @stem_radius * (1.0 + (0.2 + 1.3 * min(foot, 0.0)) * low + bulb)
+
+  // The foot swells only as the cap does, so that it always fits inside the button's veil.
+  swelling = (0.2 * low + bulb) * min(@stem_radius, 0.7 * (@radius - @stem_radius))
+  @stem_radius * (1.0 + 1.3 * min(foot, 0.0) * low) + swelling
 }
 
 pub fn Form.button(self) -> Form { Form(@design, Age.button.spread) }

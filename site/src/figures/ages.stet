@@ -25,9 +25,10 @@ pub fn draw(specimen: Specimen, finish: Finish) -> Marks {
   for i, pose in poses {
     age = Age.all[i]
     gills = specimen.at(age).gills
+    to_border = min(pose.foot.x, sheet.width - pose.foot.x) - 50.0
     tuft = Tuft {
       foot: pose.foot,
-      reach: 72.0 + 11.0 * F64(i),
+      reach: min(72.0 + 11.0 * F64(i), to_border / 1.5),
       seed: 5 * specimen.design.number + i,
     }
 

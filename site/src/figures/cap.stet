@@ -21,7 +21,18 @@ pub fn draw(pose: Pose, gills: [Gill], finish: Finish) -> Marks {
     detail.push(:dots(stipple(pose, edit dice), thinned(deep, 0.45), 0.55))
   }
 
-  inked(outline, :flat(color), detail: detail)
+  inked(outline, :flat(color), detail: detail) + lip(pose, color)
+}
+
+// A cap that's tipped back shows the thickness of its edge, which may be all that's seen of its
+// color.
+fn lip(pose: Pose, color: Color) -> Marks {
+  if pose.tilt >= 0.0 { return [] }
+
+  width = -pose.tilt * 0.06 * pose.form.radius * pose.scale
+  rim = pose.near_rim()
+  edge = rim.map(at => at + point(0.0, width / 2.0))
+  [:stroke([rim], color, width), :stroke([edge], ink, 1.1)]
 }
 
 // A darker crown, a paler edge, a light from the upper left and a shadow on the right.

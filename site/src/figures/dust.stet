@@ -15,7 +15,7 @@ pub fn draw(specimen: Specimen, disc: Disc, finish: Finish) -> Marks {
   spores = specimen.design.spores
   var marks = Marks()
   if spores.is_pale {
-    marks += inked(circle(disc.middle, disc.radius + 12.0), :flat(dark_card))
+    marks += inked(circle(disc.middle, disc.radius + 9.0), :flat(dark_card))
   }
 
   fall = fading(spores.color, [0.0, 0.3, 0.62, 0.74, 0.78, 0.72, 0.62, 0.52])
@@ -57,7 +57,7 @@ fn scatter(specimen: Specimen, disc: Disc) -> List<Point> {
   var dice = random.new(specimen.design.number)
   List.filled_by(grains, i => {
     radius = if dice.chance(0.1) {
-      disc.radius + 3.0 * dice.normal()
+      disc.radius + 7.0 * (dice.float() - dice.float())
     } else {
       mix(hole, disc.radius, dice.float().pow(0.7))
     }

@@ -26,9 +26,10 @@ pub fn Tuft.behind(self) -> Marks {
   marks + moss(List.filled_by(50, _ => @spot(edit dice)), edit dice)
 }
 
-pub fn Tuft.in_front(self) -> Marks {
+// `toe` is the nearest point of the stem's foot.
+pub fn Tuft.in_front(self, toe: Point) -> Marks {
   var dice = random.stream(@seed, 1)
-  near = point(0.0, 0.09 * @reach + 4.0)
+  near = toe - @foot + point(0.0, 4.0)
   roots = List.filled_by(60, _ => @foot.mix(@spot(edit dice), 0.7) + near)
   side = if dice.chance(0.5) { 1.0 } else { -1.0 }
   stalk = @foot + near + point(side * 0.35 * @reach, 3.0)

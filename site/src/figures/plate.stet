@@ -25,7 +25,7 @@ pub fn draw(specimen: Specimen, finish: Finish) -> Marks {
 
 fn section_study(specimen: Specimen, x: F64) -> Marks {
   section.draw(specimen, point(x, study_y), point(420.0, 2.0 * study_radius))
-    + caption(point(x, study_caption_y), "6. Cut section", "of the mature cap")
+    + caption(point(x, study_caption_y), "6. Cut section", "mature, with the stem trimmed")
 }
 
 fn gill_study(specimen: Specimen, x: F64) -> Marks {

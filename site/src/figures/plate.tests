@@ -1,5 +1,8 @@
 import ../design { Design }
+import ../plane { Point }
+import ../samples { dialed }
 import ../specimen { grow }
+import ./marks { Mark }
 
 test "the plate's captions give the counts of the gills that it draws" {
   specimen = grow(Design())
@@ -14,8 +17,31 @@ test "the plate's captions give the counts of the gills that it draws" {
     "3. Opening: {specimen.at(:opening).gills.size} gills",
     "4. Mature: {specimen.at(:mature).gills.size} gills",
     "5. Old: {oldest.size} gills",
-    "6. Cut section: of the mature cap",
+    "6. Cut section: mature, with the stem trimmed",
     "7. The gills, inked by age: {long} long and {oldest.size - long} short",
     "8. Spore print: {oldest.size} rays",
   ]
+}
+
+fn points_of(mark: Mark) -> List<Point> {
+  match mark {
+    :fill(outlines, _) | :stroke(outlines, _, _) => outlines.flat_map(outline => outline)
+    :dots(points, _, _) => points
+    :words(label) => [label.at]
+    :inside(_, marks) => marks.flat_map(points_of)
+  }
+}
+
+test "with the dials at their ends, every figure stays inside the border" (ends: [Bool; 11]) {
+  set_time_limit(5m)
+  var settings = [u8(0); 11]
+  for i, is_high in ends {
+    settings[i] = if is_high { 255 } else { 0 }
+  }
+
+  design = dialed(settings)
+  figures = draw(grow(design), :wash)[sheet.draw(design).size..]
+  expect figures.all(
+    mark => points_of(mark).all(at => 45.0 < at.x < 1555.0 and 130.0 < at.y < 1100.0)
+  )
 }

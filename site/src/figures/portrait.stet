@@ -1,4 +1,5 @@
 // Draws one standing mushroom, from the back to the front.
+import math { pi }
 import ../form { Form }
 import ../gills { Gill }
 import ../plane { Point }
@@ -17,12 +18,10 @@ pub fn draw(pose: Pose, gills: [Gill], veil: [Patch], tuft: Tuft, finish: Finish
   (far_cup, near_cup) = remnants.cup(pose)
   behind = blades.backdrop(pose) + far_gills + far_ring + far_cup
   under = behind + stem.draw(pose, finish) + near_ring + near_gills + near_cup
-  unhidden: Marks = [:inside(pose.below_cap(), under)]
-  tuft.behind()
-    + unhidden
-    + cap.draw(pose, gills, finish)
-    + remnants.patches(pose, veil)
-    + tuft.in_front()
+  toe = pose.on_hoop(0.0, pose.form.stem_radius_at(0.0), pi / 2.0)
+  underside: Marks = [:inside(pose.below_rim(), under)]
+  patches: Marks = [:inside(pose.above_rim(), remnants.patches(pose, veil))]
+  tuft.behind() + underside + cap.draw(pose, gills, finish) + patches + tuft.in_front(toe)
 }
 
 // How far a mushroom extends from its foot, in millimeters.

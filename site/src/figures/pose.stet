@@ -34,7 +34,8 @@ pub fn Pose.new(form: Form, foot: Point, scale: F64) -> Pose {
     tilt: mix(0.3, -0.4, ease(0.5, 1.02, form.maturity)),
     bare_stem: form.bare_stem(),
     neck: form.neck(),
-    slant: 0.26 * form.design.share(:lean) + 0.07 * (whim + 9.0 * form.maturity).sin(),
+    slant: mix(0.06, 0.26, ease(0.0, 0.6, form.maturity)) * form.design.share(:lean)
+      + 0.07 * (whim + 9.0 * form.maturity).sin(),
     bow: 0.025 * (2.0 * whim + 5.0 * form.maturity).sin(),
     skin: Curve(96, t => form.top(form.radius * (1.0 - t * t))),
     ripples: Curve(360, t => ripple(form, t * tau)),
@@ -129,10 +130,14 @@ pub fn Pose.skyline(self) -> Outline {
   })
 }
 
-// All of the sheet that the front of the cap doesn't hide.
-pub fn Pose.below_cap(self) -> Outline {
+// All of the sheet that's below the front of the rim. Nothing under the cap shows anywhere else.
+pub fn Pose.below_rim(self) -> Outline { @beyond_rim(1.0) }
+
+pub fn Pose.above_rim(self) -> Outline { @beyond_rim(-1.0) }
+
+fn Pose.beyond_rim(self, direction: F64) -> Outline {
   rim = @near_rim()
   right = @cap_across * 2000.0
-  (first, last, down) = (rim[0], rim[rim.size - 1], right.perpendicular())
-  rim + [last - right, last - right + down, first + right + down, first + right]
+  (first, last, away) = (rim[0], rim[rim.size - 1], right.perpendicular() * direction)
+  rim + [last - right, last - right + away, first + right + away, first + right]
 }

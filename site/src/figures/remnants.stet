@@ -46,15 +46,16 @@ pub fn cup(pose: Pose) -> (Marks, Marks) {
 
   button = form.button()
   torn = ease(0.0, 0.15, form.maturity)
-  slack = 1.2 * form.stem_radius_at(form.stem_radius)
-  radius = max(mix(button.radius, 0.8 * button.radius, form.maturity), slack)
+  radius = button.radius * mix(1.0, 0.8, form.maturity)
   tall = button.rim_height() * mix(1.04, 0.8, form.maturity)
   lobes = Noise { grid_spacing: 0.75, seed: u64(form.design.number), octaves: 3 }
   ribs = sweep(96, t => {
     edge = 1.0 + 0.42 * torn * lobes.sample((t * tau).cos(), (t * tau).sin())
     sweep(10, rise => {
       swell = mix(0.68, 1.0, (rise * 1.9).sin())
-      pose.on_hoop(tall * edge * rise - 0.5, radius * swell, t * tau)
+      height = tall * edge * rise
+      snug = form.stem_radius_at(height) * (1.0 + 0.22 * torn * rise.sqrt())
+      pose.on_hoop(height, max(radius * swell, snug), t * tau)
     })
   })
 
@@ -68,11 +69,12 @@ pub fn ring(pose: Pose) -> (Marks, Marks) {
   if size == 0.0 { return ([], []) }
 
   top = form.bare_stem() - 0.7 * size
+  collar = form.stem_radius_at(top)
   ribs = sweep(96, t => {
     fold = (11.0 * t * tau).sin() + (7.0 * t * tau + F64(form.design.number)).sin()
     flare = size * (0.55 - 0.25 * form.decline() + 0.04 * fold)
     sweep(10, drop => {
-      radius = form.stem_radius_at(top) + flare * drop.pow(1.25)
+      radius = collar + flare * drop.pow(1.25)
       pose.on_hoop(top, radius, t * tau)
         + point(0.0, size * pose.scale * drop * (1.0 + 0.04 * fold))
     }).reversed()
