@@ -1,6 +1,6 @@
 @import "stet/look";
 
-@palette { color: #d2b273; gray: warm }
+@palette { color: #d2b273; gray: neutral }
 
 :root {
   --font-heading: "Iowan Old Style", "Palatino Linotype", Palatino, Georgia, "Liberation Serif", serif;
@@ -15,8 +15,8 @@
 .studio {
   display: grid;
   grid-template:
-    "title stage" auto
-    "controls stage" minmax(0, 1fr) / 23rem minmax(0, 1fr);
+    "title views export" auto
+    "controls stage stage" minmax(0, 1fr) / 23rem auto minmax(0, 1fr);
   height: 100dvh;
   background: var(--baize);
 }
@@ -26,9 +26,13 @@ h1 { font: italic 1.7rem/1.2 var(--font-heading); }
 hgroup p { font-size: 0.8125rem; }
 
 /* The picture is as large as will fit beside the dials. */
-.stage { grid-area: stage; display: grid; place-items: center; margin: 1.25rem; container-type: size; }
+.stage { grid-area: stage; display: grid; place-items: center; margin: 0 1.25rem 1.25rem; container-type: size; }
 .frame { width: min(100cqw, 100cqh * 4 / 3); box-shadow: 0 0.5rem 2rem #0009; }
-canvas { display: block; width: 100%; aspect-ratio: 4 / 3; background: #f5edd9; }
+
+/* Zoomable shrinks to fit its picture, so the canvas takes its width from the frame. */
+.frame { container-type: inline-size; }
+canvas { display: block; width: 100cqw; aspect-ratio: 4 / 3; background: #f5edd9; }
+.export { grid-area: export; justify-content: end; align-self: center; gap: 0.25rem; padding-inline: 1.25rem; }
 
 .controls {
   grid-area: controls;
@@ -87,5 +91,15 @@ canvas { display: block; width: 100%; aspect-ratio: 4 / 3; background: #f5edd9; 
   .stage { position: sticky; top: 0; z-index: 1; margin: 0; container-type: normal; }
   .frame { width: 100%; }
   .controls { padding-top: 1rem; }
+  .export { justify-content: center; padding: 1rem 0.5rem; }
   .dial, .switches { min-height: 2.5rem; }
+}
+
+@page { size: landscape; margin: 1cm; }
+
+@media print {
+  :root, .studio { display: block; height: auto; background: none; color-scheme: light; }
+  .studio > :not(.stage), .frame button { display: none; }
+  .stage { margin: 0; container-type: normal; }
+  .frame { width: min(100%, 24.5cm); box-shadow: none; }
 }

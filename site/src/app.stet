@@ -5,7 +5,7 @@ import ./dials { Dials, NameField }
 import ./easel { Easel }
 import ./figures/plate
 import ./studio
-import ./toolbar { HistoryButtons }
+import ./toolbar { ExportButtons, HistoryButtons }
 import ./words
 
 type Step = back | forward
@@ -34,13 +34,14 @@ view Page() {
       <p>"Turn the dials, and grow one that nobody has found."</p>
     </hgroup>
     <section class="stage" aria-label="The picture">
-      <div class="frame"><Easel marks={@marks} label={words.summary(studio.specimen)}/></div>
+      <Easel marks={@marks} label={words.summary(studio.specimen)}/>
     </section>
     <section class="controls" aria-label="The dials">
       <HistoryButtons/>
       <Dials/>
       <NameField/>
     </section>
+    <ExportButtons/>
     <Tooltips/>
     <ToastList/>
   </main>

@@ -1,30 +1,43 @@
 import browser
+import extra/zoomable { Zoom, Zoomable }
 import ./figures/marks { Marks }
-import ./painter
+import ./painter { print_pixels }
 
-// A canvas that shows the marks, as sharply as the screen can.
+// A canvas that shows the marks. It's painted again to suit the screen, the zoom or the printer.
 pub view Easel(marks: Marks, label: Str) {
   var canvas: HTMLCanvasElement? = none
   var screen_pixels = 0.0
+  var zoom = Zoom.new()
+
+  // The zoom is rounded up, so that a pinch doesn't repaint at every move.
+  live pixels = min(@screen_pixels * @zoom.scale.ceil(), print_pixels)
 
   fn watch(element: HTMLCanvasElement) {
     @canvas = element
+    measure(element)
     ResizeObserver(_ => measure(element)).observe(element)
 
     // A window that moves to a sharper screen keeps its size, so the observer doesn't hear of it.
     window.match_media("(min-resolution: 1.5dppx)").on_change(_ => measure(element))
+    window.on_beforeprint(_ => painter.paint(element, marks, print_pixels))
+    window.on_afterprint(_ => painter.paint(element, marks, @pixels))
   }
 
   fn measure(element: HTMLCanvasElement) {
+    if window.match_media("print").matches { return }
     @screen_pixels = F64(element.client_width) * window.device_pixel_ratio
   }
 
   task repaint {
-    run while @screen_pixels > 0.0
-    restart on marks, @screen_pixels
+    run while @pixels > 0.0
+    restart on marks, @pixels
 
-    if @canvas is some(canvas) { painter.paint(canvas, marks, @screen_pixels) }
+    if @canvas is some(canvas) { painter.paint(canvas, marks, @pixels) }
   }
 
-  <canvas role="img" aria-label={label} on.mount={watch(element)}></canvas>
+  <div class="frame">
+    <Zoomable label="Look closer" zoom={edit @zoom} most={5.0}>
+      <canvas role="img" aria-label={label} on.mount={watch(element)}></canvas>
+    </Zoomable>
+  </div>
 }

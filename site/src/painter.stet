@@ -9,6 +9,9 @@ import ./plane { Outline, Point }
 const typefaces =
   `"Iowan Old Style", "Palatino Linotype", Palatino, Georgia, "Liberation Serif", serif`
 
+// This is 15 inches at 300 to the inch, and about the largest canvas that a phone allows.
+pub const print_pixels = 4500.0
+
 // Sizes the canvas to be this many pixels wide, and fills it with the sheet.
 pub fn paint(canvas: HTMLCanvasElement, marks: [Mark], pixels: F64) {
   scale = pixels.round() / sheet.width

@@ -1,5 +1,6 @@
 // The buttons round the picture.
 import icons { Icon }
+import ./export
 import ./studio
 
 pub view HistoryButtons() {
@@ -22,6 +23,22 @@ pub view HistoryButtons() {
       on.click={studio.step_forward()}
     >
       <Icon name={icons.redo_2}/>
+    </button>
+  </div>
+}
+
+pub view ExportButtons() {
+  <div class="row export">
+    <button class="ghost" on.click={export.copy_link()}>
+      <Icon name={icons.link}/>"Copy link"
+    </button>
+    <button class="ghost" on.click={Window.print()}><Icon name={icons.printer}/>"Print"</button>
+    <button
+      class="primary"
+      aria-busy={export.save_picture.running}
+      on.click={export.save_picture()}
+    >
+      <Icon name={icons.download}/>"Save the plate"
     </button>
   </div>
 }

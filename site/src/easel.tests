@@ -1,0 +1,30 @@
+import test_tabs { BrowserTab, css, open_tab, wait }
+import ./looking { colors_at }
+import ./plane { point }
+
+with test_tabs
+
+fn pixels(tab: BrowserTab) -> Int {
+  tab.attribute(css("canvas"), "width")?.to_int() else panic("the canvas has no width")
+}
+
+test "the plate fills its frame, and zooming in paints it more finely" {
+  tab = open_tab("/")
+  before = pixels(tab)
+  expect F64(before) == tab.bounding_box(css(".frame")).width.round()
+  tab.click("Zoom in")
+  wait(1s)
+  expect pixels(tab) == 2 * before
+}
+
+test "a printout has the latest plate alone, at full size" {
+  set_time_limit(2m)
+  tab = open_tab("/")
+  before = pixels(tab)
+  tab.click("White spores")
+  tab.set_printing(true)
+  expect pixels(tab) == 4500 and not tab.is_visible("Find another")
+  expect colors_at(tab, [point(1290.0, 868.0)])[0].r == 40  // That's the dark card.
+  tab.set_printing(false)
+  expect pixels(tab) == before and tab.is_visible("Find another")
+}

@@ -1,0 +1,31 @@
+// The ways to take a plate away.
+import browser
+import widgets/toasts
+import ./figures/plate
+import ./painter
+import ./studio
+import ./words
+
+pub action save_picture() {
+  skip if running
+
+  file_name = "{words.name(studio.design)}.png"
+  canvas = document.create_element("canvas")
+  painter.paint(canvas, plate.draw(studio.specimen, :engraved), painter.print_pixels)
+  if await canvas.blob("image/png") is some(picture) {
+    Files.download(File([picture], file_name, type: "image/png"))
+  } else {
+    toasts.show("This browser couldn't make the picture.", kind: :error)
+  }
+}
+
+pub action copy_link() {
+  skip if running
+
+  studio.update_address()
+  if await Clipboard.write(window.location.href) {
+    toasts.show("The link to this mushroom is copied.", kind: :success)
+  } else {
+    toasts.show("This browser wouldn't copy it. The link is in the address bar.", kind: :warning)
+  }
+}
