@@ -26,12 +26,25 @@ h1 { font: italic 1.7rem/1.2 var(--font-heading); }
 hgroup p { font-size: 0.8125rem; }
 
 /* The picture is as large as will fit beside the dials. */
-.stage { grid-area: stage; display: grid; place-items: center; margin: 0 1.25rem 1.25rem; container-type: size; }
-.frame { width: min(100cqw, 100cqh * 4 / 3); box-shadow: 0 0.5rem 2rem #0009; }
+.stage {
+  grid-area: stage;
+  display: grid;
+  place-content: center;
+  margin: 0 1.25rem 1.25rem;
+  padding: 0;
+  container-type: size;
+}
+
+.stage:has(.player) { --player-height: 3.25rem; }
+.frame { width: min(100cqw, (100cqh - var(--player-height, 0rem)) * 4 / 3); box-shadow: 0 0.5rem 2rem #0009; }
 
 /* Zoomable shrinks to fit its picture, so the canvas takes its width from the frame. */
 .frame { container-type: inline-size; }
 canvas { display: block; width: 100cqw; aspect-ratio: 4 / 3; background: #f5edd9; }
+.player { display: flex; gap: 1rem; align-items: center; height: var(--player-height); }
+.player button { min-width: 6rem; }
+.player input { flex: 1; }
+[role="tablist"] { grid-area: views; align-self: center; margin: 0 1.25rem; }
 .export { grid-area: export; justify-content: end; align-self: center; gap: 0.25rem; padding-inline: 1.25rem; }
 
 .controls {
@@ -88,8 +101,9 @@ canvas { display: block; width: 100cqw; aspect-ratio: 4 / 3; background: #f5edd9
 /* On a narrow screen, the picture stays in view while the dials scroll under it. */
 @media screen and (max-width: 52rem) and (orientation: portrait) {
   .studio { display: block; height: auto; }
-  .stage { position: sticky; top: 0; z-index: 1; margin: 0; container-type: normal; }
+  .stage { display: block; position: sticky; top: 0; z-index: 1; margin: 0; container-type: normal; }
   .frame { width: 100%; }
+  .player { padding-inline: 1rem; background: var(--baize); }
   .controls { padding-top: 1rem; }
   .export { justify-content: center; padding: 1rem 0.5rem; }
   .dial, .switches { min-height: 2.5rem; }
@@ -99,7 +113,7 @@ canvas { display: block; width: 100cqw; aspect-ratio: 4 / 3; background: #f5edd9
 
 @media print {
   :root, .studio { display: block; height: auto; background: none; color-scheme: light; }
-  .studio > :not(.stage), .frame button { display: none; }
-  .stage { margin: 0; container-type: normal; }
+  .studio > :not(.stage), .frame button, .player { display: none; }
+  .stage { display: block; margin: 0; container-type: normal; }
   .frame { width: min(100%, 24.5cm); box-shadow: none; }
 }

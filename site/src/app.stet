@@ -1,12 +1,20 @@
 import widgets/shortcuts { Command }
+import widgets/tabs
 import widgets/toasts { ToastList }
 import widgets/tooltips { Tooltips }
 import ./dials { Dials, NameField }
 import ./easel { Easel }
+import ./figures/growth
 import ./figures/plate
+import ./film
 import ./studio
 import ./toolbar { ExportButtons, HistoryButtons }
 import ./words
+
+table Showing | label: Str {
+  plate       | "The plate"
+  growth      | "Watch it grow"
+}
 
 type Step = back | forward
 
@@ -15,6 +23,7 @@ const commands = [
   Command { id: Step.forward, label: "Redo", keys: "mod+shift+z" },
 ]
 
+var showing = Showing.plate
 var listener = shortcuts.Listener()
 
 fn press(event: KeyEvent) {
@@ -25,17 +34,44 @@ fn press(event: KeyEvent) {
   }
 }
 
-view Page() {
-  live marks = plate.draw(studio.specimen, studio.finish)
+fn show(choice: Showing) {
+  @showing = choice
+  likes_motion = not Window.matches_media("(prefers-reduced-motion: reduce)")
+  if choice == :growth and likes_motion { film.play() } else { film.pause() }
+}
 
+view Picture() {
+  match @showing {
+    :plate => <Easel
+      marks={plate.draw(studio.specimen, studio.finish)}
+      label={words.summary(studio.specimen)}
+    />
+    :growth => {
+      <Easel
+        marks={growth.draw(studio.specimen, film.spread, film.finish)}
+        label={words.moment(studio.specimen, film.spread)}
+      />
+      <film.Player/>
+    }
+  }
+}
+
+view Page() {
   <main class="studio dark" on.keydown={press(event)}>
     <hgroup>
       <h1>"Invented Mushroom Plates"</h1>
       <p>"Turn the dials, and grow one that nobody has found."</p>
     </hgroup>
-    <section class="stage" aria-label="The picture">
-      <Easel marks={@marks} label={words.summary(studio.specimen)}/>
-    </section>
+    <tabs.Tabs
+      id="views"
+      aria-label="Views"
+      items={Showing.all}
+      selected={@showing}
+      on.select={show(value)}
+    >
+      view label(choice) { {choice.label} }
+    </tabs.Tabs>
+    <tabs.Panel id="views" class="stage"><Picture/></tabs.Panel>
     <section class="controls" aria-label="The dials">
       <HistoryButtons/>
       <Dials/>

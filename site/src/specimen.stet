@@ -46,6 +46,17 @@ pub fn grow(design: Design) -> Specimen {
 
 pub fn Specimen.at(self, age: Age) -> read Underside { @undersides[Int(age)] }
 
+// The gills at any moment from the button on.
+pub fn Specimen.partway(self, spread: Spread) -> Underside {
+  var underside = copy @at(:button)
+  underside.grow_to(girth_at(@design, spread))
+  underside
+}
+
+pub fn age_reached(spread: Spread) -> Age {
+  Age.all.last_where(age => age.spread <= spread) else :button
+}
+
 // How many gills reach the stem. Those started before the cap was any wider than it.
 pub fn Specimen.long_gills(self) -> Int {
   @at(:button).gills.count(gill => gill.start <= stem_girth(@design))

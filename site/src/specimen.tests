@@ -21,3 +21,8 @@ test "the extremes all have long gills and short ones" {
   specimen = grow(design)
   expect 3 <= specimen.long_gills() < specimen.at(:elder).gills.size
 }
+
+test "the growth passes through the five ages of the plate" (age: Age) {
+  specimen = grow(Design())
+  expect specimen.partway(age.spread) == specimen.at(age) and age_reached(age.spread) == age
+}

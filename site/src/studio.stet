@@ -52,7 +52,8 @@ pub fn try_out(change: fn(edit Design)) {
   update_address_soon()
 }
 
-action hurry() {
+// Keeps the picture to a quick wash until the changes pause.
+pub action hurry() {
   restart if running
 
   await sleep(300ms)

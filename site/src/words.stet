@@ -1,6 +1,6 @@
 // Names a mushroom and describes it, as a field guide would.
 import ./design { Design, Dial, PlateNumber }
-import ./specimen { Age, Specimen }
+import ./specimen { Age, Specimen, Spread, age_reached }
 import ./spore_print { rays }
 
 const roots: List<Text> = [
@@ -87,6 +87,12 @@ pub fn summary(specimen: Specimen) -> Text {
   counts = Age.all.map(age => "{specimen.at(age).gills.size}").join(", ")
   "A plate of {name(specimen.design)}. {description(specimen.design)} "
     + "Its five ages have {counts} gills, and its spore print has {rays(specimen).size} rays."
+}
+
+// The same for one moment of its growth.
+pub fn moment(specimen: Specimen, spread: Spread) -> Text {
+  count = specimen.partway(spread).gills.size
+  "{name(specimen.design)} as it grows. {age_reached(spread).label}, with {count} gills."
 }
 
 fn say(design: Design, dial: Dial) -> Text { reading(dial, design.get(dial)) }
