@@ -36,11 +36,22 @@ hgroup p { font-size: 0.8125rem; }
 }
 
 .stage:has(.player) { --player-height: 3.25rem; }
-.frame { width: min(100cqw, (100cqh - var(--player-height, 0rem)) * 4 / 3); box-shadow: 0 0.5rem 2rem #0009; }
+
+/* A whole number of pixels each way keeps the fine lines sharp. */
+.frame {
+  width: round(down, min(100cqw, (100cqh - var(--player-height, 0rem)) * 4 / 3), 4px);
+  box-shadow: 0 0.5rem 2rem #0009;
+}
 
 /* Zoomable shrinks to fit its picture, so the canvas takes its width from the frame. */
 .frame { container-type: inline-size; }
 canvas { display: block; width: 100cqw; aspect-ratio: 4 / 3; background: #f5edd9; }
+/* The zoom buttons cover as little of the plate as they can. */
+.frame :has(> button) { flex-direction: row-reverse; }
+.frame button:is(:disabled, [aria-disabled="true"]):not(:focus-visible) { opacity: 0; }
+
+.studio button:not(.primary, .ghost, [role="tab"]) { background: var(--rule); }
+.studio button:not(.primary, .ghost, [role="tab"]):hover { background: #4a5a4b; }
 .player { display: flex; gap: 1rem; align-items: center; height: var(--player-height); }
 .player button { min-width: 6rem; }
 .player input { flex: 1; }
@@ -107,6 +118,7 @@ canvas { display: block; width: 100cqw; aspect-ratio: 4 / 3; background: #f5edd9
   .controls { padding-top: 1rem; }
   .export { justify-content: center; padding: 1rem 0.5rem; }
   .dial, .switches { min-height: 2.5rem; }
+  .controls :is(input, button) { scroll-margin-top: calc(75vw + 4rem); }
 }
 
 @page { size: landscape; margin: 1cm; }

@@ -22,3 +22,19 @@ test "the painted gills, the painted rays and the page's words agree" {
   expect tab.name_of(css("canvas"))
     .ends_with(", {gaps} gills, and its spore print has {gaps} rays.")
 }
+
+test "it fits a phone either way up, and a small laptop" {
+  (width, height) = each((360, 740), (844, 390), (1024, 600))
+  tab = open_tab("/")
+  tab.resize(width, height)
+  plate = tab.bounding_box(css("canvas"))
+  expect not tab.overflows_horizontally(css("html"))
+  expect plate.width >= 340.0 and plate.y + plate.height <= F64(height)
+}
+
+test "nothing that a wandering hand does breaks it" {
+  set_time_limit(5m)
+  tab = open_tab("/")
+  tab.set_frame_rate(4)
+  tab.run_random_steps(40)
+}

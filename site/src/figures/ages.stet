@@ -4,6 +4,7 @@ import ../form { Form }
 import ../plane { Point, point }
 import ../specimen { Age, Specimen }
 import ./chart
+import ./fern
 import ./ground { Tuft }
 import ./marks { Finish, Marks }
 import ./portrait
@@ -21,7 +22,9 @@ const elbow_room = 56.0
 
 pub fn draw(specimen: Specimen, finish: Finish) -> Marks {
   poses = line_up(specimen.design)
-  var marks = scale_bar(point(left_edge, 190.0), poses[0].scale)
+  var marks = scale_bar(point(left_edge, 160.0), poses[0].scale)
+  beside_button = poses[0].foot.x - poses[0].form.radius * poses[0].scale - 30.0
+  marks += fern.draw(point(max(beside_button, 100.0), ground_y), 370.0, 0.85)
   for i, pose in poses {
     age = Age.all[i]
     gills = specimen.at(age).gills

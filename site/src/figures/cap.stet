@@ -29,10 +29,13 @@ pub fn draw(pose: Pose, gills: [Gill], finish: Finish) -> Marks {
 fn lip(pose: Pose, color: Color) -> Marks {
   if pose.tilt >= 0.0 { return [] }
 
-  width = -pose.tilt * 0.06 * pose.form.radius * pose.scale
+  width = -pose.tilt * 0.07 * pose.form.radius * pose.scale
   rim = pose.near_rim()
-  edge = rim.map(at => at + point(0.0, width / 2.0))
-  [:stroke([rim], color, width), :stroke([edge], ink, 1.1)]
+  edge = List.filled_by(
+    rim.size,
+    i => rim[i] + point(0.0, width * (tau / 2.0 * F64(i) / F64(rim.size - 1)).sin()),
+  )
+  [:fill([rim + edge.reversed()], :flat(color)), :stroke([edge], ink, 1.0)]
 }
 
 // A darker crown, a paler edge, a light from the upper left and a shadow on the right.
