@@ -127,5 +127,8 @@ canvas { display: block; width: 100cqw; aspect-ratio: 4 / 3; background: #f5edd9
   :root, .studio { display: block; height: auto; background: none; color-scheme: light; }
   .studio > :not(.stage), .frame button, .player { display: none; }
   .stage { display: block; margin: 0; container-type: normal; }
-  .frame { width: min(100%, 24.5cm); box-shadow: none; }
+  .frame { width: min(100%, 24.5cm); margin-inline: auto; box-shadow: none; }
+
+  /* The whole plate is printed, however far it's zoomed on the screen. */
+  .frame * { transform: none !important; scale: none !important; translate: none !important; transition: none !important; }
 }

@@ -17,14 +17,17 @@ test "the plate fills its frame, and zooming in paints it more finely" {
   expect pixels(tab) == 2 * before
 }
 
-test "a printout has the latest plate alone, at full size" {
+test "a printout has the whole of the latest plate, and nothing else" {
   set_time_limit(2m)
   tab = open_tab("/")
+  tab.click("Zoom in")
+  wait(1s)
   before = pixels(tab)
   tab.click("White spores")
   tab.set_printing(true)
   expect pixels(tab) == 4500 and not tab.is_visible("Find another")
   expect colors_at(tab, [point(1290.0, 868.0)])[0].r == 40  // That's the dark card.
+  expect tab.bounding_box(css("canvas")).width <= tab.bounding_box(css(".frame")).width
   tab.set_printing(false)
   expect pixels(tab) == before and tab.is_visible("Find another")
 }

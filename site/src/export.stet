@@ -2,6 +2,7 @@
 import browser
 import widgets/toasts
 import ./figures/plate
+import ./film
 import ./painter
 import ./studio
 import ./words
@@ -17,6 +18,16 @@ pub action save_picture() {
   } else {
     toasts.show("This browser couldn't make the picture.", kind: :error)
   }
+}
+
+// This waits for the engraving, so that a quick wash isn't what's printed.
+pub action print() {
+  skip if running
+
+  film.pause()
+  await until film.finish == :engraved
+  await next_draw()
+  Window.print()
 }
 
 pub action copy_link() {

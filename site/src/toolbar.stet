@@ -32,7 +32,7 @@ pub view ExportButtons() {
     <button class="ghost" on.click={export.copy_link()}>
       <Icon name={icons.link}/>"Copy link"
     </button>
-    <button class="ghost" on.click={Window.print()}><Icon name={icons.printer}/>"Print"</button>
+    <button class="ghost" on.click={export.print()}><Icon name={icons.printer}/>"Print"</button>
     <button
       class="primary"
       aria-busy={export.save_picture.running}
