@@ -1,7 +1,6 @@
 import ../design { PlateNumber }
 import ../samples { Settings, dialed }
 import ../specimen { grow }
-import ./blades
 
 test "the caps stand apart, inside the border and above the ground" (
   settings: Settings,
@@ -16,13 +15,17 @@ test "the caps stand apart, inside the border and above the ground" (
   }
 }
 
-test "each age is drawn with a blade for each of its gills" {
+test "each age is drawn with a blade for each of its own gills" {
   specimen = grow(Design())
-  for i, pose in line_up(specimen.design) {
-    gills = specimen.at(Age.all[i]).gills
-    (behind, in_front) = blades.draw(pose, gills)
-    expect (behind + in_front).count(mark => mark is :fill(_, _)) == gills.size
-  }
+
+  // Under a cap, only the blades are shaded out from the middle.
+  counts = draw(specimen, :wash).filter_map(mark => {
+    :inside(_, marks) = mark else return none
+    if not marks.any(inner => inner is :inside(_, _)) { return none }  // It has no stem in it.
+    some(marks.count(inner => inner is :fill(_, :radial(_, _, _))))
+  })
+
+  expect counts == Age.all.map(age => specimen.at(age).gills.size)
 }
 
 test "the scale bar measures the old cap at its 110 mm" {
