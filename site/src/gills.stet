@@ -20,7 +20,8 @@ fn Gap.passes(self, spacing: Spacing, girth: Girth) -> Bool {
   (@to - @from) * girth > spacing * full_turn
 }
 
-// The gap that follows a gill. The last one closes the circle, back at the first gill.
+// The gap that follows a gill. The last one closes the circle, back at the first gill. Only the
+// proof passes an `end`, for a list that's half built.
 pub fn gap_after(gills: [Gill], index: Int, end: Angle = full_turn) -> Gap {
   require 0 <= index < gills.size
 
@@ -113,6 +114,7 @@ fn Underside.filled_in(self, girth: Girth) -> List<Gill> {
     if gill.start <= @girth { @gills.has(gill) }
   }
 
+  // Each new gill started between its two neighbors, where they were too far apart.
   claim every i in 1..result.size {
     if result[i].start > @girth {
       is_wider(
@@ -125,18 +127,12 @@ fn Underside.filled_in(self, girth: Girth) -> List<Gill> {
 
   var gills = List<Gill>()
   for at, gill in @gills {
+    // The cap is filled in up to this angle.
     spec end = if at < @gills.size { @gills[at].angle } else { full_turn }
 
-    invariant if at > 0 { gills.first() == first_gill } else { gills.is_empty() }
-    invariant are_in_order(gills)
     invariant every done in gills { done.start <= girth and done.angle < end }
-    invariant every done in @gills[..at] { gills.has(done) }
     invariant every i in 0..gills.size {
       not is_wider(gap_after(gills, i, end: end), @spacing, girth)
-    }
-
-    invariant every done in gills {
-      if done.start <= @girth { @gills.has(done) }
     }
 
     invariant every i in 1..gills.size {

@@ -25,8 +25,8 @@ pub fn patches(design: Design) -> List<Patch> {
   })
 }
 
-// The patch on a cap that's `stretch` times as far from crown to rim as the button's was. It keeps
-// its real size, so it takes up less of the map.
+// The patch on a cap whose skin has grown to `stretch` times the button's. The patch hasn't grown,
+// so it takes up less of the map.
 pub fn Patch.torn(self, stretch: F64) -> Patch {
   Patch { anchor: @anchor, outline: @outline.map(corner => @anchor.mix(corner, 1.0 / stretch)) }
 }
