@@ -17,3 +17,17 @@ test "each ink draws the gills that are new at its age" (settings: Settings) {
     expect drawn == specimen.at(age).gills.size
   }
 }
+
+test "a circle as wide as an age's cap crosses just that age's gills" (age: Age) {
+  specimen = grow(Design())
+  oldest = specimen.at(:elder)
+  life_size = Disc { middle: Point.zero(), radius: 55.0, girth: oldest.girth }
+  radius = [15.99, 23.51, 36.2, 48.42, 54.999][Int(age)]
+  var crossed = 0
+  for mark in draw(specimen.design, oldest, life_size) {
+    :stroke(lines, _, _) = mark else continue
+    crossed += lines.count(it => it.size == 2 and it[0].length() <= radius <= it[1].length())
+  }
+
+  expect crossed == specimen.at(age).gills.size
+}
