@@ -1,7 +1,8 @@
 // Helpers that read the painted canvas, as someone with a hand lens would.
 import math { tau }
 import test_tabs { BrowserTab, TestColor, css }
-import ./plane { Point, polar }
+import ./figures/pose { Pose }
+import ./plane { Outline, Point, point, polar, sweep }
 
 // The colors at these points of the sheet, which is 1600 wide.
 pub fn colors_at(tab: BrowserTab, points: [Point]) -> List<TestColor> {
@@ -22,4 +23,24 @@ pub fn stripes_round(tab: BrowserTab, middle: Point, radius: F64, steps: Size) -
   }
 
   stripes
+}
+
+// How many of these points show scarlet skin, even in its deepest shade.
+pub fn scarlet_at(tab: BrowserTab, points: [Point]) -> Int {
+  colors_at(tab, points).count(color => color.r > color.g + 35)
+}
+
+// Points just inside the line of ink round a cap, from one side to the other. They stop short of
+// the seam at the rim.
+pub fn within_skyline(pose: Pose) -> Outline {
+  (middle, skyline) = (pose.in_cap(0.0, 0.0, 0.0), pose.skyline())
+  skyline[2..skyline.size - 2].map(at => at + (middle - at).normalize_or_zero() * 1.5)
+}
+
+// Whether the top of a cap is pale from its outline down, with no line across it.
+pub fn is_plain_on_top(tab: BrowserTab, pose: Pose) -> Bool {
+  skyline = pose.skyline()
+  depth = 0.2 * pose.form.radius * pose.scale
+  walk = sweep(80, t => skyline[skyline.size / 2] + point(0.0, 1.5 + depth * t))
+  colors_at(tab, walk).all(color => color.g > 225)
 }

@@ -1,5 +1,6 @@
-// Designs for generated tests.
+// Designs for tests.
 import ./design { Design, Dial, PlateNumber }
+import ./link
 
 // How far each dial is turned, from 0 at its low end to 255 at its high one.
 pub type Settings = [u8; 11]
@@ -13,3 +14,11 @@ pub fn dialed(settings: Settings, number: PlateNumber = 1) -> Design {
 
   design
 }
+
+// The codes of mushrooms whose patches are large enough to wrap well round the cap.
+pub const largest_patches = "27_scarlet_rust_veil_ring_110_45_20_35_115_16_55_25_40_20_100"
+pub const large_patches = "27_scarlet_rust_veil_ring_110_45_20_35_115_16_55_25_40_20_80"
+pub const leaning = "52_scarlet_purple_veil_ring_105_34_18_92_136_19_45_-70_45_23_99"
+pub const stout_funnel = "41_scarlet_green_veil_ring_50_0_-100_100_50_30_100_0_80_100_100"
+
+pub fn coded(code: Str) -> Design { link.read(code, "") else panic("the code is damaged") }

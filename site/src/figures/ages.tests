@@ -1,5 +1,7 @@
+import test_tabs { css, open_tab, wait }
 import ../design { PlateNumber }
-import ../samples { Settings, dialed }
+import ../looking { is_plain_on_top, scarlet_at, within_skyline }
+import ../samples { Settings, coded, dialed }
 import ../specimen { grow }
 
 test "the caps stand apart, inside the border and above the ground" (
@@ -33,4 +35,33 @@ test "the scale bar measures the old cap at its 110 mm" {
   three_cm = lines[0][3].x - lines[0][0].x
   rim = line_up(Design())[4].near_rim()
   expect (30.0 * (rim[0] - rim[rim.size - 1]).length() / three_cm).is_near(110.0, 0.2)
+}
+
+test "the painted button is veiled right out to its outline" with test_tabs {
+  set_time_limit(2m)
+  (code, gills) = each(
+    (samples.largest_patches, [36, 54, 83, 106, 125]),
+    (samples.large_patches, [36, 54, 83, 106, 125]),
+    (samples.leaning, [33, 47, 71, 96, 110]),
+    (samples.stout_funnel, [18, 20, 23, 28, 31]),
+  )
+  specimen = grow(coded(code))
+  tab = open_tab("/?plate={code}")
+  tab.resize(1280, 800, pixel_ratio: 3.0)
+  wait(1s)
+  expect Age.all.map(age => specimen.at(age).gills.size) == gills
+  expect tab.name_of(css("canvas")).ends_with("its spore print has {gills[4]} rays.")
+  expect scarlet_at(tab, within_skyline(line_up(specimen.design)[0])) == 0
+}
+
+test "no line crosses the button's top, and without its veil it's all scarlet" with test_tabs {
+  set_time_limit(2m)
+  button = line_up(coded(samples.largest_patches))[0]
+  tab = open_tab("/?plate={samples.largest_patches}")
+  tab.resize(1280, 800, pixel_ratio: 3.0)
+  wait(1s)
+  expect is_plain_on_top(tab, button)
+  tab.click("Over the young cap")
+  wait(1s)
+  expect scarlet_at(tab, within_skyline(button)) == within_skyline(button).size
 }

@@ -1,4 +1,7 @@
-import ../samples { Settings, dialed }
+import test_tabs { open_tab, wait }
+import ../looking { is_plain_on_top, scarlet_at, within_skyline }
+import ../plane { sweep }
+import ../samples { Settings, coded, dialed }
 import ../specimen { grow }
 
 test "the captions give the age, the width and the gills of the moment" {
@@ -13,4 +16,20 @@ test "the cap stays clear of the border and the chart" (settings: Settings, spre
   set_time_limit(2m)
   pose = staged(dialed(settings), max(spread, Age.button.spread))
   expect pose.skyline().all(at => 45.0 < at.x < 830.0 and at.y > 130.0)
+}
+
+test "the patch on top stays whole and unlined, as the skin comes through round it" with test_tabs {
+  set_time_limit(2m)
+  spread: Spread = each(170, 220, 330, 450)
+  pose = staged(coded(samples.largest_patches), spread)
+  tab = open_tab("/?plate={samples.largest_patches}")
+  tab.resize(1280, 800, pixel_ratio: 3.0)
+  tab.click("Watch it grow")
+  tab.click("Pause")
+  tab.type("Age", "{spread}")
+  wait(1s)
+  expect is_plain_on_top(tab, pose)
+  across_front = sweep(100, t => pose.on_skin(0.8 * pose.form.radius, 3.0 * t))
+  bare = scarlet_at(tab, within_skyline(pose) + across_front)
+  expect if spread == Age.button.spread { bare == 0 } else { bare > 5 }
 }
