@@ -44,7 +44,12 @@ count the stripes on the painted canvas for a few designs, and read back the cap
 gills. The rest is only tested too:
 
 - The cap and stem have the sizes on the dials, and the figures stay inside the border.
-- The veil covers the button's cap, and its patches cover less of each larger cap.
+- The veil covers the button's cap right out to its outline, and its patches cover less of each
+  larger cap.
+- A patch is drawn just where it's in sight. One that goes over the top or round the side follows
+  the cap's outline, and only its torn edges get a line. None shows through from the far side, from
+  behind a peak or from inside a hollow. Tests compare this with a slow model, for generated designs
+  at any age.
 - The growth that you watch passes through the same five ages as the plate.
 - Names, links, Undo, zooming, saving and the printed layout work as described above.
 
@@ -52,6 +57,7 @@ gills. The rest is only tested too:
 
 The rules are in the files above, with the veil in veil.stet and the mushroom's shape in form.stet.
 The files in figures/ turn those into a plain list of marks, which painter.stet puts on a canvas.
+figures/sight.stet works out how much of a patch can be seen.
 studio.stet and film.stet hold the state. While a dial moves or the growth plays, the finest lines
 are left out, to keep it quick.
 

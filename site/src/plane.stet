@@ -29,6 +29,12 @@ pub fn circle(middle: Point, radius: F64, steps: Size = 120) -> Outline {
   sweep(steps, t => middle + polar(radius, t * tau))
 }
 
+pub fn area(outline: [Point]) -> F64 {
+  var twice = 0.0
+  for i, corner in outline { twice += corner.cross(outline[(i + 1) % outline.size]) }
+  twice.abs() / 2.0
+}
+
 // The part of a convex outline that's nearer to `site` than to `other`.
 pub fn nearer_part(outline: [Point], site: Point, other: Point) -> Outline {
   between = site.mix(other, 0.5)

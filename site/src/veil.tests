@@ -1,10 +1,5 @@
 import ./design { PlateNumber }
-
-fn area(outline: [Point]) -> F64 {
-  var twice = 0.0
-  for i, corner in outline { twice += corner.cross(outline[(i + 1) % outline.size]) }
-  twice.abs() / 2.0
-}
+import ./plane { area }
 
 fn covered_share(all: [Patch]) -> F64 {
   var covered = 0.0

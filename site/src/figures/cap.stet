@@ -9,7 +9,8 @@ import ./marks { Finish, Mark, Marks, blend, cream, fading, ink, inked, ribbon, 
 import ./pose { Pose }
 import ./tints
 
-pub fn draw(pose: Pose, gills: [Gill], finish: Finish) -> Marks {
+// The patches lie over the skin, and under the line of ink round it.
+pub fn draw(pose: Pose, gills: [Gill], patches: Marks, finish: Finish) -> Marks {
   outline = pose.skyline() + pose.near_rim()
   color = tints.skin(pose.form)
   deep = blend(color, ink, 0.7)
@@ -21,7 +22,7 @@ pub fn draw(pose: Pose, gills: [Gill], finish: Finish) -> Marks {
     detail.push(:dots(stipple(pose, edit dice), thinned(deep, 0.45), 0.55))
   }
 
-  inked(outline, :flat(color), detail: detail) + lip(pose, color)
+  inked(outline, :flat(color), detail: detail + patches) + lip(pose, color)
 }
 
 // A cap that's tipped back shows the thickness of its edge, which may be all that's seen of its

@@ -20,8 +20,8 @@ pub fn draw(pose: Pose, gills: [Gill], veil: [Patch], tuft: Tuft, finish: Finish
   under = behind + stem.draw(pose, finish) + near_ring + near_gills + near_cup
   toe = pose.on_hoop(0.0, pose.form.stem_radius_at(0.0), pi / 2.0)
   underside: Marks = [:inside(pose.below_rim(), under)]
-  patches: Marks = [:inside(pose.above_rim(), remnants.patches(pose, veil))]
-  tuft.behind() + underside + cap.draw(pose, gills, finish) + patches + tuft.in_front(toe)
+  top = cap.draw(pose, gills, remnants.patches(pose, veil), finish)
+  tuft.behind() + underside + top + tuft.in_front(toe)
 }
 
 // How far a mushroom extends from its foot, in millimeters.

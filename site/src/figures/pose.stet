@@ -3,9 +3,11 @@
 import math { pi, tau }
 import vectors { vec3 }
 import ../form { Form }
-import ../plane { Curve, Outline, Point, ease, mix, point, sweep }
+import ../plane { Curve, Outline, Point, ease, mix, point, polar, sweep }
 
 const light = vec3(-0.58, 0.42, 0.7)
+const steps_across = 72
+const steps_back = 32
 
 pub type Pose {
   pub form: Form,
@@ -22,6 +24,8 @@ pub type Pose {
   stem: Curve,
   cap_base: Point = Point.zero(),
   cap_across: Point = Point.zero(),
+  // The skin as it's drawn, in slices from left to right. Each runs from the front rim to the back.
+  pub readonly slices: List<Outline> = [],
 }
 
 // Young caps are seen from above, and open ones are tipped back to show their gills.
@@ -44,6 +48,7 @@ pub fn Pose.new(form: Form, foot: Point, scale: F64) -> Pose {
 
   pose.cap_base = pose.axis(pose.bare_stem)
   pose.cap_across = pose.across(pose.bare_stem)
+  pose.slices = pose.sliced()
   pose
 }
 
@@ -119,25 +124,38 @@ pub fn Pose.near_rim(self) -> Outline { sweep(90, t => @in_cap(@form.radius, t *
 
 pub fn Pose.rim(self) -> Outline { sweep(180, t => @in_cap(@form.radius, t * tau, 0.0)) }
 
-// The upper edge of the cap, from left to right.
-pub fn Pose.skyline(self) -> Outline {
-  down = @cap_across.perpendicular()
-  sweep(72, t => {
+// The slices, and the points of each, are closest at the rim. They're spaced by even turns over a
+// half ball.
+fn Pose.sliced(self) -> List<Outline> {
+  sweep(steps_across, t => {
     (x, depth) = (-@form.radius * (t * pi).cos(), @form.radius * (t * pi).sin())
-    slice =
-      sweep(32, s => depth * (s * pi).cos()).map(near => @on_skin(x.hypot(near), near.atan2(x)))
-    slice.min_by(at => at.dot(down)) else panic("a sweep is never empty")
+    sweep(steps_back, s => depth * (s * pi).cos())
+      .map(near => @on_skin(x.hypot(near), near.atan2(x)))
   })
 }
 
+// How many slices across a point of the skin is, and how many of their points back.
+pub fn Pose.among_slices(self, distance: F64, angle: F64) -> Point {
+  level = polar(distance / @form.radius, angle)
+  up = max(1.0 - level.length_squared(), 0.0).sqrt()
+  (across, back) = (point(level.y, up).length().atan2(-level.x), up.atan2(level.y))
+  point(across * F64(steps_across), back * F64(steps_back)) / pi
+}
+
+// How far up the sheet a point is, along the cap's own axis.
+pub fn Pose.drawn_height(self, at: Point) -> F64 { at.cross(@cap_across) }
+
+pub fn Pose.highest(self, points: [Point]) -> Point {
+  points.max_by(at => @drawn_height(at)) else panic("a slice is never empty")
+}
+
+// The upper edge of the cap, from left to right.
+pub fn Pose.skyline(self) -> Outline { @slices.map(slice => @highest(slice)) }
+
 // All of the sheet that's below the front of the rim. Nothing under the cap shows anywhere else.
-pub fn Pose.below_rim(self) -> Outline { @beyond_rim(1.0) }
-
-pub fn Pose.above_rim(self) -> Outline { @beyond_rim(-1.0) }
-
-fn Pose.beyond_rim(self, direction: F64) -> Outline {
+pub fn Pose.below_rim(self) -> Outline {
   rim = @near_rim()
   right = @cap_across * 2000.0
-  (first, last, away) = (rim[0], rim[rim.size - 1], right.perpendicular() * direction)
+  (first, last, away) = (rim[0], rim[rim.size - 1], right.perpendicular())
   rim + [last - right, last - right + away, first + right + away, first + right]
 }

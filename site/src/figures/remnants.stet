@@ -2,36 +2,50 @@
 import math { pi, tau }
 import random
 import extra/perlin { Noise }
-import ../plane { Outline, Point, ease, mix, point, sweep }
+import ../plane { Outline, Point, area, ease, mix, point, sweep }
 import ../veil { Patch }
 import ./marks { Marks, Paint, blend, cream, ink, inked, thinned, umber }
 import ./pose { Pose }
+import ./sight { Sighting }
 
+// A patch that's out of sight has no area but for rounding, which is far less than this.
+const least_area = 0.001
+
+// These are to be kept inside the cap's outline.
 pub fn patches(pose: Pose, whole: [Patch]) -> Marks {
   form = pose.form
   stretch = form.veil_stretch()
-  outlines = whole.map(patch => on_cap(pose, patch.torn(stretch))).filter(seen => seen.size > 2)
+  outlines = whole
+    .map(patch => sight.follow(pose, patch.torn(stretch).outline))
+    .filter(outline => area(outline.map(corner => corner.at)) > least_area)
   thickness = point(0.25, 0.5) * min(pose.scale, 4.0)
-  raised = outlines.map(outline => outline.map(at => at - thickness * 0.7))
-  shadows = outlines.map(outline => outline.map(at => at + thickness * 0.6))
+  (lift, shade) = (thickness * -0.7, thickness * 0.6)
   (left, right) = (pose.on_skin(form.radius, pi), pose.on_skin(form.radius, 0.0))
   [
-    :fill(shadows, :flat(thinned(ink, 0.45))),
-    :fill(raised, membrane(left, right)),
-    :stroke(raised.map(outline => outline + outline[..1]), thinned(ink, 0.6), 0.6),
+    :fill(outlines.map(outline => shifted(outline, shade)), :flat(thinned(ink, 0.45))),
+    :fill(outlines.map(outline => shifted(outline, lift)), membrane(left, right)),
+    :stroke(outlines.flat_map(outline => torn_edges(outline, lift)), thinned(ink, 0.6), 0.6),
   ]
 }
 
-// The part of a patch that can be seen.
-fn on_cap(pose: Pose, patch: Patch) -> Outline {
-  patch.outline.filter_map(at => {
-    (distance, angle) = (pose.form.distance_at(at.length()), at.y.atan2(at.x))
-    if pose.lighting(distance, angle).facing > -0.12 {
-      some(pose.on_skin(distance, angle))
-    } else {
-      none
-    }
-  })
+// A patch shows its thickness only at a torn edge. Where it goes out of sight, it stays on the
+// crest.
+fn shifted(outline: [Sighting], offset: Point) -> Outline {
+  outline.map(corner => if corner.is_hidden { corner.at } else { corner.at + offset })
+}
+
+// The stretches of a patch's edge that are in sight, each drawn on to the crest where it's lost.
+fn torn_edges(outline: [Sighting], offset: Point) -> List<Outline> {
+  points = shifted(outline, offset)
+  var edges = List<Outline>()
+  for i, corner in outline {
+    next = (i + 1) % outline.size
+    if corner.is_hidden and outline[next].is_hidden { continue }
+    if corner.is_hidden or i == 0 { edges.push([points[i]]) }
+    edges[edges.size - 1].push(points[next])
+  }
+
+  edges
 }
 
 fn membrane(left: Point, right: Point) -> Paint {
