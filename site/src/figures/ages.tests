@@ -1,6 +1,6 @@
 import test_tabs { css, open_tab, wait }
 import ../design { PlateNumber }
-import ../looking { is_plain_on_top, scarlet_at, within_skyline }
+import ../looking { colors_at, is_plain_on_top, scarlet_at, within_skyline }
 import ../samples { Settings, coded, dialed }
 import ../specimen { grow }
 
@@ -64,4 +64,16 @@ test "no line crosses the button's top, and without its veil it's all scarlet" w
   tab.click("Over the young cap")
   wait(1s)
   expect scarlet_at(tab, within_skyline(button)) == within_skyline(button).size
+}
+
+test "the cap's color doesn't tint a veiled button's outline on a coarse screen" with test_tabs {
+  set_time_limit(2m)
+  skyline = line_up(coded(samples.largest_patches))[0].skyline()
+  tab = open_tab("/?plate={samples.largest_patches}")
+  tab.resize(1280, 800, pixel_ratio: 1.0)
+  wait(1s)
+  when_scarlet = colors_at(tab, skyline)
+  tab.click("Indigo cap")
+  wait(1s)
+  expect colors_at(tab, skyline) == when_scarlet
 }
