@@ -44,8 +44,8 @@ count the stripes on the painted canvas for a few designs, and read back the cap
 gills. The rest is only tested too:
 
 - The cap and stem have the sizes on the dials, and the figures stay inside the border.
-- The veil covers the button's cap right out to its outline, and its patches cover less of each
-  larger cap.
+- The veil covers the button's cap right out to its outline, and none of the cap's color shows. Its
+  patches cover less of each larger cap.
 - A patch is drawn just where it's in sight. One that goes over the top or round the side follows
   the cap's outline, and only its torn edges get a line. None shows through from the far side, from
   behind a peak or from inside a hollow. Tests compare this with a slow model, for generated designs

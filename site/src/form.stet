@@ -98,6 +98,8 @@ pub fn Form.distance_at(self, along_skin: F64) -> F64 {
 // cap has widened, since part of its width comes from flattening out.
 pub fn Form.veil_stretch(self) -> F64 { (@radius / @button().radius).pow(0.72) }
 
+pub fn Form.has_whole_veil(self) -> Bool { @design.has_veil and @maturity == 0.0 }
+
 // How far the ring hangs down. It stays inside the cap until that opens.
 pub fn Form.ring_size(self) -> F64 {
   if not @design.has_ring { return 0.0 }

@@ -12,6 +12,10 @@ import ./tints
 // The patches lie over the skin, and under the line of ink round it.
 pub fn draw(pose: Pose, gills: [Gill], patches: Marks, finish: Finish) -> Marks {
   outline = pose.skyline() + pose.near_rim()
+
+  // Any skin under a whole veil would seep through the pixels along its tears and its outline.
+  if pose.form.has_whole_veil() { return inked(outline, :flat(cream), detail: patches) }
+
   color = tints.skin(pose.form)
   deep = blend(color, ink, 0.7)
   var detail = washes(pose, outline, deep)
