@@ -82,8 +82,9 @@ fn follow_crests(pose: Pose, from: Place, to: Place, edit sightings: List<Sighti
   (first, _) = split(from.x, pose.slices.size)
   (last, _) = split(to.x, pose.slices.size)
   for i in 0..(last - first).abs() {
-    x = F64(if first < last { first + 1 + i } else { first - i })
-    sightings.push(on_crest(pose, point(x, mix(from.y, to.y, (x - from.x) / (to.x - from.x)))))
+    slice = if first < last { first + 1 + i } else { first - i }
+    back = mix(from.y, to.y, (F64(slice) - from.x) / (to.x - from.x))
+    sightings.push(Sighting { at: crest(pose, pose.slices[slice], back), is_hidden: true })
   }
 }
 
