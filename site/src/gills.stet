@@ -20,6 +20,13 @@ fn Gap.passes(self, spacing: Spacing, girth: Girth) -> Bool {
   (@to - @from) * girth > spacing * full_turn
 }
 
+// Where a gill would start in this gap, which is a little off its middle.
+fn Gap.split_angle(self, seed: Int) -> Angle {
+  var dice = random.stream(seed, @from + @to)
+  percent = 44 + dice.below(13)
+  @from + (@to - @from) * percent / 100
+}
+
 // The gap that follows a gill. The last one closes the circle, back at the first gill. Only the
 // proof passes an `end`, for a list that's half built.
 pub fn gap_after(gills: [Gill], index: Int, end: Angle = full_turn) -> Gap {
@@ -34,7 +41,7 @@ pub type Underside {
   pub readonly spacing: Spacing,
   pub readonly girth: Girth,
   pub readonly gills: List<Gill>,
-  seed: Int,
+  pub readonly seed: Int,
 }
   claim @girth >= @spacing and @gills.first() == first_gill
   claim every gill in @gills { gill.start <= @girth and gill.angle < full_turn }
@@ -44,6 +51,9 @@ pub type Underside {
   claim every gill in @gills { had_room(gill, @gills, @spacing) }
   // The rim is never left with a bald stretch.
   claim every i in 0..@gills.size { not is_wider(gap_after(@gills, i), @spacing, @girth) }
+  // The spacing and the seed settle every gill, whatever the steps by which the cap grew.
+  claim every gill in @gills { is_on_time(gill, @spacing, @seed) }
+  claim every i in 0..@gills.size { is_on_course(gap_after(@gills, i), @spacing, @seed) }
 
 spec fn are_in_order(gills: [Gill]) -> Bool {
   every j in 0..gills.size {
@@ -71,6 +81,33 @@ spec fn is_wider(gap: Gap, spacing: Int, girth: Int) -> Bool {
   (gap.to - gap.from) * girth > spacing * full_turn
 }
 
+// The girth at which a gill is due at `angle`, if this gap is split again and again until one is
+// there. A gap that's too narrow to split is due only at a girth that no cap reaches.
+spec fn due_at(angle: Int, gap: Gap, spacing: Spacing, seed: Int) -> Int {
+  decreases max(gap.to - gap.from, 0)
+  claim if gap.from < gap.to { is_wider(gap, spacing, result) }
+
+  middle = gap.split_angle(seed)
+  if angle == middle or not (gap.from < middle < gap.to) {
+    return spacing * full_turn / max(gap.to - gap.from, 1) + 1
+  }
+
+  half = if angle < middle { Gap { ..gap, to: middle } } else { Gap { ..gap, from: middle } }
+  due_at(angle, half, spacing, seed)
+}
+
+spec fn is_on_time(gill: Gill, spacing: Spacing, seed: Int) -> Bool {
+  gill.start == if gill.angle == 0 { 0 } else { due_at(gill.angle, first_gap, spacing, seed) }
+}
+
+// Whether splitting this gap gives the gills that splitting the first one would put there.
+spec fn is_on_course(gap: Gap, spacing: Spacing, seed: Int) -> Bool {
+  every angle in gap.from + 1..gap.to {
+    due_at(angle, gap, spacing, seed) == due_at(angle, first_gap, spacing, seed)
+  }
+}
+
+const first_gap = Gap { from: 0, to: full_turn }
 const first_gill = Gill { angle: 0, start: 0 }
 
 // A cap begins as a speck with one gill, so every other gill has to start by the rule.
@@ -87,7 +124,7 @@ pub fn Underside.gaps(self) -> List<Gap> {
 
 // Widens the cap to `girth`. A cap never shrinks, so a smaller one changes nothing.
 pub fn Underside.grow_to(edit self, girth: Girth) {
-  claim @girth == max(old @girth, girth) and @spacing == old @spacing
+  claim @girth == max(old @girth, girth) and @spacing == old @spacing and @seed == old @seed
   claim every gill in old @gills { @gills.has(gill) }
 
   while @girth < girth { @widen(min(girth, @girth + @girth / 2)) }
@@ -96,7 +133,7 @@ pub fn Underside.grow_to(edit self, girth: Girth) {
 // One step of growth, which is small enough that no gap needs two new gills.
 fn Underside.widen(edit self, girth: Girth) {
   proved require @girth < girth <= @girth + @girth / 2
-  claim @girth == girth and @spacing == old @spacing
+  claim @girth == girth and @spacing == old @spacing and @seed == old @seed
   claim every gill in old @gills { @gills.has(gill) }
 
   @gills = @filled_in(girth)
@@ -110,6 +147,8 @@ fn Underside.filled_in(self, girth: Girth) -> List<Gill> {
   claim every gill in result { gill.start <= girth and gill.angle < full_turn }
   claim every gill in @gills { result.has(gill) }
   claim every i in 0..result.size { not is_wider(gap_after(result, i), @spacing, girth) }
+  claim every gill in result { is_on_time(gill, @spacing, @seed) }
+  claim every i in 0..result.size { is_on_course(gap_after(result, i), @spacing, @seed) }
   claim every gill in result {
     if gill.start <= @girth { @gills.has(gill) }
   }
@@ -135,6 +174,10 @@ fn Underside.filled_in(self, girth: Girth) -> List<Gill> {
       not is_wider(gap_after(gills, i, end: end), @spacing, girth)
     }
 
+    invariant every i in 0..gills.size {
+      is_on_course(gap_after(gills, i, end: end), @spacing, @seed)
+    }
+
     invariant every i in 1..gills.size {
       if gills[i].start > @girth {
         is_wider(
@@ -158,19 +201,58 @@ fn Underside.filled_in(self, girth: Girth) -> List<Gill> {
 fn Underside.new_gill(self, gap: Gap, girth: Girth) -> Gill {
   proved require @girth < girth <= @girth + @girth / 2
   proved require is_wider(gap, @spacing, girth) and not is_wider(gap, @spacing, @girth)
+  proved require is_on_course(gap, @spacing, @seed)
   claim gap.from < result.angle < gap.to
   claim @girth < result.start <= girth and is_wider(gap, @spacing, result.start)
   claim not is_wider(Gap { ..gap, to: result.angle }, @spacing, girth)
   claim not is_wider(Gap { ..gap, from: result.angle }, @spacing, girth)
+  claim is_on_time(result, @spacing, @seed)
+  claim is_on_course(Gap { ..gap, to: result.angle }, @spacing, @seed)
+  claim is_on_course(Gap { ..gap, from: result.angle }, @spacing, @seed)
 
   ticks = gap.to - gap.from
-  var dice = random.stream(@seed, gap.from + gap.to)
-  percent = 44 + dice.below(13)
-  left = ticks * percent / 100
+  angle = gap.split_angle(@seed)
+  spec left = angle - gap.from
 
   // Each part is at most two thirds of the gap, and the cap grows by at most a half.
   prove ticks >= 1000
   prove ticks <= 3 * left <= 2 * ticks
   prove left * girth <= ticks * @girth
-  Gill { angle: gap.from + left, start: @spacing * full_turn / ticks + 1 }
+  Gill { angle, start: @spacing * full_turn / ticks + 1 }
+}
+
+// Of two caps with the same spacing and seed, the wider has every gill of the other, and its other
+// gills all started later. So two of the same size are just alike.
+pub proof fn grow_alike(earlier: Underside, later: Underside) {
+  require earlier.spacing == later.spacing and earlier.seed == later.seed
+  require earlier.girth <= later.girth
+  claim every gill in earlier.gills { later.gills.has(gill) }
+  claim every gill in later.gills { earlier.gills.has(gill) == (gill.start <= earlier.girth) }
+  claim if earlier.girth == later.girth { earlier == later }
+
+  prove every gill in earlier.gills { later.gills.has(gill) } by { has_when_due(later, gill) }
+  prove every gill in later.gills {
+    if gill.start <= earlier.girth { earlier.gills.has(gill) }
+  } by {
+    has_when_due(earlier, gill)
+  }
+
+  if earlier.girth == later.girth {
+    same_members_sorted(earlier.gills, later.gills, (a, b) => a.angle < b.angle)
+  }
+}
+
+// If the gill were missing, the gap where it belongs would be too wide.
+proof fn has_when_due(underside: Underside, gill: Gill) {
+  require is_on_time(gill, underside.spacing, underside.seed)
+  require gill.start <= underside.girth and gill.angle < full_turn
+  claim underside.gills.has(gill)
+
+  if underside.gills.find_last_where(other => other.angle <= gill.angle) is some(i) {
+    gap = gap_after(underside.gills, i)
+    prove gap.from <= gill.angle < gap.to
+    prove is_on_course(gap, underside.spacing, underside.seed)
+    prove not is_wider(gap, underside.spacing, gill.start)
+    prove gap.from == gill.angle
+  }
 }
