@@ -1,6 +1,6 @@
 // Grows a design through its five ages.
 import ./design { Design }
-import ./gills { Girth, Spacing, Underside }
+import ./gills { Girth, Spacing, Underside, grow_alike }
 import ./veil { Patch, patches }
 
 // `spread` is how far the rim has come from the stem, in thousandths of the whole way.
@@ -23,6 +23,7 @@ pub type Specimen {
   // Each age has the chosen spacing, and a cap of the size that's drawn.
   claim every age: Age {
     @undersides[Int(age)].spacing == @design.get(:gill_spacing) * 100
+      and @undersides[Int(age)].seed == @design.number
       and @undersides[Int(age)].girth == girth_at(@design, age.spread)
   }
   // Every gill at one age is still there at the next.
@@ -48,9 +49,31 @@ pub fn Specimen.at(self, age: Age) -> read Underside { @undersides[Int(age)] }
 
 // The gills at any moment from the button on.
 pub fn Specimen.partway(self, spread: Spread) -> Underside {
+  claim result.spacing == @design.get(:gill_spacing) * 100 and result.seed == @design.number
+  claim result.girth == girth_at(@design, max(spread, Age.button.spread))
+
   var underside = copy @at(:button)
   underside.grow_to(girth_at(@design, spread))
   underside
+}
+
+// The growth that's watched passes through just the gills of the plate's five ages.
+pub proof fn growth_meets_each_age(specimen: Specimen, age: Age) {
+  claim specimen.partway(age.spread) == specimen.at(age)
+
+  grow_alike(specimen.partway(age.spread), specimen.at(age))
+}
+
+// No gill moves or goes while it's watched, and a new one starts only beyond the earlier rim.
+pub proof fn growth_keeps_its_gills(specimen: Specimen, from: Spread, to: Spread) {
+  require from <= to
+
+  spec earlier = specimen.partway(from)
+  spec later = specimen.partway(to)
+  claim every gill in earlier.gills { later.gills.has(gill) }
+  claim every gill in later.gills { earlier.gills.has(gill) or gill.start > earlier.girth }
+
+  grow_alike(earlier, later)
 }
 
 pub fn age_reached(spread: Spread) -> Age {
@@ -65,7 +88,21 @@ pub fn Specimen.long_gills(self) -> Int {
 pub fn stem_girth(design: Design) -> Girth { girth_at(design, 0) }
 
 pub fn girth_at(design: Design, spread: Spread) -> Girth {
+  // The other claims measure a cap with this, so it's held to the dials. A cap starts as wide as
+  // its stem and ends at the chosen width. A millimeter across is 3141.59 micrometers round.
+  claim if spread == 0 { is_girth_of(result, design.get(:stem_width)) }
+  claim if spread == Age.elder.spread { is_girth_of(result, design.get(:cap_width)) }
+
   stem = design.get(:stem_width)
   micrometers_across = stem * 1000 + (design.get(:cap_width) - stem) * spread
   micrometers_across * 355 / 113  // That's pi, to seven digits.
+}
+
+spec fn is_girth_of(girth: Int, millimeters_across: Int) -> Bool {
+  (100 * girth - 314_159 * millimeters_across).abs() <= 100
+}
+
+pub proof fn cap_keeps_widening(design: Design, from: Spread, to: Spread) {
+  require from < to
+  claim girth_at(design, from) < girth_at(design, to)
 }

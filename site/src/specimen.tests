@@ -1,4 +1,5 @@
-import ./design { Dial }
+import ./design { Dial, PlateNumber }
+import ./samples { Settings, dialed }
 
 test "the oldest cap is as wide as the dial says" {
   expect grow(Design()).at(:elder).girth == 345_575  // That's 110 mm times pi.
@@ -22,7 +23,14 @@ test "the extremes all have long gills and short ones" {
   expect 3 <= specimen.long_gills() < specimen.at(:elder).gills.size
 }
 
-test "the growth passes through the five ages of the plate" (age: Age) {
-  specimen = grow(Design())
+test "the growth passes through the five ages of the plate" (
+  settings: Settings,
+  number: PlateNumber,
+  age: Age,
+) {
+  specimen = grow(dialed(settings, number: number))
   expect specimen.partway(age.spread) == specimen.at(age) and age_reached(age.spread) == age
 }
+
+// A moment is named for the last age that it has passed.
+expect [0, 329, 330, 999].map(spread => age_reached(spread)) == [:button, :button, :young, :mature]
