@@ -126,6 +126,8 @@ pub fn Underside.gaps(self) -> List<Gap> {
 pub fn Underside.grow_to(edit self, girth: Girth) {
   claim @girth == max(old @girth, girth) and @spacing == old @spacing and @seed == old @seed
   claim every gill in old @gills { @gills.has(gill) }
+  claim never panics
+  claim terminates
 
   while @girth < girth { @widen(min(girth, @girth + @girth / 2)) }
 }

@@ -51,6 +51,7 @@ pub fn Specimen.at(self, age: Age) -> read Underside { @undersides[Int(age)] }
 pub fn Specimen.partway(self, spread: Spread) -> Underside {
   claim result.spacing == @design.get(:gill_spacing) * 100 and result.seed == @design.number
   claim result.girth == girth_at(@design, max(spread, Age.button.spread))
+  claim never panics
 
   var underside = copy @at(:button)
   underside.grow_to(girth_at(@design, spread))

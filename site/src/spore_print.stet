@@ -1,6 +1,6 @@
 // Spores fall from between the gills, so a print has a ray of dust for each gap, and a bare line
 // where each gill rested on the paper.
-import ./gills { Gap, Girth, gap_after }
+import ./gills { Gap, Gill, Girth, full_turn, gap_after }
 import ./specimen { Specimen }
 
 // The two starts are those of the gills on either side. Nearer the stem than a gill's start,
@@ -19,6 +19,17 @@ pub fn rays(specimen: Specimen) -> List<Ray> {
     ray.gap.from < ray.gap.to
       and every gill in oldest { not (ray.gap.from < gill.angle < ray.gap.to) }
   }
+
+  // Each side of a ray is a gill of the oldest cap, with that gill's own start.
+  claim every ray in result {
+    oldest.has(Gill { angle: ray.gap.from, start: ray.from_start })
+      and oldest.has(Gill { angle: ray.gap.to % full_turn, start: ray.to_start })
+  }
+
+  // The rays go once round, and leave no part of the rim out.
+  claim result[0].gap.from == 0 and result[result.size - 1].gap.to == full_turn
+  claim every i in 1..result.size { result[i - 1].gap.to == result[i].gap.from }
+  claim never panics
 
   gills = specimen.at(:elder).gills
   List.filled_by(gills.size, i => Ray {
