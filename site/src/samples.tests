@@ -1,4 +1,5 @@
 // Designs for tests.
+import random
 import ./design { Design, Dial, PlateNumber }
 import ./link
 
@@ -13,6 +14,32 @@ pub fn dialed(settings: Settings, number: PlateNumber = 1) -> Design {
   }
 
   design
+}
+
+// Generated numbers lean toward a few values, so this spreads them over all the dials. A third of
+// those are at an end.
+pub fn any_design(edit dice: random.Rng, number: PlateNumber) -> Design {
+  var settings = [u8(0); 11]
+  for edit setting in settings { setting = u8((dice.below(384) - 64).clamp(0, 255)) }
+  dialed(settings, number: number)
+}
+
+pub fn seeded(seed: u32) -> Design {
+  var dice = random.new(Int(seed))
+  number: PlateNumber = 1 + dice.below(999)
+  any_design(edit dice, number)
+}
+
+// The usual design with the three dials that decide its gills at their ends, in all eight ways.
+pub fn gill_extremes() -> List<Design> {
+  List.filled_by(8, ends => {
+    var design = Design()
+    for i, dial in [Dial.cap_width, Dial.stem_width, Dial.gill_spacing] {
+      design.turn(dial, if ((ends >> i) & 1) == 0 { dial.low } else { dial.high })
+    }
+
+    design
+  })
 }
 
 // The codes of mushrooms whose patches are large enough to wrap well round the cap.

@@ -2,7 +2,7 @@
 // sight. Lengths are the sheet's, on a cap that's as large as the page ever draws one.
 import ../design { Design, PlateNumber }
 import ../form { Form }
-import ../samples { coded, dialed }
+import ../samples { any_design, coded }
 import ../specimen { Age, Spread, grow }
 import ./ground { Tuft }
 import ./portrait
@@ -191,9 +191,8 @@ fn expect_true_patches(design: Design, spread: Spread) {
 // Generated numbers lean toward a few values, so this spreads them over all the dials and ages.
 fn any_moment(seed: u32, number: PlateNumber) -> (Design, Spread) {
   var dice = random.stream(Int(seed), number)
-  var settings = [u8(0); 11]
-  for edit setting in settings { setting = u8((dice.below(384) - 64).clamp(0, 255)) }
-  (dialed(settings, number: number), Age.button.spread + dice.below(1001 - Age.button.spread))
+  design = any_design(edit dice, number)
+  (design, Age.button.spread + dice.below(1001 - Age.button.spread))
 }
 
 test "patches are painted just where they're in sight, and lined just at their tears" (
