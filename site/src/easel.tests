@@ -1,12 +1,8 @@
-import test_tabs { BrowserTab, css, open_tab, wait }
-import ./looking { colors_at }
+import test_tabs { css, open_tab, wait }
+import ./looking { colors_at, pixels }
 import ./plane { point }
 
 with test_tabs
-
-fn pixels(tab: BrowserTab) -> Int {
-  tab.attribute(css("canvas"), "width")?.to_int() else panic("the canvas has no width")
-}
 
 test "the plate fills its frame, and zooming in paints it more finely" {
   tab = open_tab("/")

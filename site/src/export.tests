@@ -1,6 +1,6 @@
 import math { tau }
 import test_tabs { BrowserTab, TestColor, TestFile, css, open_tab, wait }
-import ./looking { colors_at }
+import ./looking { colors_at, pixels }
 import ./picture { Picture }
 import ./plane { Outline, Point, circle, point, polar, sweep }
 
@@ -55,6 +55,50 @@ test "the saved picture is the whole engraved plate, whatever the screen is show
   wait(1s)
   tab.set_printing(true)
   expect saved.colors_at(walk) == colors_at(tab, walk)
+}
+
+// A test's browser never closes its print dialog, so the canvas stays as it was sent to the
+// printer.
+test "Print waits for the engraving of a dial that has just moved" {
+  set_time_limit(2m)
+  tab = open_tab("/")
+
+  // On a coarser screen, the pixels round the print would overlap its rays.
+  tab.resize(1280, 800, pixel_ratio: 3.0)
+  tab.type("Cap width", "77")
+  expect pixels(tab) < 4500 and rust_grains(colors_at(tab, round_the_print())) == 0
+  tab.click("Print")
+  wait(1s)
+  expect pixels(tab) == 4500 and rust_grains(colors_at(tab, round_the_print())) > 10
+}
+
+test "Print stops the growth, and prints that moment engraved" {
+  set_time_limit(2m)
+  tab = open_tab("/")
+  tab.set_frame_rate(4)
+  tab.click("Watch it grow")
+  wait(3s)
+  moment = tab.value("Age")
+
+  // This runs down the mushroom's shaded side, and then across its gills.
+  walk = on_pixels(
+    sweep(100, t => point(460.0, 300.0 + 600.0 * t))
+      + sweep(50, t => point(1000.0 + 340.0 * t, 520.0))
+  )
+  tab.set_printing(true)
+  washed = colors_at(tab, walk)
+  tab.set_printing(false)
+  tab.click("Print")
+  wait(1s)
+  expect pixels(tab) == 4500 and tab.is_visible("Play") and tab.value("Age") == moment
+
+  at_rest = open_tab("/")
+  at_rest.click("Watch it grow")
+  at_rest.type("Age", moment)
+  wait(1s)
+  at_rest.set_printing(true)
+  printed = colors_at(tab, walk)
+  expect printed == colors_at(at_rest, walk) and printed != washed
 }
 
 test "a link that's copied straight after a change gives a friend the same mushroom" {

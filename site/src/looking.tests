@@ -4,6 +4,11 @@ import test_tabs { BrowserTab, TestColor, css }
 import ./figures/pose { Pose }
 import ./plane { Outline, Point, point, polar, sweep }
 
+// How many pixels wide the canvas is painted.
+pub fn pixels(tab: BrowserTab) -> Int {
+  tab.attribute(css("canvas"), "width")?.to_int() else panic("the canvas has no width")
+}
+
 // The colors at these points of the sheet, which is 1600 wide.
 pub fn colors_at(tab: BrowserTab, points: [Point]) -> List<TestColor> {
   scale = tab.bounding_box(css("canvas")).width / 1600.0

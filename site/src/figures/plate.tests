@@ -45,3 +45,22 @@ test "with the dials at their ends, every figure stays inside the border" (ends:
     mark => points_of(mark).all(at => 45.0 < at.x < 1555.0 and 130.0 < at.y < 1100.0)
   )
 }
+
+test "engraving adds fine marks to each age's cap and stem, and to the print" {
+  var design = Design()
+  design.has_veil = false
+  (washed, engraved) = (draw(grow(design), :wash), draw(grow(design), :engraved))
+
+  // Each age's stem and then its cap is drawn inside an outline. So is the section's flesh, last.
+  (plain, fine) = (detail_sizes(washed), detail_sizes(engraved))
+  expect plain.size == 11 and every i in 0..10 { fine[i] > plain[i] + 200 }
+  expect dot_count(engraved) == dot_count(washed) + 9000
+}
+
+fn detail_sizes(marks: [Mark]) -> List<Int> {
+  marks.filter(mark => mark is :inside(_, _)).map(mark => Int(points_of(mark).size))
+}
+
+fn dot_count(marks: [Mark]) -> Int {
+  marks.sum(mark => if mark is :dots(points, _, _) { points.size } else { 0 })
+}
