@@ -7,9 +7,17 @@ import ./easel { Easel }
 import ./figures/growth
 import ./figures/plate
 import ./film
+import ./painter
 import ./studio
 import ./toolbar { ExportButtons, HistoryButtons }
 import ./words
+
+// No file is saved until an engraved plate has been painted at its full size.
+claim before Files.download(_) {
+  any plate.draw(_, finish) returned marks {
+    finish == :engraved and painter.paint(_, marks, 4500.0) returned _
+  }
+}
 
 table Showing | label: Str {
   plate       | "The plate"

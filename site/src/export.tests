@@ -1,4 +1,3 @@
-import math { tau }
 import test_tabs { BrowserTab, TestColor, TestFile, css, open_tab, wait }
 import ./looking { colors_at, pixels }
 import ./picture { Picture }
