@@ -1,7 +1,11 @@
+import math { tau }
 import test_tabs { BrowserTab, TestColor, TestFile, css, open_tab, wait }
+import ./design { Spores }
 import ./looking { colors_at, pixels }
 import ./picture { Picture }
 import ./plane { Outline, Point, circle, point, polar, sweep }
+import ./samples { coded }
+import ./specimen { grow }
 
 with test_tabs
 
@@ -54,6 +58,40 @@ test "the saved picture is the whole engraved plate, whatever the screen is show
   wait(1s)
   tab.set_printing(true)
   expect saved.colors_at(walk) == colors_at(tab, walk)
+}
+
+// Whether most of a short stretch of the print has dust on it, from `radius` outward. The print is
+// its cap's mirror image. Dark spores lie on paper, and pale ones on a dark card.
+fn is_dusty(saved: Picture, spores: Spores, angle: Int, radius: F64) -> Bool {
+  stretch = sweep(10, t => print_middle + polar(radius + 4.0 * t, -tau * F64(angle) / 1e6))
+  saved.colors_at(stretch)
+      .count(color => if spores.is_pale { color.b > 110 } else { color.b < 145 })
+    > 5
+}
+
+test "the saved print has dust under every gap, and a bare line just where there's a gill" {
+  set_time_limit(5m)
+
+  // These are the usual gills, the fewest that the dials give, and the most. Those last have lines
+  // that are finer than a pixel, except near the rim.
+  (code, radii) = each<(Str, List<F64>)>(
+    ("27_verdigris_rust_veil_ring_110_45_20_35_115_16_55_25_40_20_45", [70.0, 100.0, 125.0, 145.0]),
+    ("500_ivory_white_no_no_50_45_20_35_115_6_55_25_80_20_45", [40.0, 70.0, 100.0, 145.0]),
+    ("9_plum_black_no_no_160_45_20_35_115_30_55_25_20_20_45", [125.0, 145.0]),
+  )
+  design = coded(code)
+  oldest = grow(design).at(:elder)
+  saved = Picture(save(open_tab("/?plate={code}")).body)
+  for radius in radii {
+    middles = oldest.gaps().map(gap => (gap.from + gap.to) / 2)
+    expect middles.filter(angle => not is_dusty(saved, design.spores, angle, radius)) == []
+    for gill in oldest.gills {
+      // A line tapers off in the 15.3 past its gill's end, and the stretch is 4 long.
+      past_end = 150.0 * F64(gill.start) / F64(oldest.girth) - radius
+      if 0.0 < past_end < 19.3 { continue }
+      expect is_dusty(saved, design.spores, gill.angle, radius) == (past_end > 0.0)
+    }
+  }
 }
 
 // A test's browser never closes its print dialog, so the canvas stays as it was sent to the
