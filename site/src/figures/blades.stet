@@ -2,9 +2,8 @@
 import math { pi }
 import ../gills { Gill }
 import ../plane { ease, mix, sweep }
-import ./disc { radians }
 import ./marks { Marks, Paint, blend, cream, ink, inked, thinned, umber }
-import ./pose { Pose }
+import ./pose { Pose, bearing }
 import ./tints
 
 // The flesh that shows between the blades. In a funnel, it comes down below the rim.
@@ -29,8 +28,8 @@ pub fn draw(pose: Pose, gills: [Gill]) -> (Marks, Marks) {
   thickness = min(1.1 * form.radius * pose.scale / F64(gills.size), 1.6)
   lit_edge = blend(color, cream, 0.65)
   var behind = Marks(), in_front = Marks()
-  for gill in gills.sorted_by(gill => radians(gill.angle).sin()) {
-    (angle, inner) = (radians(gill.angle), form.inner_end(gill))
+  for gill in gills.sorted_by(gill => bearing(gill).sin()) {
+    (angle, inner) = (bearing(gill), form.inner_end(gill))
     distances = sweep(16, t => mix(inner, form.radius, ease(0.0, 1.0, t)))
     roof = distances.map(distance => pose.in_cap(distance, angle, form.roof(distance)))
     edge = distances.map(distance => pose.in_cap(distance, angle, form.gill_edge(inner, distance)))

@@ -4,9 +4,8 @@ import math { tau }
 import random { Rng }
 import ../gills { Gill }
 import ../plane { Outline, Point, circle, ease, mix, point, sweep }
-import ./disc { radians }
 import ./marks { Finish, Mark, Marks, blend, cream, fading, ink, inked, ribbon, thinned }
-import ./pose { Pose }
+import ./pose { Pose, bearing }
 import ./tints
 
 // The patches lie over the skin, and under the line of ink round it.
@@ -99,7 +98,7 @@ fn stipple(pose: Pose, edit dice: Rng) -> List<Point> {
 fn grooves(pose: Pose, gills: [Gill]) -> List<Outline> {
   form = pose.form
   gills.map(gill => {
-    angle = radians(gill.angle)
+    angle = bearing(gill)
     from = mix(0.8, 0.97, form.inner_end(gill) / form.radius)
     sweep(4, t => form.distance_at(mix(from, 1.0, t)))
       .filter(distance => pose.lighting(distance, angle).facing > 0.0)

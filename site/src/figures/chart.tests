@@ -1,5 +1,20 @@
 import ../samples { Settings, dialed }
 import ../specimen { grow }
+import ./marks { Mark }
+
+// The lines that are in one of the ages' inks, measured from the chart's middle. They come in order
+// round it, clockwise from the right.
+pub fn gill_lines(marks: [Mark], middle: Point) -> List<Outline> {
+  var found = List<Outline>()
+  for mark in marks {
+    :stroke(lines, color, _) = mark else continue
+    if Age.all.any(age => ink_of(age) == color) and lines.all(it => it.size == 2) {
+      found += lines.map(it => it.map(at => at - middle))
+    }
+  }
+
+  found.sorted_by(it => -it[1].y.atan2(-it[1].x))
+}
 
 test "each ink draws the gills that are new at its age" (settings: Settings) {
   specimen = grow(dialed(settings))

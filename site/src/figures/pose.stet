@@ -3,7 +3,9 @@
 import math { pi, tau }
 import vectors { vec3 }
 import ../form { Form }
+import ../gills { Gill }
 import ../plane { Curve, Outline, Point, ease, mix, point, polar, sweep }
+import ./disc { radians }
 
 const light = vec3(-0.58, 0.42, 0.7)
 const steps_across = 72
@@ -51,6 +53,10 @@ pub fn Pose.new(form: Form, foot: Point, scale: F64) -> Pose {
   pose.slices = pose.sliced()
   pose
 }
+
+// A gill's angle round the mushroom. Its own angle runs clockwise as it's seen from below, on the
+// chart, so from above it runs the other way.
+pub fn bearing(gill: Gill) -> F64 { -radians(gill.angle) }
 
 // How far the rim rises or dips at this angle.
 fn ripple(form: Form, angle: F64) -> F64 {
