@@ -1,8 +1,9 @@
 import test_tabs { css, open_tab, wait }
 import ../design { PlateNumber }
 import ../looking { colors_at, is_plain_on_top, scarlet_at, within_skyline }
-import ../samples { Settings, coded, dialed }
+import ../samples { Settings, coded, dialed, seeded }
 import ../specimen { grow }
+import ./blades { blades_in, expect_blades }
 
 test "the caps stand apart, inside the border and above the ground" (
   settings: Settings,
@@ -17,17 +18,18 @@ test "the caps stand apart, inside the border and above the ground" (
   }
 }
 
-test "each age is drawn with a blade for each of its own gills" {
-  specimen = grow(Design())
+fn expect_own_blades(design: Design) {
+  specimen = grow(design)
+  drawn = blades_in(draw(specimen, :wash))
+  expect drawn.size == 5
+  for i, pose in line_up(design) { expect_blades(drawn[i], pose, specimen.at(Age.all[i]).gills) }
+}
 
-  // Under a cap, only the blades are shaded out from the middle.
-  counts = draw(specimen, :wash).filter_map(mark => {
-    :inside(_, marks) = mark else return none
-    if not marks.any(inner => inner is :inside(_, _)) { return none }  // It has no stem in it.
-    some(marks.count(inner => inner is :fill(_, :radial(_, _, _))))
-  })
+test "each age is drawn with a blade for each of its own gills" { expect_own_blades(Design()) }
 
-  expect counts == Age.all.map(age => specimen.at(age).gills.size)
+test "each age of any design has a blade just where each of its gills is" (seed: u32) {
+  set_time_limit(5m)
+  expect_own_blades(seeded(seed))
 }
 
 test "the scale bar measures the old cap at its 110 mm" {

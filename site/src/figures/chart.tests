@@ -1,3 +1,5 @@
+import math { tau }
+import ../plane { polar }
 import ../samples { Settings, dialed }
 import ../specimen { grow }
 import ./marks { Mark }
@@ -14,6 +16,16 @@ pub fn gill_lines(marks: [Mark], middle: Point) -> List<Outline> {
   }
 
   found.sorted_by(it => -it[1].y.atan2(-it[1].x))
+}
+
+// Each gill has one line, from its start out to the rim. `scale` is to the millimeter.
+pub fn expect_charted(lines: [Outline], scale: F64, gills: [Gill], cap_radius: F64) {
+  expect lines.size == gills.size
+  for i, gill in gills {
+    outward = polar(scale, tau * F64(gill.angle) / 1e6)
+    expect (lines[i][0] - outward * (F64(gill.start) / 1000.0 / tau)).length() < 0.01
+    expect (lines[i][1] - outward * cap_radius).length() < 0.01
+  }
 }
 
 test "each ink draws the gills that are new at its age" (settings: Settings) {

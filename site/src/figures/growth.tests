@@ -1,8 +1,10 @@
 import test_tabs { open_tab, wait }
 import ../looking { is_plain_on_top, scarlet_at, within_skyline }
 import ../plane { sweep }
-import ../samples { Settings, coded, dialed }
-import ../specimen { grow }
+import ../samples { Settings, coded, dialed, seeded }
+import ../specimen { girth_at, grow }
+import ./blades { blades_in, expect_blades }
+import ./chart { expect_charted, gill_lines }
 
 test "the captions give the age, the width and the gills of the moment" {
   specimen = grow(Design())
@@ -10,6 +12,24 @@ test "the captions give the age, the width and the gills of the moment" {
   texts = marks.filter_map(mark => if mark is :words(it) { some(it.text) } else { none })
   expect texts[5..7] == ["Opening", "72 mm across"]
   expect texts.last() == "{specimen.at(:opening).gills.size} gills"
+}
+
+test "any moment shows just those of the old cap's gills that have started by then" (
+  seed: u32,
+  steps: u16,
+) {
+  set_time_limit(5m)
+  design = seeded(seed)
+  specimen = grow(design)
+  spread: Spread = 1000 - Int(steps) % 831
+  gills = specimen.at(:elder).gills.filter(gill => gill.start <= girth_at(design, spread))
+  (stem, cap) = (F64(design.get(:stem_width)), F64(design.get(:cap_width)))
+  radius = (stem + (cap - stem) * F64(spread) / 1000.0) / 2.0
+
+  marks = draw(specimen, spread, :wash)
+  expect_blades(blades_in(marks)[0], staged(design, spread), gills)
+  expect_charted(gill_lines(marks, point(1170.0, 600.0)), 660.0 / cap, gills, radius)
+  expect marks.last() is some(:words(count)) and count.text == "{gills.size} gills"
 }
 
 test "the cap stays clear of the border and the chart" (settings: Settings, spread: Spread) {

@@ -1,7 +1,8 @@
 import ../design { Design }
 import ../plane { Point }
-import ../samples { dialed }
+import ../samples { dialed, gill_extremes }
 import ../specimen { grow }
+import ./chart { expect_charted, gill_lines }
 import ./marks { Mark }
 
 test "the plate's captions give the counts of the gills that it draws" {
@@ -21,6 +22,21 @@ test "the plate's captions give the counts of the gills that it draws" {
     "7. The gills, inked by age: {long} long and {oldest.size - long} short",
     "8. Spore print: {oldest.size} rays",
   ]
+}
+
+test "the plate charts the oldest gills, and calls those that reach the stem long" {
+  set_time_limit(2m)
+  for design in gill_extremes() {
+    specimen = grow(design)
+    oldest = specimen.at(:elder).gills
+    (stem, cap) = (F64(design.get(:stem_width)), F64(design.get(:cap_width)))
+    marks = draw(specimen, :wash)
+    lines = gill_lines(marks, point(815.0, 868.0))
+    expect_charted(lines, 300.0 / cap, oldest, cap / 2.0)
+    long = lines.count(line => line[0].length() <= 150.0 * stem / cap)
+    counts = "{long} long and {oldest.size - long} short"
+    expect marks.any(mark => mark is :words(it) and it.text == counts)
+  }
 }
 
 fn points_of(mark: Mark) -> List<Point> {
