@@ -73,7 +73,7 @@ pub view NameField() {
       spellcheck="false"
       placeholder={words.latin_name(studio.design)}
       value={studio.design.name}
-      on.input={studio.try_out(it => it.name = copy value)}
+      on.input={studio.try_out(:name, it => it.name = copy value)}
       on.change={studio.settle()}
     />
   </label>
@@ -92,7 +92,7 @@ view Sliders(dials: [Dial], is_disabled: Bool = false) {
         disabled={is_disabled}
         aria-valuetext={reading}
         value={studio.design.get(dial)}
-        on.input={studio.try_out(it => it.turn(dial, value))}
+        on.input={studio.try_out(:dial(dial), it => it.turn(dial, value))}
         on.change={studio.settle()}
       />
       <span class="reading" aria-hidden="true">{reading}</span>

@@ -2,17 +2,23 @@
 import router
 import extra/undo { History }
 import widgets/toasts
-import ./design { Design }
+import ./design { Design, Dial }
 import ./figures/marks { Finish }
 import ./forage
 import ./link
 import ./specimen { grow }
+
+// A control that makes a run of changes.
+pub type Control = dial(Dial) | name
 
 pub var design = linked_design() else Design()
 
 // The design as it was before the gesture that's under way, if there is one.
 var settled = @design
 var history = History<Design>.new()
+
+// The controls that have moved in this gesture. Two hands can work more than one.
+var in_use = Set<Control>()
 
 pub live specimen = grow(@design)
 pub live finish: Finish = if hurry.running { :wash } else { :engraved }
@@ -45,8 +51,12 @@ pub fn update_address() {
   )
 }
 
-// One of a quick run of changes, as a dial is dragged or a name is typed.
-pub fn try_out(change: fn(edit Design)) {
+// One of a quick run of changes, as a dial is dragged or a name is typed. A control that joins in
+// begins a new step, and any that then move together share it.
+pub fn try_out(control: Control, change: fn(edit Design)) {
+  if @design == @settled { @in_use.clear() }
+  if not @in_use.has(control) { settle() }
+  @in_use.add(control)
   change(edit @design)
   hurry()
   update_address_soon()

@@ -1,4 +1,4 @@
-import test_tabs { css, open_tab, wait }
+import test_tabs { BrowserTab, css, open_tab, wait }
 
 with test_tabs
 
@@ -34,6 +34,77 @@ test "a whole drag is one step, and a new change ends what could be redone" {
   expect tab.value("Cap width") == "110" and tab.is_checked("Plum cap") and tab.is_enabled("Redo")
   tab.type("Name", "E")
   expect tab.is_disabled("Redo")
+}
+
+type Interruption = swatch | switch | find_another | dial | name
+
+// A finger leaves the mouse and the keys free, and stays down whatever those do.
+fn drag_to_end(tab: BrowserTab, dial: Str) {
+  tab.finger_down(dial, 80.0, 12.0)
+  tab.finger_move(dial, 400.0, 12.0)
+}
+
+test "an unfinished drag is a step of its own when another control changes" {
+  set_time_limit(3m)
+  tab = open_tab("/")
+
+  // Having used a control before makes no difference.
+  tab.press_in("Stem height", "home")
+  at_first = tab.name_of(css("canvas"))
+  drag_to_end(tab, "Cap width")
+  dragged = tab.name_of(css("canvas"))
+  expect dragged.contains("Cap 160 mm")
+  match each(Interruption.all) {
+    :swatch => tab.click("Plum cap")
+    :switch => tab.click("Stem ring")
+    :find_another => tab.click("Find another")
+    :dial => tab.press_in("Stem height", "end")
+    :name => tab.type("Name", "Elf")
+  }
+
+  interrupted = tab.name_of(css("canvas"))
+  expect interrupted != dragged
+  tab.finger_up()
+  tab.click("Undo")
+  expect tab.name_of(css("canvas")) == dragged
+  tab.click("Undo")
+  expect tab.name_of(css("canvas")) == at_first
+  tab.click("Redo")
+  expect tab.name_of(css("canvas")) == dragged
+  tab.click("Redo")
+  expect tab.name_of(css("canvas")) == interrupted and tab.is_disabled("Redo")
+}
+
+test "two dials that are dragged at once don't make a step of every move" {
+  set_time_limit(2m)
+  tab = open_tab("/")
+  drag_to_end(tab, "Cap width")
+  tab.point_at("Dome", 20.0, 12.0)
+  tab.pointer_down()
+  for x in [40.0, -10.0] {
+    tab.finger_move("Cap width", x, 12.0)
+    tab.point_at("Dome", x, 12.0)
+  }
+
+  tab.pointer_up()
+  tab.finger_up()
+  expect tab.value("Cap width") == "50" and tab.value("Dome") == "0"
+  tab.click("Undo")
+  expect tab.value("Cap width") == "160" and tab.value("Dome") == "45"
+  tab.click("Undo")
+  expect tab.value("Cap width") == "110" and tab.is_disabled("Undo")
+}
+
+test "Undo in the middle of a drag takes back just that drag" {
+  set_time_limit(2m)
+  tab = open_tab("/")
+  tab.click("Plum cap")
+  drag_to_end(tab, "Cap width")
+  tab.click("Undo")
+  tab.finger_up()
+  expect tab.value("Cap width") == "110" and tab.is_checked("Plum cap")
+  tab.click("Redo")
+  expect tab.value("Cap width") == "160"
 }
 
 test "a reload keeps the mushroom, with a name that's only half typed" {
