@@ -13,6 +13,25 @@ test "the plate fills its frame, and zooming in paints it more finely" {
   expect pixels(tab) == 2 * before
 }
 
+test "a double click or a pinch looks closer" {
+  set_time_limit(2m)
+  tab = open_tab("/")
+  (width, before) = (tab.bounding_box(css("canvas")).width, pixels(tab))
+  frame = css(".frame")
+  if each(true, false) {
+    tab.double_click(frame)
+  } else {
+    tab.finger_down(frame, 400.0, 300.0)
+    tab.finger_down(frame, 500.0, 300.0, finger: 2)
+    tab.finger_move(frame, 590.0, 300.0, finger: 2)
+    tab.finger_up(finger: 2)
+    tab.finger_up()
+  }
+
+  wait(1s)
+  expect tab.bounding_box(css("canvas")).width > 1.5 * width and pixels(tab) >= 2 * before
+}
+
 test "a printout has the whole of the latest plate, and nothing else" {
   set_time_limit(2m)
   tab = open_tab("/")

@@ -1,4 +1,4 @@
-import ./samples { Settings, dialed }
+import ./samples { Settings, dialed, seeded }
 
 test "the old mushroom has the measurements on the dials" {
   form = Form(Design(), Age.elder.spread)
@@ -6,6 +6,15 @@ test "the old mushroom has the measurements on the dials" {
   expect form.stem_radius_at(form.rim_height()) == form.stem_radius
   lowest = min(form.gill_edge(form.stem_radius, form.stem_radius), 0.0)
   expect (form.rim_height() + lowest).is_near(115.0, 0.001)
+}
+
+test "any old mushroom has the measurements on its dials" (seed: u32) {
+  design = seeded(seed)
+  form = Form(design, Age.elder.spread)
+  stem_width = 2.0 * form.stem_radius_at(form.rim_height())
+  expect (2.0 * form.radius).is_near(F64(design.get(:cap_width)), 0.001)
+  expect stem_width.is_near(F64(design.get(:stem_width)), 0.001)
+  expect (form.rim_height() + form.neck()).is_near(F64(design.get(:stem_height)), 0.001)
 }
 
 test "the skin is over the flesh, and the flesh over the gills" (settings: Settings, age: Age) {
@@ -20,6 +29,11 @@ test "the skin is over the flesh, and the flesh over the gills" (settings: Setti
 test "the veil fits the button, and is outgrown at every later age" (settings: Settings, age: Age) {
   stretch = Form(dialed(settings), age.spread).veil_stretch()
   expect if age == :button { stretch == 1.0 } else { stretch > 1.0 }
+}
+
+test "each age has outgrown the veil by more than the last" (seed: u32) {
+  stretches = Age.all.map(age => Form(seeded(seed), age.spread).veil_stretch())
+  expect every i in 1..5 { stretches[i - 1] < stretches[i] }
 }
 
 test "a small flat cap on a stout stem still tears its veil" {

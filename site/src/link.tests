@@ -22,6 +22,9 @@ test "every design is read back from its code" (
   expect read(code(design), "Elf") == design
 }
 
+// A link keeps the longest name that its field takes, in any script.
+expect read(usual, "茸".repeat(60))?.name == "茸".repeat(60)
+
 test "a damaged code is refused" {
   (good, bad) = each(
     ("27_", "0_"),
