@@ -219,7 +219,6 @@ fn Underside.new_gill(self, gap: Gap, girth: Girth) -> Gill {
   // Each part is at most two thirds of the gap, and the cap grows by at most a half.
   prove ticks >= 1000
   prove ticks <= 3 * left <= 2 * ticks
-  prove left * girth <= ticks * @girth
   Gill { angle, start: @spacing * full_turn / ticks + 1 }
 }
 
@@ -232,10 +231,12 @@ pub proof fn grow_alike(earlier: Underside, later: Underside) {
   claim every gill in later.gills { earlier.gills.has(gill) == (gill.start <= earlier.girth) }
   claim if earlier.girth == later.girth { earlier == later }
 
+  // Both keep to the same times, so each has any gill of the other's that's due by its girth.
   prove every gill in earlier.gills { later.gills.has(gill) } by { has_when_due(later, gill) }
   prove every gill in later.gills {
     if gill.start <= earlier.girth { earlier.gills.has(gill) }
   } by {
+    // This is the same reason, the other way round.
     has_when_due(earlier, gill)
   }
 
@@ -252,9 +253,6 @@ proof fn has_when_due(underside: Underside, gill: Gill) {
 
   if underside.gills.find_last_where(other => other.angle <= gill.angle) is some(i) {
     gap = gap_after(underside.gills, i)
-    prove gap.from <= gill.angle < gap.to
-    prove is_on_course(gap, underside.spacing, underside.seed)
     prove not is_wider(gap, underside.spacing, gill.start)
-    prove gap.from == gill.angle
   }
 }
