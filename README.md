@@ -5,7 +5,8 @@ hand-colored plate. The plate has its five ages, a cut section, a chart of its g
 print and a Latin name.
 
 - **Shape it** with the dials for the cap, stem, gills and veil, or press **Find another**. You can
-  name it yourself. Undo (Ctrl+Z) takes back a whole drag.
+  name it yourself. Undo (Ctrl+Z) takes back a whole drag. If another control changes before you
+  let go, the drag so far is a step of its own. Dials that then move together share a step.
 - **Watch it grow** shows the veil tearing, and short gills starting as the long ones spread apart.
 - Double-click or pinch the picture to look closer.
 - **Save the plate** gives a PNG of 4500 × 3375 pixels. **Print** prints the picture that's showing.
@@ -24,7 +25,12 @@ It's written in Stet, whose pages are experimental, and has been tried only in C
   those that started before the cap was wider than its stem.
 - A gap that just equals the chosen width gets no gill. A new gill is a little off its gap's middle.
 - Rays are counted at the rim. Nearer the stem they run together where a short gill ends, as in a
-  real print. A pale print is caught on a dark card.
+  real print. A gill's bare line tapers off past its end, within about a tenth of the print's
+  radius. A pale print is caught on a dark card.
+- The chart shows the gills as they are under the standing cap, and the print is their mirror image.
+- The cut section shows a long gill on each side. On the right it adds the two longest and the
+  fourth longest of the short gills before the next long one. A small cap on a stout stem may have
+  none there.
 - The scale bar is for the standing mushrooms. The three studies below them are sized to fit.
 
 ## The rules
@@ -35,14 +41,28 @@ These are proved for every setting of the dials.
 |-|-|
 | A new gill starts only where the gap between its neighbors passes the chosen width. | gills.stet |
 | No gap at the rim is left wider than that, and no two gills are in the same place. | gills.stet |
+| Growing a cap's gills always ends, never panics, and gives the same ones whatever its steps. | gills.stet |
 | Every gill at one age is still there at the next, in the same place. | specimen.stet |
+| In Watch it grow, those rules hold at every moment, and from any moment to a later one. At each of the five ages its gills are just the plate's. | specimen.stet |
+| The rim that the gills fill starts as wide as the stem, keeps widening, and ends at the chosen width. | specimen.stet |
 | The spore print has exactly as many rays as the oldest cap has gaps. Each lies under a gap of its own, with no gill along it, and one shape is made for each. | spore_print.stet, figures/dust.stet |
+| The rays go once round, and each has the places and starts of the gills on its two sides. | spore_print.stet |
 | No link or gesture can put a dial past its ends. | design.stet |
+| No file is saved until an engraved plate has been painted 4500 pixels wide. | app.stet |
 
-The proofs are about the gills and rays that the page works out. Drawing them is only tested: tests
-count the stripes on the painted canvas for a few designs, and read back the captions and each age's
-gills. The rest is only tested too:
+The compiler also refuses any code that uses the browser's storage (package.stet).
 
+The proofs stop at the gills and rays that the page works out, and say nothing of where those are
+drawn. The one about saving doesn't say that the file holds that painting, or whose plate it is, and
+it rests on Stet's experimental model of a page. The veil and the drawing aren't proved never to
+panic, and their indexes are checked as the page runs.
+
+These are only tested, on generated designs or at the dials' ends:
+
+- Each gill has a blade under its cap and a line on the chart, in its place and of its length, both
+  on the plate and in Watch it grow. The captions count them.
+- Each bare line in the print lies where its gill is, and is as long but for its taper.
+- The cut section shows the mature cap's own gills, each as long as it grew.
 - The cap and stem have the sizes on the dials, and the figures stay inside the border.
 - The veil covers the button's cap right out to its outline, and none of the cap's color shows. Its
   patches cover less of each larger cap.
@@ -50,8 +70,16 @@ gills. The rest is only tested too:
   the cap's outline, and only its torn edges get a line. None shows through from the far side, from
   behind a peak or from inside a hollow. Tests compare this with a slow model, for generated designs
   at any age.
-- The growth that you watch passes through the same five ages as the plate.
-- Names, links, Undo, zooming, saving and the printed layout work as described above.
+
+These are only tested too, on a few designs in Chromium:
+
+- The canvas has a stripe for each gill and each ray.
+- The saved PNG is the whole of the latest plate, engraved, whatever the screen shows. Its print has
+  dust under each gap and a bare line under each gill, for the usual gills, very few and very many.
+- Print stops the growth, and waits for the engraving. The tests see the canvas and the layout that
+  go to the printer, and not the paper. The browser's own print command doesn't wait, so it prints
+  a growth that's playing without its finest lines.
+- Names, links, Undo and zooming work as described above.
 
 ## The code
 

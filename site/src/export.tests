@@ -72,8 +72,8 @@ fn is_dusty(saved: Picture, spores: Spores, angle: Int, radius: F64) -> Bool {
 test "the saved print has dust under every gap, and a bare line just where there's a gill" {
   set_time_limit(5m)
 
-  // These are the usual gills, the fewest that the dials give, and the most. Those last have lines
-  // that are finer than a pixel, except near the rim.
+  // These are the usual cap, the smallest at the widest spacing, and the largest at the closest.
+  // That last has lines that are finer than a pixel, except near the rim.
   (code, radii) = each<(Str, List<F64>)>(
     ("27_verdigris_rust_veil_ring_110_45_20_35_115_16_55_25_40_20_45", [70.0, 100.0, 125.0, 145.0]),
     ("500_ivory_white_no_no_50_45_20_35_115_6_55_25_80_20_45", [40.0, 70.0, 100.0, 145.0]),
