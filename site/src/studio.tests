@@ -118,6 +118,13 @@ test "a reload keeps the mushroom, with a name that's only half typed" {
   expect tab.count(css(".toast")) == 0
 }
 
+test "a reload straight after she types a name keeps all of it" {
+  tab = open_tab("/")
+  tab.type("Name", "Elf cup")
+  tab.reload()
+  expect tab.value("Name") == "Elf cup"
+}
+
 test "a damaged link says so, and still gives a mushroom" {
   tab = open_tab("/?plate=27_plum")
   expect tab.has_text(css(".toast"), "That link is damaged")
