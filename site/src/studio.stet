@@ -30,6 +30,9 @@ fn linked_design() -> Design? {
   link.read(try router.query("plate"), router.query("name") else "")
 }
 
+// Whatever she has changed is already in the address.
+tested claim @design == (linked_design() else Design())
+
 task report_damaged_link {
   if router.query("plate") is not none and linked_design() is none {
     toasts.show("That link is damaged, so here is a mushroom to start from.", kind: :warning)
