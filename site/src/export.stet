@@ -1,5 +1,6 @@
 // The ways to take a plate away.
 import browser
+import router
 import widgets/toasts
 import ./figures/plate
 import ./film
@@ -33,8 +34,8 @@ pub action print() {
 pub action copy_link() {
   skip if running
 
-  studio.update_address()
-  if await Clipboard.write(window.location.href) {
+  // After a long drag, the address bar can be a moment behind the router.
+  if await Clipboard.write(window.origin + router.url) {
     toasts.show("The link to this mushroom is copied.", kind: :success)
   } else {
     toasts.show("This browser wouldn't copy it. The link is in the address bar.", kind: :warning)

@@ -39,15 +39,8 @@ task report_damaged_link {
   }
 }
 
-// This waits for a pause, since a browser limits how often the address may change.
-action update_address_soon() {
-  restart if running
-
-  await sleep(300ms)
-  update_address()
-}
-
-pub fn update_address() {
+// The router keeps within a browser's limit on how often the address may change.
+fn update_address() {
   code = link.code(@design)
   router.replace(
     if @design.name.is_empty() { "?plate={code}" } else { "?plate={code}&name={@design.name}" }
@@ -62,7 +55,7 @@ pub fn try_out(control: Control, change: fn(edit Design)) {
   @in_use.add(control)
   change(edit @design)
   hurry()
-  update_address_soon()
+  update_address()
 }
 
 // Keeps the picture to a quick wash until the changes pause.
@@ -80,7 +73,7 @@ pub fn settle() {
 
 fn keep() {
   @settled = @design
-  update_address_soon()
+  update_address()
 }
 
 // A change that's a step by itself.
