@@ -109,6 +109,14 @@ test "Print waits for the engraving of a dial that has just moved" {
   expect pixels(tab) == 4500 and rust_grains(colors_at(tab, round_the_print())) > 10
 }
 
+test "the browser's own print command engraves a dial that has just moved" {
+  set_time_limit(2m)
+  tab = open_tab("/")
+  tab.type("Cap width", "77")
+  tab.set_printing(true)
+  expect pixels(tab) == 4500 and rust_grains(colors_at(tab, round_the_print())) > 10
+}
+
 test "Print stops the growth, and prints that moment engraved" {
   set_time_limit(2m)
   tab = open_tab("/")
