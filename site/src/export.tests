@@ -29,6 +29,14 @@ fn on_pixels(points: [Point]) -> Outline {
 // Only an engraved print has grains that have drifted this far past its rim.
 fn round_the_print() -> Outline { on_pixels(circle(print_middle, 151.0, steps: 400)) }
 
+// This crosses the stems and the gills, both on the plate and in Watch it grow.
+fn over_the_figures() -> Outline {
+  on_pixels(
+    sweep(100, t => point(460.0, 300.0 + 650.0 * t))
+      + sweep(50, t => point(1000.0 + 340.0 * t, 520.0))
+  )
+}
+
 fn rust_grains(colors: [TestColor]) -> Int { colors.count(color => color.r > color.b + 50) }
 
 test "the saved plate is a large PNG with the mushroom's name" {
@@ -124,15 +132,6 @@ test "Print stops the growth, and prints that moment engraved" {
   tab.click("Watch it grow")
   wait(3s)
   moment = tab.value("Age")
-
-  // This runs down the mushroom's shaded side, and then across its gills.
-  walk = on_pixels(
-    sweep(100, t => point(460.0, 300.0 + 600.0 * t))
-      + sweep(50, t => point(1000.0 + 340.0 * t, 520.0))
-  )
-  tab.set_printing(true)
-  washed = colors_at(tab, walk)
-  tab.set_printing(false)
   tab.click("Print")
   wait(1s)
   expect pixels(tab) == 4500 and tab.is_visible("Play") and tab.value("Age") == moment
@@ -142,8 +141,38 @@ test "Print stops the growth, and prints that moment engraved" {
   at_rest.type("Age", moment)
   wait(1s)
   at_rest.set_printing(true)
-  printed = colors_at(tab, walk)
-  expect printed == colors_at(at_rest, walk) and printed != washed
+  expect colors_at(tab, over_the_figures()) == colors_at(at_rest, over_the_figures())
+}
+
+// The things that make the screen show a quick wash.
+type Haste = dial | name | playing | winding | dial_in_growth
+
+test "whatever keeps the screen to a wash, what's printed is that picture at rest" {
+  set_time_limit(5m)
+  tab = open_tab("/")
+  tab.set_frame_rate(1)
+  tab.click("Over the young cap")  // A veiled button has no engraving in sight.
+
+  // This screen is so fine that it's painted with the printer's pixels.
+  tab.resize(1400, 900, pixel_ratio: 5.0)
+  haste = each(Haste.all)
+  if haste is :playing | :winding | :dial_in_growth { tab.click("Watch it grow") }
+  if haste == :dial_in_growth { tab.click("Pause") }
+  match haste {
+    :dial | :dial_in_growth => tab.type("Cap width", "77")
+    :name => tab.type("Name", "E")
+    :winding => tab.type("Age", "600")
+    :playing => expect tab.is_visible("Pause")
+  }
+
+  washed = colors_at(tab, over_the_figures())
+  tab.set_printing(true)
+  printed = colors_at(tab, over_the_figures())
+  tab.set_printing(false)
+  if haste == :playing { tab.click("Pause") }
+  wait(1s)
+  expect pixels(tab) == 4500
+  expect printed == colors_at(tab, over_the_figures()) and printed != washed
 }
 
 test "a link that's copied straight after a change gives a friend the same mushroom" {
