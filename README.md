@@ -76,9 +76,8 @@ These are only tested too, on a few designs in Chromium:
 - The canvas has a stripe for each gill and each ray.
 - The saved PNG is the whole of the latest plate, engraved, whatever the screen shows. Its print has
   dust under each gap and a bare line under each gill, for the usual gills, very few and very many.
-- Print stops the growth, and waits for the engraving. The tests see the canvas and the layout that
-  go to the printer, and not the paper. The browser's own print command doesn't wait, so it prints
-  a growth that's playing without its finest lines.
+- A printout is engraved, whether it's from the browser's own command or from Print, which also
+  stops the growth. The tests see the canvas and the layout that go to the printer, and not the paper.
 - Names, links, Undo and zooming work as described above.
 
 ## The code

@@ -4,7 +4,6 @@ import widgets/toasts { ToastList }
 import widgets/tooltips { Tooltips }
 import ./dials { Dials, NameField }
 import ./easel { Easel }
-import ./figures/growth
 import ./figures/plate
 import ./film
 import ./painter
@@ -51,12 +50,14 @@ fn show(choice: Showing) {
 view Picture() {
   match @showing {
     :plate => <Easel
-      marks={plate.draw(studio.specimen, studio.finish)}
+      subject={:plate(studio.specimen)}
+      finish={studio.finish}
       label={words.summary(studio.specimen)}
     />
     :growth => {
       <Easel
-        marks={growth.draw(studio.specimen, film.spread, film.finish)}
+        subject={:growth(studio.specimen, film.spread)}
+        finish={film.finish}
         label={words.moment(studio.specimen, film.spread)}
       />
       <film.Player/>

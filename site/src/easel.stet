@@ -1,13 +1,28 @@
 import browser
 import extra/zoomable { Zoom, Zoomable }
-import ./figures/marks { Marks }
+import ./figures/growth
+import ./figures/marks { Finish, Marks }
+import ./figures/plate
 import ./painter { print_pixels }
+import ./specimen { Specimen, Spread }
 
-// A canvas that shows the marks. It's painted again to suit the screen, the zoom or the printer.
-pub view Easel(marks: Marks, label: Str) {
+pub type Subject = plate(Specimen) | growth(Specimen, Spread)
+
+fn Subject.draw(self, finish: Finish) -> Marks {
+  match self {
+    :plate(specimen) => plate.draw(specimen, finish)
+    :growth(specimen, spread) => growth.draw(specimen, spread, finish)
+  }
+}
+
+// A canvas that shows the subject. It's painted again to suit the screen, the zoom or the printer.
+// `finish` is only for the screen, since a printout is always engraved.
+pub view Easel(subject: Subject, finish: Finish, label: Str) {
   var canvas: HTMLCanvasElement? = none
   var screen_pixels = 0.0
   var zoom = Zoom.new()
+
+  live marks = subject.draw(finish)
 
   // The zoom is rounded up, so that a pinch doesn't repaint at every move.
   live pixels = min(@screen_pixels * @zoom.scale.ceil(), print_pixels)
@@ -19,8 +34,8 @@ pub view Easel(marks: Marks, label: Str) {
 
     // A window that moves to a sharper screen keeps its size, so the observer doesn't hear of it.
     window.match_media("(min-resolution: 1.5dppx)").on_change(_ => measure(element))
-    window.on_beforeprint(_ => painter.paint(element, marks, print_pixels))
-    window.on_afterprint(_ => painter.paint(element, marks, @pixels))
+    window.on_beforeprint(_ => painter.paint(element, subject.draw(:engraved), print_pixels))
+    window.on_afterprint(_ => painter.paint(element, @marks, @pixels))
   }
 
   fn measure(element: HTMLCanvasElement) {
@@ -30,9 +45,9 @@ pub view Easel(marks: Marks, label: Str) {
 
   task repaint {
     run while @pixels > 0.0
-    restart on marks, @pixels
+    restart on @marks, @pixels
 
-    if @canvas is some(canvas) { painter.paint(canvas, marks, @pixels) }
+    if @canvas is some(canvas) { painter.paint(canvas, @marks, @pixels) }
   }
 
   <div class="frame">

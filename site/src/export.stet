@@ -21,7 +21,7 @@ pub action save_picture() {
   }
 }
 
-// This waits for the engraving, so that a quick wash isn't what's printed.
+// This waits for the picture to rest, so that it isn't painted for the screen while it's printed.
 pub action print() {
   skip if running
 

@@ -29,11 +29,12 @@ fn on_pixels(points: [Point]) -> Outline {
 // Only an engraved print has grains that have drifted this far past its rim.
 fn round_the_print() -> Outline { on_pixels(circle(print_middle, 151.0, steps: 400)) }
 
-// This crosses the stems and the gills, both on the plate and in Watch it grow.
+// This runs down the growing mushroom's shaded side, across its gills, and round the plate's print.
 fn over_the_figures() -> Outline {
   on_pixels(
     sweep(100, t => point(460.0, 300.0 + 650.0 * t))
       + sweep(50, t => point(1000.0 + 340.0 * t, 520.0))
+      + circle(print_middle, 100.0, steps: 50)
   )
 }
 
