@@ -46,3 +46,17 @@ test "a printout has the whole of the latest plate, and nothing else" {
   tab.set_printing(false)
   expect pixels(tab) == before and tab.is_visible("Find another")
 }
+
+// The window stands for a sheet on its side, inside margins of a centimeter.
+fn expect_one_sheet(width_mm: Int, height_mm: Int) {
+  (width, height) = ((width_mm - 20) * 960 / 254, (height_mm - 20) * 960 / 254)
+  tab = open_tab("/")
+  tab.resize(width, height)
+  tab.set_printing(true)
+  picture = tab.bounding_box(css("canvas"))
+  expect tab.bounding_box(css("html")).height <= F64(height)
+  expect picture.y + picture.height <= F64(height) and picture.x + picture.width <= F64(width)
+  expect picture.height > 0.9 * F64(height)
+}
+
+test "a printout fits one sheet of A5" { expect_one_sheet(210, 148) }
