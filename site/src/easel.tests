@@ -47,8 +47,12 @@ test "a printout has the whole of the latest plate, and nothing else" {
   expect pixels(tab) == before and tab.is_visible("Find another")
 }
 
-// The window stands for a sheet on its side, inside margins of a centimeter.
-fn expect_one_sheet(width_mm: Int, height_mm: Int) {
+test "a printout fills most of one sheet, and no more, from a postcard up to legal paper" {
+  set_time_limit(3m)
+  (width_mm, height_mm) =
+    each((152, 102), (178, 127), (210, 148), (254, 203), (279, 216), (297, 210), (356, 216))
+
+  // The window stands for a sheet on its side, inside margins of a centimeter.
   (width, height) = ((width_mm - 20) * 960 / 254, (height_mm - 20) * 960 / 254)
   tab = open_tab("/")
   tab.resize(width, height)
@@ -58,5 +62,3 @@ fn expect_one_sheet(width_mm: Int, height_mm: Int) {
   expect picture.y + picture.height <= F64(height) and picture.x + picture.width <= F64(width)
   expect picture.height > 0.9 * F64(height)
 }
-
-test "a printout fits one sheet of A5" { expect_one_sheet(210, 148) }
