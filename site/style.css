@@ -127,7 +127,7 @@ canvas { display: block; width: 100cqw; aspect-ratio: 4 / 3; background: #f5edd9
   :root, .studio { display: block; height: auto; background: none; color-scheme: light; }
   .studio > :not(.stage), .frame button, .player { display: none; }
   .stage { display: block; margin: 0; container-type: normal; }
-  .frame { width: min(100%, 24.5cm); margin-inline: auto; box-shadow: none; }
+  .frame { width: min(100%, 24.5cm, 99vh * 4 / 3); margin-inline: auto; box-shadow: none; }
 
   /* The whole plate is printed, however far it's zoomed on the screen. */
   .frame * { transform: none !important; scale: none !important; translate: none !important; transition: none !important; }
