@@ -32,6 +32,12 @@ test "it fits a phone either way up, and a small laptop" {
   expect plate.width >= 340.0 and plate.y + plate.height <= F64(height)
 }
 
+test "the plate still shows on a laptop whose browser is zoomed to 300%" {
+  tab = open_tab("/")
+  tab.resize(426, 266)
+  expect tab.bounding_box(css("canvas")).width >= 200.0
+}
+
 test "nothing that a wandering hand does breaks it" {
   set_time_limit(5m)
   tab = open_tab("/")
