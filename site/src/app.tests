@@ -38,6 +38,20 @@ test "the plate still shows on a laptop whose browser is zoomed to 300%" {
   expect tab.bounding_box(css("canvas")).width >= 200.0
 }
 
+test "in a window of any shape, the plate can be made out and no button covers another" {
+  set_time_limit(3m)
+  tab = open_tab("/")
+  for width in 320..1000 by 40 {
+    for height in [280, 400, 900] {
+      tab.resize(width, height)
+      expect tab.bounding_box(css(".frame")).width >= 200.0
+      expect not tab.overflows_horizontally(css("html"))
+      buttons = tab.bounding_boxes(css("[role=tab], .export button"))
+      expect buttons.all(button => buttons.count(other => other.overlaps(button)) == 1)
+    }
+  }
+}
+
 test "nothing that a wandering hand does breaks it" {
   set_time_limit(5m)
   tab = open_tab("/")
