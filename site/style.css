@@ -109,15 +109,20 @@ canvas { display: block; width: 100cqw; aspect-ratio: 4 / 3; background: #f5edd9
 .swatches input:checked { box-shadow: 0 0 0 2px var(--panel), 0 0 0 4px var(--brass); }
 .swatches input:focus-visible { outline-offset: 5px; }
 
-/* On a narrow screen, the picture stays in view while the dials scroll under it. */
-@media screen and (max-width: 52rem) and (orientation: portrait) {
+/* On a narrow screen, the dials go below the picture. */
+@media screen and (max-width: 52rem) and (orientation: portrait), screen and (width < 40rem) {
   .studio { display: block; height: auto; }
-  .stage { display: block; position: sticky; top: 0; z-index: 1; margin: 0; container-type: normal; }
+  .stage { display: block; margin: 0; container-type: normal; }
   .frame { width: 100%; }
   .player { padding-inline: 1rem; background: var(--baize); }
   .controls { padding-top: 1rem; }
   .export { justify-content: center; padding: 1rem 0.5rem; }
   .dial, .switches { min-height: 2.5rem; }
+}
+
+/* If it's tall enough, the picture stays in view while they scroll under it. */
+@media screen and (max-width: 52rem) and (orientation: portrait) {
+  .stage { position: sticky; top: 0; z-index: 1; }
   .controls :is(input, button) { scroll-margin-top: calc(75vw + 4rem); }
 }
 
