@@ -110,7 +110,7 @@ canvas { display: block; width: 100cqw; aspect-ratio: 4 / 3; background: #f5edd9
 .swatches input:focus-visible { outline-offset: 5px; }
 
 /* On a narrow screen, the dials go below the picture. */
-@media screen and (max-width: 52rem) and (orientation: portrait), screen and (width < 40rem) {
+@media screen and (max-width: 52rem) and (orientation: portrait), screen and (width < 41rem) {
   .studio { display: block; height: auto; }
   .stage { display: block; margin: 0; container-type: normal; }
   .frame { width: 100%; }
