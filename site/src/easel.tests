@@ -13,6 +13,17 @@ test "the plate fills its frame, and zooming in paints it more finely" {
   expect pixels(tab) == 2 * before
 }
 
+test "a window that's moved to another screen is painted to suit that one" {
+  set_time_limit(2m)
+  tab = open_tab("/")
+  width = tab.bounding_box(css(".frame")).width
+  for ratio in [1.25, 1.5, 2.0, 3.0, 1.75, 1.0] {
+    tab.resize(1280, 800, pixel_ratio: ratio)
+    wait(1s)
+    expect F64(pixels(tab)) == (width * ratio).round()
+  }
+}
+
 test "a double click or a pinch looks closer" {
   set_time_limit(2m)
   tab = open_tab("/")
