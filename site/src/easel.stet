@@ -31,9 +31,6 @@ pub view Easel(subject: Subject, finish: Finish, label: Str) {
     @canvas = element
     measure(element)
     ResizeObserver(_ => measure(element)).observe(element)
-
-    // A window that moves to a sharper screen keeps its size, so the observer doesn't hear of it.
-    window.match_media("(min-resolution: 1.5dppx)").on_change(_ => measure(element))
     window.on_beforeprint(_ => painter.paint(element, subject.draw(:engraved), print_pixels))
     window.on_afterprint(_ => painter.paint(element, @marks, @pixels))
   }
@@ -41,6 +38,14 @@ pub view Easel(subject: Subject, finish: Finish, label: Str) {
   fn measure(element: HTMLCanvasElement) {
     if window.match_media("print").matches { return }
     @screen_pixels = F64(element.client_width) * window.device_pixel_ratio
+  }
+
+  // A window that moves to a sharper screen keeps its size, so the observer doesn't hear of it.
+  task follow_screen {
+    loop {
+      _ = await window.match_media("(resolution: {window.device_pixel_ratio}dppx)").next_change()
+      if @canvas is some(canvas) { measure(canvas) }
+    }
   }
 
   task repaint {
