@@ -1,4 +1,4 @@
-import ./samples { Settings, dialed, seeded }
+import ./samples { Settings, coded, dialed, seeded }
 
 test "the old mushroom has the measurements on the dials" {
   form = Form(Design(), Age.elder.spread)
@@ -15,6 +15,12 @@ test "any old mushroom has the measurements on its dials" (seed: u32) {
   expect (2.0 * form.radius).is_near(F64(design.get(:cap_width)), 0.001)
   expect stem_width.is_near(F64(design.get(:stem_width)), 0.001)
   expect (form.rim_height() + form.neck()).is_near(F64(design.get(:stem_height)), 0.001)
+}
+
+test "a trumpet's 16 mm stem is that wide where its gills meet it" {
+  form =
+    Form(coded("893_chestnut_pink_no_no_143_30_-93_83_53_16_-47_-98_33_90_10"), Age.elder.spread)
+  expect (2.0 * form.stem_radius_at(form.bare_stem())).is_near(16.0, 0.001)
 }
 
 test "the skin is over the flesh, and the flesh over the gills" (settings: Settings, age: Age) {
