@@ -2,6 +2,7 @@
 import random
 import ./design { Design, Dial, PlateNumber }
 import ./link
+import ./specimen { Age, Spread }
 
 // How far each dial is turned, from 0 at its low end to 255 at its high one.
 pub type Settings = [u8; 11]
@@ -28,6 +29,12 @@ pub fn seeded(seed: u32) -> Design {
   var dice = random.new(Int(seed))
   number: PlateNumber = 1 + dice.below(999)
   any_design(edit dice, number)
+}
+
+// A design, and a moment of its growth.
+pub fn seeded_moment(seed: u32) -> (Design, Spread) {
+  var dice = random.stream(Int(seed), 1)
+  (seeded(seed), Age.button.spread + dice.below(1001 - Age.button.spread))
 }
 
 // The usual design with the three dials that decide its gills at their ends, in all eight ways.
