@@ -118,10 +118,10 @@ pub fn Form.neck(self) -> F64 { min(@gill_edge(@stem_radius, @stem_radius), 0.0)
 // How high the rim is above the ground.
 pub fn Form.rim_height(self) -> F64 { @bare_stem() - @neck() }
 
-// The stem's radius at this height above the ground.
+// The stem's radius at this height above the ground. From the neck up, it's the dial's.
 pub fn Form.stem_radius_at(self, height: F64) -> F64 {
   foot = @design.share(:foot)
-  low = max(1.0 - height / @rim_height(), 0.0)
+  low = max(1.0 - height / @bare_stem(), 0.0)
   bulb = max(foot, 0.0) * 0.8 * hump((height / @stem_radius - 0.9) / 1.5) * ease(0.0, 0.4, low)
 
   // The foot swells only as the cap does, so that it always fits inside the button's veil.
