@@ -49,3 +49,14 @@ pub fn is_plain_on_top(tab: BrowserTab, pose: Pose) -> Bool {
   walk = sweep(80, t => skyline[skyline.size / 2] + point(0.0, 1.5 + depth * t))
   colors_at(tab, walk).all(color => color.g > 225)
 }
+
+pub fn encloses(outline: [Point], at: Point) -> Bool {
+  var turns = 0, from = outline[outline.size - 1]
+  for to in outline {
+    if from.y <= at.y < to.y and (to - from).cross(at - from) > 0.0 { turns += 1 }
+    if to.y <= at.y < from.y and (to - from).cross(at - from) < 0.0 { turns -= 1 }
+    from = to
+  }
+
+  turns != 0
+}

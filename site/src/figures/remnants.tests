@@ -2,6 +2,7 @@
 // sight. Lengths are the sheet's, on a cap that's as large as the page ever draws one.
 import ../design { Design, PlateNumber }
 import ../form { Form }
+import ../looking { encloses }
 import ../samples { any_design, coded }
 import ../specimen { Age, Spread, grow }
 import ./ground { Tuft }
@@ -110,17 +111,6 @@ fn Study.hidden_by(self, spot: Point) -> F64 {
 }
 
 fn Study.is_painted(self, at: Point) -> Bool { @shapes.any(shape => encloses(shape, at)) }
-
-fn encloses(outline: [Point], at: Point) -> Bool {
-  var turns = 0, from = outline[outline.size - 1]
-  for to in outline {
-    if from.y <= at.y < to.y and (to - from).cross(at - from) > 0.0 { turns += 1 }
-    if to.y <= at.y < from.y and (to - from).cross(at - from) < 0.0 { turns -= 1 }
-    from = to
-  }
-
-  turns != 0
-}
 
 type Stroke = (Point, Point)
 
