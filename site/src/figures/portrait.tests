@@ -1,9 +1,10 @@
 import ../design { Design }
 import ../looking { encloses }
 import ../plane { mix, sweep }
-import ../samples { coded }
-import ../specimen { Spread }
+import ../samples { coded, seeded_moment }
+import ../specimen { Spread, grow }
 import ./marks { Mark, Paint }
+import ./pose { bearing }
 
 fn posed(design: Design, spread: Spread) -> Pose {
   form = Form(design, spread)
@@ -44,4 +45,21 @@ fn holes(pose: Pose) -> List<Point> {
 
 test "a stout funnel's cap is joined to its stem" {
   expect holes(posed(coded(samples.stout_funnel), 720)) == []
+}
+
+test "any mushroom is solid from its stem to its rim, at any moment" (seed: u32) {
+  set_time_limit(5m)
+  (design, spread) = seeded_moment(seed)
+  pose = posed(design, spread)
+  expect holes(pose) == []
+
+  // The gills at the back make no difference to how the flesh at the front looks.
+  form = pose.form
+  far_gills = grow(design).partway(spread).gills.filter(gill => bearing(gill).sin() < 0.0)
+  (without, with_gills) = (plainly(pose, []), plainly(pose, far_gills))
+  for distance in sweep(5, t => mix(form.stem_radius, form.radius, 0.05 + 0.9 * t)) {
+    for at in sweep(4, t => pose.in_cap(distance, mix(0.8, pi - 0.8, t), form.roof(distance))) {
+      expect paint_at(with_gills, at) == paint_at(without, at)
+    }
+  }
 }
