@@ -118,6 +118,9 @@ pub fn Form.neck(self) -> F64 { min(@gill_edge(@stem_radius, @stem_radius), 0.0)
 // How high the rim is above the ground.
 pub fn Form.rim_height(self) -> F64 { @bare_stem() - @neck() }
 
+// How high above the ground the stem meets the cap's flesh.
+pub fn Form.stem_top(self) -> F64 { @rim_height() + @roof(@stem_radius) }
+
 // The stem's radius at this height above the ground. From the neck up, it's the dial's.
 pub fn Form.stem_radius_at(self, height: F64) -> F64 {
   foot = @design.share(:foot)

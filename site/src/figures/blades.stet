@@ -1,20 +1,32 @@
 // Draws the gills of a standing mushroom, each as a thin blade that hangs from the cap.
 import math { pi }
 import ../gills { Gill }
-import ../plane { ease, mix, sweep }
+import ../plane { Outline, ease, mix, sweep }
 import ./marks { Marks, Paint, blend, cream, ink, inked, thinned, umber }
 import ./pose { Pose, bearing }
 import ./tints
 
-// The flesh that shows between the blades. In a funnel, it comes down below the rim.
-pub fn backdrop(pose: Pose) -> Marks {
-  form = pose.form
-  dark: Paint = :flat(blend(tints.gills(form), ink, 0.3))
-  distances = sweep(20, t => mix(form.stem_radius, form.radius, t))
-  funnel = distances.map(distance => pose.in_cap(distance, 0.0, form.roof(distance)))
-    + distances.reversed().map(distance => pose.in_cap(distance, pi, form.roof(distance)))
-  inked(pose.rim(), dark) + [:fill([funnel], dark)]
+// The flesh that shows between the blades at the back.
+pub fn far_flesh(pose: Pose) -> Marks { inked(pose.rim(), shadowed(pose)) }
+
+// The flesh at the front, which in a funnel hides the blades at the back. It may bulge lower than
+// its own edges, so it's painted in wedges. They overlap, to leave no seams.
+pub fn near_flesh(pose: Pose) -> Marks {
+  wedges = sweep(8, t => wedge(pose, 0.8 * pi * t, pi * (0.8 * t + 0.2)))
+  [:fill(wedges, shadowed(pose))]
 }
+
+// The flesh between two angles, from the top of the stem to the rim.
+fn wedge(pose: Pose, from: F64, to: F64) -> Outline {
+  form = pose.form
+  distances = sweep(20, t => mix(form.stem_radius, form.radius, t))
+  distances.map(distance => pose.in_cap(distance, from, form.roof(distance)))
+    + sweep(18, t => pose.in_cap(form.radius, mix(from, to, t), 0.0))
+    + distances.reversed().map(distance => pose.in_cap(distance, to, form.roof(distance)))
+    + sweep(2, t => pose.on_stem(form.stem_top(), mix(to, from, t)))
+}
+
+fn shadowed(pose: Pose) -> Paint { :flat(blend(tints.gills(pose.form), ink, 0.3)) }
 
 // The blades behind the stem, and those in front of it.
 pub fn draw(pose: Pose, gills: [Gill]) -> (Marks, Marks) {

@@ -16,7 +16,7 @@ pub fn draw(pose: Pose, gills: [Gill], veil: [Patch], tuft: Tuft, finish: Finish
   (far_gills, near_gills) = blades.draw(pose, gills)
   (far_ring, near_ring) = remnants.ring(pose)
   (far_cup, near_cup) = remnants.cup(pose)
-  behind = blades.backdrop(pose) + far_gills + far_ring + far_cup
+  behind = blades.far_flesh(pose) + far_gills + far_ring + far_cup + blades.near_flesh(pose)
   under = behind + stem.draw(pose, finish) + near_ring + near_gills + near_cup
   toe = pose.on_hoop(0.0, pose.form.stem_radius_at(0.0), pi / 2.0)
   underside: Marks = [:inside(pose.below_rim(), under)]

@@ -1,6 +1,6 @@
 import ../design { Design }
 import ../looking { encloses }
-import ../plane { mix, sweep }
+import ../plane { mix, point, sweep }
 import ../samples { coded, seeded_moment }
 import ../specimen { Spread, grow }
 import ./marks { Mark, Paint }
@@ -59,7 +59,9 @@ test "any mushroom is solid from its stem to its rim, at any moment" (seed: u32)
   (without, with_gills) = (plainly(pose, []), plainly(pose, far_gills))
   for distance in sweep(5, t => mix(form.stem_radius, form.radius, 0.05 + 0.9 * t)) {
     for at in sweep(4, t => pose.in_cap(distance, mix(0.8, pi - 0.8, t), form.roof(distance))) {
-      expect paint_at(with_gills, at) == paint_at(without, at)
+      // The flesh's outline is drawn in straight steps, so this looks just inside it.
+      inside = at - point(0.0, 1.0)
+      expect paint_at(with_gills, inside) == paint_at(without, inside)
     }
   }
 }

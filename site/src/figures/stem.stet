@@ -8,7 +8,7 @@ import ./tints
 
 pub fn draw(pose: Pose, finish: Finish) -> Marks {
   form = pose.form
-  top = form.rim_height() + form.roof(form.stem_radius)
+  top = form.stem_top()
   outline = strip(pose, top, 0.0, pi)
   shadow = blend(umber, form.design.pigment.color, 0.25)
   sides = sweep(7, t => strip(pose, top, 0.0, mix(0.6, 1.7, t))) + [strip(pose, top, 2.65, pi)]
