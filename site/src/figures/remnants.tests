@@ -1,5 +1,5 @@
-// Holds the drawn patches against a slow model of what can be seen, which walks along each line of
-// sight. Lengths are the sheet's, on a cap that's as large as the page ever draws one.
+// Holds the drawn patches against the slow model in sight.tests. Lengths are the sheet's, on a cap
+// that's as large as the page ever draws one.
 import ../design { Design, PlateNumber }
 import ../form { Form }
 import ../looking { encloses }
@@ -7,6 +7,7 @@ import ../samples { any_design, coded }
 import ../specimen { Age, Spread, grow }
 import ./ground { Tuft }
 import ./portrait
+import ./sight { Glimpse, drawn_at, hidden_by, walk, walk_through }
 
 const cap_radius = 310.0
 
@@ -41,28 +42,8 @@ fn Study.new(design: Design, spread: Spread) -> Study {
   panic("the patches are the last thing drawn on a cap")
 }
 
-// A spot is a point of the skin as it's seen from straight above, with y toward the front.
 fn Study.spot_of(self, on_map: Point) -> Point {
   on_map.normalize_or_zero() * @pose.form.distance_at(on_map.length())
-}
-
-fn Study.drawn_at(self, spot: Point) -> Point { @pose.on_skin(spot.length(), spot.y.atan2(spot.x)) }
-
-// A spot that's in sight, and which step of its walk it is.
-data Glimpse { step: Int, spot: Point, at: Point }
-
-// Walks over the skin from the front rim to the back, `x` millimeters to the right of the axis. A
-// step is in sight if it's drawn higher than all of those before it.
-fn Study.walk(self, x: F64) -> List<Glimpse> {
-  depth = max(@pose.form.radius.powi(2) - x * x, 0.0).sqrt()
-  var glimpses = List<Glimpse>()
-  for step, spot in sweep(600, t => point(x, depth * (t * pi).cos())) {
-    at = @drawn_at(spot)
-    if glimpses.last() is some(before) and before.at.y <= at.y { continue }
-    glimpses.push(Glimpse { step, spot, at })
-  }
-
-  glimpses
 }
 
 fn Study.patch_over(self, glimpse: Glimpse) -> Int? {
@@ -73,11 +54,10 @@ fn Study.patch_over(self, glimpse: Glimpse) -> Int? {
 
 // Whether one patch is seen to give way to another near here, or to bare skin.
 fn Study.is_near_change(self, at: Point) -> Bool {
-  middle = @pose.in_cap(0.0, 0.0, 0.0)
-  x = (at - middle).cross(middle - @pose.in_cap(0.0, 0.0, 1.0)) / @pose.scale.powi(2)
+  x = walk_through(@pose, at)
   var seen = Set<Int?>()
   for aside in sweep(32, t => mix(-leeway, leeway, t)).sorted_by(aside => aside.abs()) {
-    for glimpse in @walk(x + aside / @pose.scale) {
+    for glimpse in walk(@pose, x + aside / @pose.scale) {
       if (glimpse.at - at).length() <= leeway { seen.add(@patch_over(glimpse)) }
     }
 
@@ -91,10 +71,10 @@ fn Study.is_near_change(self, at: Point) -> Bool {
 fn Study.is_near_edge(self, at: Point) -> Bool {
   for patch in @torn {
     for (from, to) in strokes_of(patch + patch[..1]) {
-      if (@drawn_at(@spot_of(from)) - at).length() > cap_radius / 5.0 { continue }
+      if (drawn_at(@pose, @spot_of(from)) - at).length() > cap_radius / 5.0 { continue }
 
       for spot in sweep(12, t => @spot_of(from.mix(to, t))) {
-        if (@drawn_at(spot) - at).length() <= leeway and @hidden_by(spot) <= thickness {
+        if (drawn_at(@pose, spot) - at).length() <= leeway and hidden_by(@pose, spot) <= thickness {
           return true
         }
       }
@@ -102,12 +82,6 @@ fn Study.is_near_edge(self, at: Point) -> Bool {
   }
 
   false
-}
-
-// How far a spot is drawn below the highest of the skin in front of it.
-fn Study.hidden_by(self, spot: Point) -> F64 {
-  crest = @walk(spot.x).last_where(glimpse => glimpse.spot.y > spot.y) else return 0.0
-  @drawn_at(spot).y - crest.at.y
 }
 
 fn Study.is_painted(self, at: Point) -> Bool { @shapes.any(shape => encloses(shape, at)) }
@@ -134,7 +108,7 @@ fn Study.is_on_cap(self, at: Point) -> Bool {
 // Where skin is left bare though it's under a patch, or is painted over though it isn't.
 fn Study.wrong_paint(self) -> List<Point> {
   sweep(22, t => @pose.form.radius * mix(0.1, 3.04, t).cos())
-    .flat_map(x => @walk(x).filter(glimpse => glimpse.step % 12 == 6))
+    .flat_map(x => walk(@pose, x).filter(glimpse => glimpse.step % 12 == 6))
     .filter(glimpse => @is_painted(glimpse.at) == (@patch_over(glimpse) is none))
     .map(glimpse => glimpse.at)
     .filter(at => @is_on_cap(at) and not @is_near_edge(at) and not @is_near_change(at))
@@ -158,7 +132,7 @@ fn Study.stray_lines(self) -> List<Point> {
 // where it's within a line's width of going out of sight.
 fn Study.missing_lines(self) -> List<Point> {
   strokes = @lines.flat_map(strokes_of)
-  glimpses = @walk(0.0)
+  glimpses = walk(@pose, 0.0)
   over = glimpses.map(glimpse => @patch_over(glimpse))
   var crossings = List<Point>(), crests = List<Point>()
   for i in 1..glimpses.size {
