@@ -1,8 +1,10 @@
 import ../design { Design, Pigment }
 import ../form { Form }
-import ../samples { Settings, dialed }
+import ../plane { polar }
+import ../samples { Settings, coded, dialed }
 import ../specimen { Age, Spread, grow }
 import ./blades
+import ./sight { drawn_at, hidden_by, walk, walk_through }
 
 fn in_color(take design: Design, pigment: Pigment, spread: Spread) -> Marks {
   design.pigment = pigment
@@ -35,4 +37,45 @@ test "each groove meets the rim where its gill does" {
   }
 
   expect in_full_view > gills.size / 3
+}
+
+// A line may be off by this much, on a cap that's as large as the page ever draws one.
+const leeway = 2.0
+
+fn largest(design: Design, spread: Spread) -> Pose {
+  form = Form(design, spread)
+  Pose(form, Point.zero(), 310.0 / form.radius)
+}
+
+// Whether these points lie where the line from the crown to the rim, at this angle, is in sight.
+fn is_in_sight_along(pose: Pose, angle: F64, points: [Point]) -> Bool {
+  spots = sweep(600, t => polar(pose.form.distance_at(t), angle))
+  points.all(
+    at => spots.any(
+      spot => (drawn_at(pose, spot) - at).length() <= leeway and hidden_by(pose, spot) <= leeway
+    )
+  )
+}
+
+// The angle of the skin that's seen at this point of the sheet.
+fn angle_seen(pose: Pose, at: Point) -> F64 {
+  seen = walk(pose, walk_through(pose, at)).min_by(glimpse => (glimpse.at - at).length())
+    else panic("the front rim is always in sight")
+  seen.spot.y.atan2(seen.spot.x)
+}
+
+// Of a sample of the engraved lines, how many don't follow the skin that's seen where they're
+// drawn.
+fn ghost_lines(pose: Pose) -> Int {
+  var dice = random.new(1)
+  shapes = engraving(pose, edit dice).filter(shape => not shape.is_empty())
+  List.filled_by(shapes.size / 16, i => shapes[16 * i]).count(shape => {
+    spine = List.filled_by(shape.size / 2, i => shape[i].mix(shape[shape.size - 1 - i], 0.5))
+    not spine.any(at => is_in_sight_along(pose, angle_seen(pose, at), spine))
+  })
+}
+
+test "the engraving inside a hollow doesn't show through its brink" {
+  hollow = coded("27_saffron_rust_no_no_160_30_-100_100_50_16_55_0_40_20_45")
+  expect ghost_lines(largest(hollow, 720)) == 0
 }
