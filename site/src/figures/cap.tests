@@ -1,7 +1,7 @@
 import ../design { Design, Pigment }
 import ../form { Form }
 import ../plane { polar }
-import ../samples { Settings, coded, dialed }
+import ../samples { Settings, coded, dialed, seeded_moment }
 import ../specimen { Age, Spread, grow }
 import ./blades
 import ./sight { drawn_at, hidden_by, walk, walk_through }
@@ -78,4 +78,15 @@ fn ghost_lines(pose: Pose) -> Int {
 test "the engraving inside a hollow doesn't show through its brink" {
   hollow = coded("27_saffron_rust_no_no_160_30_-100_100_50_16_55_0_40_20_45")
   expect ghost_lines(largest(hollow, 720)) == 0
+}
+
+test "any cap's engraved lines and grooves are drawn only where they're in sight" (seed: u32) {
+  set_time_limit(5m)
+  (design, spread) = seeded_moment(seed)
+  pose = largest(design, spread)
+  expect ghost_lines(pose) == 0
+  for some_gills in grow(design).partway(spread).gills.chunks(8) {
+    drawn = grooves(pose, some_gills[..1]).flat_map(groove => groove)
+    expect is_in_sight_along(pose, bearing(some_gills[0]), drawn)
+  }
 }
