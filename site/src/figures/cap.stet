@@ -7,6 +7,7 @@ import ../plane { Outline, Point, circle, ease, mix, point, sweep }
 import ./marks { Finish, Mark, Marks, blend, cream, fading, ink, inked, ribbon, thinned }
 import ./pose { Pose, bearing }
 import ./tints
+import ./sight
 
 // The patches lie over the skin, and under the line of ink round it.
 pub fn draw(pose: Pose, gills: [Gill], patches: Marks, finish: Finish) -> Marks {
@@ -69,13 +70,13 @@ fn engraving(pose: Pose, edit dice: Rng) -> List<Outline> {
   for i in 0..count {
     angle = tau * (F64(i) + 0.5 * dice.float()) / F64(count)
     (from, weight) = (0.05 + 0.4 * dice.float(), 1.6 + 1.2 * dice.float())
-    spine = sweep(14, t => form.distance_at(mix(from, 1.0, t))).filter_map(distance => {
-      lighting = pose.lighting(distance, angle)
-      if lighting.facing < -0.05 { return none }
-      some((pose.on_skin(distance, angle), weight * lighting.shade * distance / form.radius))
-    })
-
-    lines.push(ribbon(spine))
+    distances = sweep(14, t => form.distance_at(mix(from, 1.0, t)))
+    for stretch in sight.stretches(pose, angle, distances) {
+      lines.push(ribbon(stretch.map(distance => {
+        width = weight * pose.shade(distance, angle) * distance / form.radius
+        (pose.on_skin(distance, angle), width)
+      })))
+    }
   }
 
   lines
@@ -85,8 +86,7 @@ fn stipple(pose: Pose, edit dice: Rng) -> List<Point> {
   var points = List<Point>()
   for _ in 0..((pose.form.radius * pose.scale).powi(2) * 0.5).to_int_clamped(0, 4000) {
     (distance, angle) = (pose.form.distance_at(dice.float().sqrt()), tau * dice.float())
-    lighting = pose.lighting(distance, angle)
-    if dice.float() < 0.2 + lighting.shade and lighting.facing > 0.0 {
+    if dice.float() < 0.2 + pose.shade(distance, angle) and sight.is_seen(pose, distance, angle) {
       points.push(pose.on_skin(distance, angle))
     }
   }
@@ -97,11 +97,10 @@ fn stipple(pose: Pose, edit dice: Rng) -> List<Point> {
 // The flesh is thin at the rim, so each gill shows through as a groove.
 fn grooves(pose: Pose, gills: [Gill]) -> List<Outline> {
   form = pose.form
-  gills.map(gill => {
+  gills.flat_map(gill => {
     angle = bearing(gill)
     from = mix(0.8, 0.97, form.inner_end(gill) / form.radius)
-    sweep(4, t => form.distance_at(mix(from, 1.0, t)))
-      .filter(distance => pose.lighting(distance, angle).facing > 0.0)
-      .map(distance => pose.on_skin(distance, angle))
+    sight.stretches(pose, angle, sweep(4, t => form.distance_at(mix(from, 1.0, t))))
+      .map(stretch => stretch.map(distance => pose.on_skin(distance, angle)))
   })
 }

@@ -28,9 +28,9 @@ test "each groove meets the rim where its gill does" {
   pose = Pose(Form(Design(), Age.opening.spread), Point.zero(), 1.0)
   gills = copy grow(Design()).at(:opening).gills
   var in_full_view = 0
-  for i, groove in grooves(pose, gills) {
-    [_, _, _, _, end] = groove else continue
-    (behind, in_front) = blades.draw(pose, [gills[i]])
+  for gill in gills.filter(gill => bearing(gill).sin() > 0.2) {
+    [[_, _, _, _, end]] = grooves(pose, [gill]) else panic("the front is in full view")
+    (behind, in_front) = blades.draw(pose, [gill])
     :stroke([edge], _, _) = (behind + in_front)[1] else panic("a blade's edge follows its face")
     expect (end - edge[edge.size - 1]).length() < 0.01
     in_full_view += 1

@@ -111,10 +111,8 @@ fn Pose.wave(self, distance: F64, angle: F64) -> F64 {
   @ripples.at(angle / tau - (angle / tau).floor()) * outward * outward * outward
 }
 
-// `facing` is positive where the skin can be seen. `shade` runs from 0.0 in full light to 1.0.
-pub data Lighting { facing: F64, shade: F64 }
-
-pub fn Pose.lighting(self, distance: F64, angle: F64) -> Lighting {
+// It runs from 0.0 in full light to 1.0.
+pub fn Pose.shade(self, distance: F64, angle: F64) -> F64 {
   step = @form.radius * 0.004
   outer = max(distance, step)
   here = @top(outer) + @wave(outer, angle)
@@ -122,7 +120,7 @@ pub fn Pose.lighting(self, distance: F64, angle: F64) -> Lighting {
   twist = (@wave(outer, angle - 0.01) - @wave(outer, angle)) / (0.01 * outer)
   level = point(fall, twist).rotate(point(angle.cos(), angle.sin()))
   normal = vec3(level.x, level.y, 1.0).normalize_or_zero()
-  Lighting { facing: normal.y + normal.z * @tilt, shade: (1.0 - normal.dot(light)).clamp(0.0, 1.0) }
+  (1.0 - normal.dot(light)).clamp(0.0, 1.0)
 }
 
 // The front half of the rim, from right to left.

@@ -37,6 +37,41 @@ pub fn follow(pose: Pose, outline: [Point]) -> List<Sighting> {
   sightings
 }
 
+pub fn is_seen(pose: Pose, distance: F64, angle: F64) -> Bool {
+  not is_hidden(pose, pose.among_slices(distance, angle))
+}
+
+// The stretches that are in sight, of a line that runs out over the skin through these distances.
+pub fn stretches(pose: Pose, angle: F64, distances: [F64]) -> List<List<F64>> {
+  var found = List<List<F64>>(), stretch = List<F64>()
+  for i, distance in distances {
+    if is_seen(pose, distance, angle) {
+      if i > 0 and stretch.is_empty() {
+        stretch.push(last_seen(pose, angle, distance, distances[i - 1]))
+      }
+
+      stretch.push(distance)
+    } else if stretch.last() is some(before) {
+      found.push(stretch + [last_seen(pose, angle, before, distance)])
+      stretch.clear()
+    }
+  }
+
+  if not stretch.is_empty() { found.push(stretch) }
+  found
+}
+
+// The distance between these two where a line is about to go out of sight.
+fn last_seen(pose: Pose, angle: F64, seen: F64, hidden: F64) -> F64 {
+  var before = seen, after = hidden
+  for _ in 0..4 {
+    middle = mix(before, after, 0.5)
+    if is_seen(pose, middle, angle) { before = middle } else { after = middle }
+  }
+
+  before
+}
+
 data Corner { place: Place, seen_at: Point? }
 
 fn locate(pose: Pose, on_map: Point) -> Corner {
