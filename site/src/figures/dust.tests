@@ -89,3 +89,13 @@ test "the bare lines are true to the gills with the dials at their ends" {
   set_time_limit(2m)
   for design in gill_extremes() { expect_true_print(design) }
 }
+
+test "the usual print has no bare line for a gill that's still 1.5 mm away" {
+  specimen = grow(Design())
+  oldest = specimen.at(:elder)
+  shapes = ray_outlines(specimen, Disc { middle, radius: print_radius, girth: oldest.girth })
+
+  // The cap's radius is 55 mm, and this walks round at 44.
+  lines = bare_arcs(shapes, 120.0).count(line => line.width() > 1e-6)
+  expect lines <= oldest.gills.count(gill => F64(gill.start) <= 45_500.0 * tau)
+}
