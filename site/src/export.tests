@@ -95,9 +95,9 @@ test "the saved print has dust under every gap, and a bare line just where there
     middles = oldest.gaps().map(gap => (gap.from + gap.to) / 2)
     expect middles.filter(angle => not is_dusty(saved, design.spores, angle, radius)) == []
     for gill in oldest.gills {
-      // A line tapers off in the 15.3 past its gill's end, and the stretch is 4 long.
+      // A line's tip goes 2 past its gill's end, and the stretch is 4 long.
       past_end = 150.0 * F64(gill.start) / F64(oldest.girth) - radius
-      if 0.0 < past_end < 19.3 { continue }
+      if 0.0 < past_end < 6.0 { continue }
       expect is_dusty(saved, design.spores, gill.angle, radius) == (past_end > 0.0)
     }
   }

@@ -70,14 +70,12 @@ fn expect_true_print(design: Design) {
   }
 }
 
-// A line is broad for all of its gill's length, and tapers off in the 8 past its inner end. A ray's
-// side is drawn in straight steps of up to 7.3, which blur that by as much as these limits allow.
-// `breadth` is 1.0 at the rim.
+// A line has its full breadth for all of its gill's length. Past that it has only a tip, which is
+// just long enough to be seen on paper. `breadth` is 1.0 at the rim.
 fn expect_line_under(gill: Gill, line: Arc, past_end: F64, breadth: F64) {
   expect if breadth > 1e-6 { line.from < F64(gill.angle) / 1e6 < line.to }
-  expect if past_end <= 0.0 { 0.75 < breadth < 1.01 }
-  expect if past_end >= 8.0 { breadth < 0.35 }
-  expect if past_end >= 15.3 { breadth.abs() < 1e-6 }
+  expect if past_end <= 0.0 { breadth.is_near(1.0, 0.01) }
+  expect if past_end >= 2.01 { breadth.abs() < 1e-6 }
 }
 
 test "each bare line lies where its gill is, and is as long" (seed: u32) {
