@@ -25,8 +25,8 @@ It's written in Stet, whose pages are experimental, and has been tried only in C
   those that started before the cap was wider than its stem.
 - A gap that just equals the chosen width gets no gill. A new gill is a little off its gap's middle.
 - Rays are counted at the rim. Nearer the stem they run together where a short gill ends, as in a
-  real print. A gill's bare line tapers off past its end, within about a tenth of the print's
-  radius. A pale print is caught on a dark card.
+  real print. A bare line's round tip goes a 75th of the print's radius past its gill's end, so that
+  the newest gill still notches the rim. A pale print is caught on a dark card.
 - The chart shows the gills as they are under the standing cap, and the print is their mirror image.
 - The cut section shows a long gill on each side. On the right it adds the two longest and the
   fourth longest of the short gills before the next long one. A small cap on a stout stem may have
@@ -61,7 +61,7 @@ These are only tested, on generated designs or at the dials' ends:
 
 - Each gill has a blade under its cap and a line on the chart, in its place and of its length, both
   on the plate and in Watch it grow. The captions count them.
-- Each bare line in the print lies where its gill is, and is as long but for its taper.
+- Each bare line in the print lies where its gill is, and is as long but for its tip.
 - The cut section shows the mature cap's own gills, each as long as it grew.
 - The cap and stem have the sizes on the dials, and the figures stay inside the border.
 - The veil covers the button's cap right out to its outline, and none of the cap's color shows. Its

@@ -1,6 +1,7 @@
 // Draws the spore print.
 import colors { rgb }
 import random { Rng }
+import ../gills { Girth }
 import ../plane { Outline, Point, circle, ease, mix, sweep }
 import ../specimen { Specimen, stem_girth }
 import ../spore_print { Ray, rays }
@@ -10,6 +11,10 @@ import ./marks { Finish, Marks, Paint, fading, inked, thinned }
 // Pale spores wouldn't show on the paper, so they're caught on a dark card.
 const dark_card = rgb(40, 36, 38)
 const grains = 9000
+
+// A bare line is rounded off this far past its gill's end. So even a gill that has only just
+// started leaves a notch in the rim, and the rays can be counted.
+const tip_length = 2.0
 
 pub fn draw(specimen: Specimen, disc: Disc, finish: Finish) -> Marks {
   spores = specimen.design.spores
@@ -32,19 +37,24 @@ fn ray_outlines(specimen: Specimen, disc: Disc) -> List<Outline> {
 
   hole = disc.radius_of(stem_girth(specimen.design))
   rays(specimen).map(ray => {
-    radii = sweep(20, t => mix(hole, disc.radius, t))
-    radii.map(radius => across(ray, disc, radius, 0.0))
-      + radii.reversed().map(radius => across(ray, disc, radius, 1.0))
+    left = bends(disc, hole, ray.from_start).map(radius => across(ray, disc, radius, 0.0))
+    right = bends(disc, hole, ray.to_start).map(radius => across(ray, disc, radius, 1.0))
+    left + right.reversed()
   })
 }
 
-// A point that's some share of the way across a ray. The bare line under a gill narrows to nothing
-// just inside where the gill starts, so it's at its full width by the rim.
+// The radii at which a ray's side bends. It's straight, but for the tip of its gill's bare line.
+fn bends(disc: Disc, hole: F64, start: Girth) -> List<F64> {
+  tip = sweep(4, t => disc.radius_of(start) - tip_length * (1.0 - t))
+  [hole] + tip.filter(radius => hole < radius < disc.radius) + [disc.radius]
+}
+
+// A point that's some share of the way across a ray.
 fn across(ray: Ray, disc: Disc, radius: F64, share: F64) -> Point {
   (from, to) = (radians(ray.gap.from), radians(ray.gap.to))
   bare = (to - from) * 0.2
-  left = from + bare * ease(-8.0, 0.0, radius - disc.radius_of(ray.from_start))
-  right = to - bare * ease(-8.0, 0.0, radius - disc.radius_of(ray.to_start))
+  left = from + bare * ease(-tip_length, 0.0, radius - disc.radius_of(ray.from_start)).sqrt()
+  right = to - bare * ease(-tip_length, 0.0, radius - disc.radius_of(ray.to_start)).sqrt()
 
   // The cap lay face down, so its print is its mirror image.
   disc.at(radius, -mix(left, right, share))
