@@ -179,6 +179,12 @@ test "large patches go round a dome, over a peak and down into a hollow" {
   expect_true_patches(coded(code), each(170, 220, 330, 450, 600, 720, 860, 1000))
 }
 
+test "a patch that goes down into a hollow leaves no thread along the brink" {
+  set_time_limit(2m)
+  expect_true_patches(coded("999_plum_rust_veil_ring_62_27_-100_73_175_6_-26_45_20_92_100"), 705)
+  expect_true_patches(coded("408_plum_rust_veil_ring_119_0_-88_0_50_30_-44_-50_20_53_100"), 692)
+}
+
 test "every button is veiled from the seam at its rim to its outline" (
   seed: u32,
   number: PlateNumber,
