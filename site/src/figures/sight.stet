@@ -125,8 +125,9 @@ fn follow_crests(pose: Pose, from: Place, to: Place, edit sightings: List<Sighti
 
 fn on_crest(pose: Pose, place: Place) -> Sighting {
   (slice, share) = split(place.x, pose.slices.size)
-  left = crest(pose, pose.slices[slice], place.y)
-  Sighting { at: left.mix(crest(pose, pose.slices[slice + 1], place.y), share), is_hidden: true }
+  (left, right) = (pose.slices[slice], pose.slices[slice + 1])
+  between = List.filled_by(left.size, i => left[i].mix(right[i], share))
+  Sighting { at: crest(pose, between, place.y), is_hidden: true }
 }
 
 // The highest that a slice is drawn, from the front rim to this many points back.
