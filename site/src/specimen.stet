@@ -12,6 +12,9 @@ pub table Age | label: Str | spread: Spread {
   elder       | "Old"      | 1000
 }
 
+// The five ages are five different sizes, in order.
+claim every i in 1..Age.all.size { Age.all[i - 1].spread < Age.all[i].spread }
+
 pub type Spread = Int where 0 <= it <= 1000
 
 pub type Specimen {

@@ -13,6 +13,15 @@ test "every age has more gills than the last, and a closer spacing has more stil
   expect grow(close).at(:elder).gills.size > counts[4] * 3 / 2
 }
 
+test "a specimen's veil follows its own design" {
+  (size, count) = each((0, 121), (100, 10))
+  var design = Design()
+  design.turn(:patch_size, size)
+  expect grow(design).veil.size == count
+  design.has_veil = false
+  expect grow(design).veil.is_empty()
+}
+
 test "the extremes all have long gills and short ones" {
   var design = Design()
   for dial in [Dial.cap_width, Dial.stem_width, Dial.gill_spacing] {

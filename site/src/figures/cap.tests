@@ -90,3 +90,14 @@ test "any cap's engraved lines and grooves are drawn only where they're in sight
     expect is_in_sight_along(pose, bearing(some_gills[0]), drawn)
   }
 }
+
+test "any cap's stipple lies on skin that's in sight" (seed: u32) {
+  set_time_limit(5m)
+  (design, spread) = seeded_moment(seed)
+  pose = largest(design, spread)
+  var dice = random.new(1)
+  for dots in stipple(pose, edit dice).chunks(100) {
+    seen = walk(pose, walk_through(pose, dots[0]))
+    expect seen.any(glimpse => (glimpse.at - dots[0]).length() <= leeway)
+  }
+}
