@@ -18,6 +18,21 @@ It's written in Stet, whose pages are experimental, and has been tried only in C
     stet prove --thorough
     stet test --thorough --scripts    # needs Chromium
 
+## Questions for the owner
+
+1. Should a gap be measured along a wavy rim? It's measured on a flat circle, so with Wavy edge at its
+   end, gills "at most 4.0 mm apart" are up to 5.7 mm apart along the frill. Following the waves would
+   change the gills of kept links.
+2. Should rays stay apart all the way to the stem? They run together where a short gill ends, so the
+   full count is seen only at the rim. Parting them would draw lines where there's no gill.
+3. Should Undo outlast a reload? Find another followed by a reload loses a mushroom whose link wasn't
+   kept. Each find could instead be a step for the browser's Back button.
+4. Should the knife seek out short gills? It always cuts beside the first gill, so a small cap on a
+   stout stem may show none. That was so for none of 3000 mushrooms from Find another.
+5. Should a hollow's brink be inked? Where one patch is seen behind another there, only a faint
+   hairline parts them. Without it they'd look like one patch.
+6. Should a printout grow to fill paper that's larger than A4? It stops at 24.5 cm wide.
+
 ## How the brief was read
 
 - A gap's width is measured along the rim, which is taken as a flat circle even if it's wavy.
@@ -31,6 +46,7 @@ It's written in Stet, whose pages are experimental, and has been tried only in C
 - The cut section shows a long gill on each side. On the right it adds the two longest and the
   fourth longest of the short gills before the next long one. A small cap on a stout stem may have
   none there.
+- A stem has its chosen width where the gills meet it, and tapers or swells below that.
 - The scale bar is for the standing mushrooms. The three studies below them are sized to fit.
 
 ## The rules
@@ -44,7 +60,7 @@ These are proved for every setting of the dials.
 | Growing a cap's gills always ends, never panics, and gives the same ones whatever its steps. | gills.stet |
 | Every gill at one age is still there at the next, in the same place. | specimen.stet |
 | In Watch it grow, those rules hold at every moment, and from any moment to a later one. At each of the five ages its gills are just the plate's. | specimen.stet |
-| The rim that the gills fill starts as wide as the stem, keeps widening, and ends at the chosen width. | specimen.stet |
+| The rim that the gills fill starts as wide as the stem, keeps widening from each age to the next, and ends at the chosen width. | specimen.stet |
 | The spore print has exactly as many rays as the oldest cap has gaps. Each lies under a gap of its own, with no gill along it, and one shape is made for each. | spore_print.stet, figures/dust.stet |
 | The rays go once round, and each has the places and starts of the gills on its two sides. | spore_print.stet |
 | No link or gesture can put a dial past its ends. | design.stet |
@@ -64,12 +80,14 @@ These are only tested, on generated designs or at the dials' ends:
 - Each bare line in the print lies where its gill is, and is as long but for its tip.
 - The cut section shows the mature cap's own gills, each as long as it grew.
 - The cap and stem have the sizes on the dials, and the figures stay inside the border.
+- The flesh joins the stem to the rim, and hides the gills behind it.
+- The cap's engraved lines, grooves and stipple lie on skin that's in sight.
 - The veil covers the button's cap right out to its outline, and none of the cap's color shows. Its
   patches cover less of each larger cap.
 - A patch is drawn just where it's in sight. One that goes over the top or round the side follows
   the cap's outline, and only its torn edges get a line. None shows through from the far side, from
   behind a peak or from inside a hollow. Tests compare this with a slow model, for generated designs
-  at any age.
+  at any age. In a longer run, 2 of 30,000 differed from it, by less than a patch's thickness.
 
 These are only tested too, on a few designs in Chromium:
 
@@ -77,14 +95,18 @@ These are only tested too, on a few designs in Chromium:
 - The saved PNG is the whole of the latest plate, engraved, whatever the screen shows. Its print has
   dust under each gap and a bare line under each gill, for the usual gills, very few and very many.
 - A printout is engraved, whether it's from the browser's own command or from Print, which also
-  stops the growth. The tests see the canvas and the layout that go to the printer, and not the paper.
+  stops the growth. It fits one sheet. The tests see the canvas and the layout that go to the
+  printer, and not the paper.
+- The address holds the design after every event. In a real browser, the address bar can be a moment
+  behind during a long drag.
+- The plate can be made out in any window from 320 pixels wide.
 - Names, links, Undo and zooming work as described above.
 
 ## The code
 
 The rules are in the files above, with the veil in veil.stet and the mushroom's shape in form.stet.
 The files in figures/ turn those into a plain list of marks, which painter.stet puts on a canvas.
-figures/sight.stet works out how much of a patch can be seen.
+figures/sight.stet works out how much of a patch or of the cap's engraving can be seen.
 studio.stet and film.stet hold the state. While a dial moves or the growth plays, the finest lines
 are left out, to keep it quick.
 
