@@ -99,7 +99,7 @@ These are only tested too, on a few designs in Chromium:
   printer, and not the paper.
 - The address holds the design after every event. In a real browser, the address bar can be a moment
   behind during a long drag.
-- The plate can be made out in any window from 320 pixels wide.
+- The plate can be made out in windows as small as 320 × 280.
 - Names, links, Undo and zooming work as described above.
 
 ## The code

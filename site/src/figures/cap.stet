@@ -6,8 +6,8 @@ import ../gills { Gill }
 import ../plane { Outline, Point, circle, ease, mix, point, sweep }
 import ./marks { Finish, Mark, Marks, blend, cream, fading, ink, inked, ribbon, thinned }
 import ./pose { Pose, bearing }
-import ./tints
 import ./sight
+import ./tints
 
 // The patches lie over the skin, and under the line of ink round it.
 pub fn draw(pose: Pose, gills: [Gill], patches: Marks, finish: Finish) -> Marks {
