@@ -18,20 +18,45 @@ It's written in Stet, whose pages are experimental, and has been tried only in C
     stet prove --thorough
     stet test --thorough --scripts    # needs Chromium
 
-## Questions for the owner
+## The sheet
 
-1. Should a gap be measured along a wavy rim? It's measured on a flat circle, so with Wavy edge at its
-   end, gills "at most 4.0 mm apart" are up to 5.7 mm apart along the frill. Following the waves would
-   change the gills of kept links.
-2. Should rays stay apart all the way to the stem? They run together where a short gill ends, so the
-   full count is seen only at the rim. Parting them would draw lines where there's no gill.
-3. Should Undo outlast a reload? Find another followed by a reload loses a mushroom whose link wasn't
-   kept. Each find could instead be a step for the browser's Back button.
-4. Should the knife seek out short gills? It always cuts beside the first gill, so a small cap on a
-   stout stem may show none. That was so for none of 3000 mushrooms from Find another.
-5. Should a hollow's brink be inked? Where one patch is seen behind another there, only a faint
-   hairline parts them. Without it they'd look like one patch.
-6. Should a printout grow to fill paper that's larger than A4? It stops at 24.5 cm wide.
+The plate on screen, the saved picture and the printout all follow four choices. None of them changes
+the mushroom. Each is one Undo step, is kept in the address, and stays through Find another.
+
+- **Paper** is Classic, A4, A3, A2, Letter, 8 × 10 in, 11 × 14 in or 16 × 20 in. Classic saves at
+  4500 × 3375, and prints fitted to one sheet, at most 24.5 cm long. The others save at 300 pixels to
+  the inch, which the file records, and print at full size on the paper that they ask for. On those,
+  only the ground comes within 10 mm of the edge, and no lettering is under 7 point. If the browser
+  can't make a picture, the page says so and saves nothing.
+- **Wide or Upright.** An upright plate is laid out afresh. Its ages may take two rows, in order and
+  at one scale.
+- **Ground** is Tinted, or a pure White. Pale spores keep their dark card.
+- **Life size** gives all eight figures one scale and one bar. That's life size if it fits, or else
+  the largest that fits of ¾, ½, ⅓, ¼ and so on, and the plate says which. If it's reduced, a note
+  names the smallest paper that holds it life size that way up, or says that none does. With the
+  switch off, the figures are sized to fit, with a bar for the ages and one for each study. On Classic
+  the switch is disabled and does nothing, but keeps its setting.
+
+A fresh page or an old link is Classic, Wide and Tinted, with Life size off. So is a link whose sheet
+is damaged, which gives a warning. Watch it grow takes the ground, and nothing else.
+
+Three things must hold for every mushroom and sheet:
+
+1. A ruler agrees with the plate. Each bar is true to its figures, and a stated scale is true on the
+   paper that it names.
+2. All eight figures are whole and inside the border. No figure, bar or lettering overlaps another.
+3. A mushroom has the same gills and rays on every sheet.
+
+## Limits
+
+The owner has settled these as they're built.
+
+- Gaps are measured on the flat circle. With Wavy edge at its end, gills "at most 4.0 mm apart" are up
+  to 5.7 mm apart along the frill.
+- Rays may merge toward the stem, where a short gill ends, so the full count is seen only at the rim.
+- A reload ends Undo. Find another and then a reload loses a mushroom whose link wasn't kept.
+- The knife stays put, beside the first gill, so a small cap on a stout stem may show no short gill.
+- A hollow's brink isn't inked. Only a faint hairline parts two patches there.
 
 ## How the brief was read
 
