@@ -1,5 +1,7 @@
-// A design as a short code for the page's address, such as "27_plum_rust_veil_ring_110_45_…".
+// Short codes for the page's address, such as "27_plum_rust_veil_ring_110_45_…" for a design and
+// "a4_upright_white_life" for a sheet.
 import ./design { Design, Dial, Pigment, PlateNumber, Spores }
+import ./sheet { Ground, Paper, Sheet, WayUp }
 
 // This is room for the 60 characters that the name's field takes.
 const longest_name_bytes = 240
@@ -26,4 +28,22 @@ pub fn read(text: Str, name: Str) -> Design? {
   design.name = name.first_bytes(longest_name_bytes)
   for i, dial in Dial.all { design.turn(dial, try parts[5 + i].to_int()) }
   if code(design) == text { design } else { none }
+}
+
+pub fn sheet_code(sheet: Sheet) -> Text {
+  scale = if sheet.wants_life_size { "life" } else { "fit" }
+  "{sheet.paper.name}_{sheet.way_up.name}_{sheet.ground.name}_{scale}"
+}
+
+// This is none unless `text` is just what `sheet_code` gives for some sheet.
+pub fn read_sheet(text: Str) -> Sheet? {
+  [paper, way_up, ground, scale] = text.split('_').list() else return none
+  sheet = Sheet {
+    paper: try Paper.from_name(paper),
+    way_up: try WayUp.from_name(way_up),
+    ground: try Ground.from_name(ground),
+    wants_life_size: scale == "life",
+  }
+
+  if sheet_code(sheet) == text { sheet } else { none }
 }

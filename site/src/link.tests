@@ -1,4 +1,4 @@
-import ./samples { Settings, dialed }
+import ./samples { Settings, dialed, every_sheet }
 
 const usual = "27_verdigris_rust_veil_ring_110_45_20_35_115_16_55_25_40_20_45"
 
@@ -36,4 +36,31 @@ test "a damaged code is refused" {
     ("55", ""),
   )
   expect read(usual.replace(good, bad), "") is none
+}
+
+test "every sheet is read back from its code" {
+  expect every_sheet().size == 64
+  for sheet in every_sheet() { expect read_sheet(sheet_code(sheet)) == sheet }
+}
+
+// Links that people have kept depend on these words.
+expect Paper.all.map(paper => paper.name).join(" ")
+  == "classic a4 a3 a2 letter in8x10 in11x14 in16x20"
+
+expect read_sheet("classic_wide_tinted_fit") == Sheet {}
+
+expect read_sheet("a4_upright_white_life")
+  == Sheet { paper: :a4, way_up: :upright, ground: :white, wants_life_size: true }
+
+test "a damaged sheet is refused" {
+  text = each(
+    "",
+    "a4",
+    "a5_wide_white_fit",
+    "a4_tall_white_fit",
+    "a4_wide_pink_fit",
+    "a4_wide_white_li",
+    "a4_wide_white_fit_",
+  )
+  expect read_sheet(text) is none
 }

@@ -3,7 +3,7 @@ import browser
 import colors { Color }
 import math { tau }
 import ./figures/marks { Label, Mark, Paint, ink }
-import ./figures/sheet
+import ./figures/frame
 import ./plane { Outline, Point }
 
 const typefaces =
@@ -14,9 +14,9 @@ pub const print_pixels = 4500.0
 
 // Sizes the canvas to be this many pixels wide, and fills it with the sheet.
 pub fn paint(canvas: HTMLCanvasElement, marks: [Mark], pixels: F64) {
-  scale = pixels.round() / sheet.width
+  scale = pixels.round() / frame.width
   canvas.width = pixels.round()
-  canvas.height = (sheet.height * scale).floor()
+  canvas.height = (frame.height * scale).floor()
   pen = canvas.get_context("2d") else return
   pen.scale(scale, scale)
   pen.line_cap = :round

@@ -2,6 +2,7 @@
 import random
 import ./design { Design, Dial, PlateNumber }
 import ./link
+import ./sheet { Ground, Paper, Sheet, WayUp }
 import ./specimen { Age, Spread }
 
 // How far each dial is turned, from 0 at its low end to 255 at its high one.
@@ -56,3 +57,16 @@ pub const leaning = "52_scarlet_purple_veil_ring_105_34_18_92_136_19_45_-70_45_2
 pub const stout_funnel = "41_scarlet_green_veil_ring_50_0_-100_100_50_30_100_0_80_100_100"
 
 pub fn coded(code: Str) -> Design { link.read(code, "") else panic("the code is damaged") }
+
+pub fn every_sheet() -> List<Sheet> {
+  var sheets = List<Sheet>()
+  for paper in Paper.all {
+    for way_up in WayUp.all {
+      for ground in Ground.all {
+        sheets += [false, true].map(wants_life_size => Sheet { paper, way_up, ground, wants_life_size })
+      }
+    }
+  }
+
+  sheets
+}

@@ -9,7 +9,7 @@ import ./ground { Tuft }
 import ./marks { Finish, Marks }
 import ./portrait
 import ./pose { Pose }
-import ./sheet { caption, scale_bar }
+import ./frame { caption, scale_bar }
 
 const left_edge = 90.0
 const row_width = 1420.0
@@ -28,7 +28,7 @@ pub fn draw(specimen: Specimen, finish: Finish) -> Marks {
   for i, pose in poses {
     age = Age.all[i]
     gills = specimen.at(age).gills
-    to_border = min(pose.foot.x, sheet.width - pose.foot.x) - 50.0
+    to_border = min(pose.foot.x, frame.width - pose.foot.x) - 50.0
     tuft = Tuft {
       foot: pose.foot,
       reach: min(72.0 + 11.0 * F64(i), to_border / 1.5),

@@ -9,7 +9,7 @@ import ./ground { Tuft }
 import ./marks { Finish, Marks, label }
 import ./portrait
 import ./pose { Pose }
-import ./sheet { caption, scale_bar }
+import ./frame { caption, scale_bar }
 
 const caption_y = 1040.0
 
@@ -21,7 +21,7 @@ pub fn draw(specimen: Specimen, spread: Spread, finish: Finish) -> Marks {
   disc = Disc { middle: point(1170.0, 600.0), radius: 330.0, girth: specimen.at(:elder).girth }
   width = (2.0 * pose.form.radius).to_fixed(0)
   count = underside.gills.size
-  sheet.draw(design)
+  frame.draw(design)
     + scale_bar(point(90.0, 150.0), pose.scale)
     + portrait.draw(pose, underside.gills, specimen.veil, tuft, finish)
     + caption(point(pose.foot.x, caption_y), age_reached(spread).label, "{width} mm across")

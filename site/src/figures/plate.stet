@@ -8,7 +8,7 @@ import ./disc { Disc }
 import ./dust
 import ./marks { Finish, Marks }
 import ./section
-import ./sheet { caption }
+import ./frame { caption }
 
 // The three studies stand in a row under the five ages.
 const study_y = 868.0
@@ -16,7 +16,7 @@ const study_radius = 150.0
 const study_caption_y = 1058.0
 
 pub fn draw(specimen: Specimen, finish: Finish) -> Marks {
-  sheet.draw(specimen.design)
+  frame.draw(specimen.design)
     + ages.draw(specimen, finish)
     + section_study(specimen, 310.0)
     + gill_study(specimen, 815.0)

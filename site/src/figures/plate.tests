@@ -56,7 +56,7 @@ test "with the dials at their ends, every figure stays inside the border" (ends:
   }
 
   design = dialed(settings)
-  figures = draw(grow(design), :wash)[sheet.draw(design).size..]
+  figures = draw(grow(design), :wash)[frame.draw(design).size..]
   expect figures.all(
     mark => points_of(mark).all(at => 45.0 < at.x < 1555.0 and 130.0 < at.y < 1100.0)
   )

@@ -1,4 +1,4 @@
-// The sheet of old paper that everything is drawn on.
+// Draws all that's round the figures: the ground, the border and the lettering.
 import random
 import ../design { Design }
 import ../plane { Outline, Point, point, sweep }
