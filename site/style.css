@@ -94,6 +94,8 @@ canvas { display: block; width: 100cqw; aspect-ratio: 4 / 3; background: #f5edd9
 .reading { color: var(--muted-foreground); text-align: end; white-space: nowrap; font-variant-numeric: tabular-nums; }
 .name input { grid-column: 2 / -1; font: italic 1rem var(--font-heading); }
 .switches { display: flex; flex-wrap: wrap; gap: 0 1.5rem; align-items: center; min-height: 2rem; }
+.controls .sheet { margin-top: 0.6rem; }
+.options { grid-column: 2 / -1; display: grid; grid-template-columns: 6rem auto; }
 .swatches { grid-column: 2 / -1; display: flex; flex-wrap: wrap; gap: 0.4rem; }
 
 .swatches input {

@@ -7,13 +7,14 @@ import ./easel { Easel }
 import ./figures/plate
 import ./film
 import ./painter
+import ./sheet_controls { SheetControls }
 import ./studio
 import ./toolbar { ExportButtons, HistoryButtons }
 import ./words
 
 // No file is saved until an engraved plate has been painted at its full size.
 claim before Files.download(_) {
-  any plate.draw(_, finish) returned marks {
+  any plate.draw(_, _, finish) returned marks {
     finish == :engraved and painter.paint(_, marks, 4500.0) returned _
   }
 }
@@ -50,13 +51,13 @@ fn show(choice: Showing) {
 view Picture() {
   match @showing {
     :plate => <Easel
-      subject={:plate(studio.specimen)}
+      subject={:plate(studio.specimen, studio.sheet)}
       finish={studio.finish}
       label={words.summary(studio.specimen)}
     />
     :growth => {
       <Easel
-        subject={:growth(studio.specimen, film.spread)}
+        subject={:growth(studio.specimen, film.spread, studio.sheet.ground)}
         finish={film.finish}
         label={words.moment(studio.specimen, film.spread)}
       />
@@ -85,6 +86,7 @@ view Page() {
       <HistoryButtons/>
       <Dials/>
       <NameField/>
+      <SheetControls/>
     </section>
     <ExportButtons/>
     <Tooltips/>

@@ -4,14 +4,15 @@ import ./figures/growth
 import ./figures/marks { Finish, Marks }
 import ./figures/plate
 import ./painter { print_pixels }
+import ./sheet { Ground, Sheet }
 import ./specimen { Specimen, Spread }
 
-pub type Subject = plate(Specimen) | growth(Specimen, Spread)
+pub type Subject = plate(Specimen, Sheet) | growth(Specimen, Spread, Ground)
 
 fn Subject.draw(self, finish: Finish) -> Marks {
   match self {
-    :plate(specimen) => plate.draw(specimen, finish)
-    :growth(specimen, spread) => growth.draw(specimen, spread, finish)
+    :plate(specimen, sheet) => plate.draw(specimen, sheet, finish)
+    :growth(specimen, spread, ground) => growth.draw(specimen, spread, ground, finish)
   }
 }
 

@@ -50,6 +50,8 @@ pub fn gill_extremes() -> List<Design> {
   })
 }
 
+pub const scarlet = "27_scarlet_rust_veil_ring_110_45_20_35_115_16_55_25_40_20_45"
+
 // The codes of mushrooms whose patches are large enough to wrap well round the cap.
 pub const largest_patches = "27_scarlet_rust_veil_ring_110_45_20_35_115_16_55_25_40_20_100"
 pub const large_patches = "27_scarlet_rust_veil_ring_110_45_20_35_115_16_55_25_40_20_80"
@@ -63,7 +65,12 @@ pub fn every_sheet() -> List<Sheet> {
   for paper in Paper.all {
     for way_up in WayUp.all {
       for ground in Ground.all {
-        sheets += [false, true].map(wants_life_size => Sheet { paper, way_up, ground, wants_life_size })
+        sheets += [false, true].map(wants_life_size => Sheet {
+          paper,
+          way_up,
+          ground,
+          wants_life_size,
+        })
       }
     }
   }

@@ -1,4 +1,4 @@
-// The design that's being worked on, and its history.
+// The design and the sheet that are being worked on, and their history.
 import router
 import extra/undo { History }
 import widgets/toasts
@@ -6,54 +6,71 @@ import ./design { Design, Dial }
 import ./figures/marks { Finish }
 import ./forage
 import ./link
+import ./sheet { Sheet }
 import ./specimen { grow }
 
 // A control that makes a run of changes.
 pub type Control = dial(Dial) | name
 
-pub var design = linked_design() else Design()
+// All that Undo takes back and the address holds.
+data Choices { design: Design, sheet: Sheet }
 
-// The design as it was before the gesture that's under way, if there is one.
-var settled = @design
-var history = History<Design>.new()
+var choices = linked_choices()
+
+// The choices as they were before the gesture that's under way, if there is one.
+var settled = @choices
+var history = History<Choices>.new()
 
 // The controls that have moved in this gesture. Two hands can work more than one.
 var in_use = Set<Control>()
 
+pub live design = @choices.design
+pub live sheet = @choices.sheet
 pub live specimen = grow(@design)
 pub live finish: Finish = if hurry.running { :wash } else { :engraved }
-pub live can_undo = @history.can_undo() or @design != @settled
-pub live can_redo = @history.can_redo() and @design == @settled
+pub live can_undo = @history.can_undo() or @choices != @settled
+pub live can_redo = @history.can_redo() and @choices == @settled
 
-// The address holds the whole design, so it can be reloaded, bookmarked or sent to a friend.
+// The address holds the whole plate, so it can be reloaded, bookmarked or sent to a friend.
+fn linked_choices() -> Choices {
+  Choices { design: linked_design() else Design(), sheet: linked_sheet() else Sheet {} }
+}
+
 fn linked_design() -> Design? {
   link.read(try router.query("plate"), router.query("name") else "")
 }
 
+fn linked_sheet() -> Sheet? { link.read_sheet(try router.query("sheet")) }
+
 // Whatever she has changed is already in the address.
-tested claim @design == (linked_design() else Design())
+tested claim @choices == linked_choices()
 
 task report_damaged_link {
   if router.query("plate") is not none and linked_design() is none {
     toasts.show("That link is damaged, so here is a mushroom to start from.", kind: :warning)
+  } else if router.query("sheet") is not none and linked_sheet() is none {
+    toasts.show("That link's sheet is damaged, so here is its mushroom on Classic.", kind: :warning)
   }
 }
 
 // The router keeps within a browser's limit on how often the address may change.
 fn update_address() {
-  code = link.code(@design)
-  router.replace(
-    if @design.name.is_empty() { "?plate={code}" } else { "?plate={code}&name={@design.name}" }
-  )
+  (code, sheet_code) = (link.code(@design), link.sheet_code(@sheet))
+  router.replace(match (@sheet != Sheet {}, not @design.name.is_empty()) {
+    (false, false) => "?plate={code}"
+    (false, true) => "?plate={code}&name={@design.name}"
+    (true, false) => "?plate={code}&sheet={sheet_code}"
+    (true, true) => "?plate={code}&sheet={sheet_code}&name={@design.name}"
+  })
 }
 
 // One of a quick run of changes, as a dial is dragged or a name is typed. A control that joins in
 // begins a new step, and any that then move together share it.
 pub fn try_out(control: Control, change: fn(edit Design)) {
-  if @design == @settled { @in_use.clear() }
+  if @choices == @settled { @in_use.clear() }
   if not @in_use.has(control) { settle() }
   @in_use.add(control)
-  change(edit @design)
+  change(edit @choices.design)
   hurry()
   update_address()
 }
@@ -67,19 +84,25 @@ pub action hurry() {
 
 // Ends a run of changes, which is then undone as one step.
 pub fn settle() {
-  if @design != @settled { @history.record(@settled) }
+  if @choices != @settled { @history.record(@settled) }
   keep()
 }
 
 fn keep() {
-  @settled = @design
+  @settled = @choices
   update_address()
 }
 
 // A change that's a step by itself.
 pub fn adjust(change: fn(edit Design)) {
   settle()
-  change(edit @design)
+  change(edit @choices.design)
+  settle()
+}
+
+pub fn adjust_sheet(change: fn(edit Sheet)) {
+  settle()
+  change(edit @choices.sheet)
   settle()
 }
 
@@ -90,12 +113,12 @@ pub fn find_another() {
 
 pub fn step_back() {
   settle()
-  @history.undo(edit @design)
+  @history.undo(edit @choices)
   keep()
 }
 
 pub fn step_forward() {
   settle()
-  @history.redo(edit @design)
+  @history.redo(edit @choices)
   keep()
 }

@@ -75,6 +75,18 @@ test "an unfinished drag is a step of its own when another control changes" {
   expect tab.name_of(css("canvas")) == interrupted and tab.is_disabled("Redo")
 }
 
+test "a choice of sheet in the middle of a drag is a step of its own" {
+  set_time_limit(2m)
+  tab = open_tab("/")
+  drag_to_end(tab, "Cap width")
+  tab.click("White")
+  tab.finger_up()
+  tab.click("Undo")
+  expect tab.value("Cap width") == "160" and tab.is_checked("Tinted")
+  tab.click("Undo")
+  expect tab.value("Cap width") == "110" and tab.is_disabled("Undo")
+}
+
 test "two dials that are dragged at once don't make a step of every move" {
   set_time_limit(2m)
   tab = open_tab("/")

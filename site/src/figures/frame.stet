@@ -1,24 +1,29 @@
 // Draws all that's round the figures: the ground, the border and the lettering.
+import colors { rgb }
 import random
 import ../design { Design }
 import ../plane { Outline, Point, point, sweep }
+import ../sheet { Sheet }
 import ../words
 import ./marks { Marks, blend, ink, label, paper, thinned, umber }
 
 pub const width = 1600.0
 pub const height = 1200.0
 
-pub fn draw(design: Design) -> Marks { blank() + lettering(design) }
+pub fn draw(design: Design, sheet: Sheet) -> Marks {
+  rules: Marks = [:stroke([border(36.0)], ink, 2.0), :stroke([border(43.0)], ink, 0.7)]
+  blank(sheet) + rules + lettering(design)
+}
 
-fn blank() -> Marks {
+fn blank(sheet: Sheet) -> Marks {
+  if sheet.ground == :white { return [:fill([border(0.0)], :flat(rgb(255, 255, 255)))] }
+
   var dice = random.new(1)
   tones = [0.0, 0.0, 0.0, 0.025, 0.11].map(share => blend(paper, umber, share))
   flecks = List.filled_by(1500, _ => point(dice.float() * width, dice.float() * height))
   [
     :fill([border(0.0)], :radial(point(width, height) / 2.0, 1000.0, tones)),
     :dots(flecks, thinned(umber, 0.1), 0.7),
-    :stroke([border(36.0)], ink, 2.0),
-    :stroke([border(43.0)], ink, 0.7),
   ]
 }
 

@@ -2,6 +2,7 @@
 import ../design { Design }
 import ../form { Form }
 import ../plane { Point, point }
+import ../sheet { Ground, Sheet }
 import ../specimen { Age, Specimen, Spread, age_reached }
 import ./chart
 import ./disc { Disc }
@@ -13,7 +14,7 @@ import ./frame { caption, scale_bar }
 
 const caption_y = 1040.0
 
-pub fn draw(specimen: Specimen, spread: Spread, finish: Finish) -> Marks {
+pub fn draw(specimen: Specimen, spread: Spread, ground: Ground, finish: Finish) -> Marks {
   design = specimen.design
   underside = specimen.partway(spread)
   pose = staged(design, spread)
@@ -21,7 +22,7 @@ pub fn draw(specimen: Specimen, spread: Spread, finish: Finish) -> Marks {
   disc = Disc { middle: point(1170.0, 600.0), radius: 330.0, girth: specimen.at(:elder).girth }
   width = (2.0 * pose.form.radius).to_fixed(0)
   count = underside.gills.size
-  frame.draw(design)
+  frame.draw(design, Sheet { ground })
     + scale_bar(point(90.0, 150.0), pose.scale)
     + portrait.draw(pose, underside.gills, specimen.veil, tuft, finish)
     + caption(point(pose.foot.x, caption_y), age_reached(spread).label, "{width} mm across")

@@ -8,7 +8,7 @@ import ./chart { expect_charted, gill_lines }
 
 test "the captions give the age, the width and the gills of the moment" {
   specimen = grow(Design())
-  marks = draw(specimen, Age.opening.spread, :wash)
+  marks = draw(specimen, Age.opening.spread, :tinted, :wash)
   texts = marks.filter_map(mark => if mark is :words(it) { some(it.text) } else { none })
   expect texts[5..7] == ["Opening", "72 mm across"]
   expect texts.last() == "{specimen.at(:opening).gills.size} gills"
@@ -26,7 +26,7 @@ test "any moment shows just those of the old cap's gills that have started by th
   (stem, cap) = (F64(design.get(:stem_width)), F64(design.get(:cap_width)))
   radius = (stem + (cap - stem) * F64(spread) / 1000.0) / 2.0
 
-  marks = draw(specimen, spread, :wash)
+  marks = draw(specimen, spread, :tinted, :wash)
   expect_blades(blades_in(marks)[0], staged(design, spread), gills)
   expect_charted(gill_lines(marks, point(1170.0, 600.0)), 660.0 / cap, gills, radius)
   expect marks.last() is some(:words(count)) and count.text == "{gills.size} gills"

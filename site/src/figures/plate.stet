@@ -1,5 +1,6 @@
 // Lays out the whole plate.
 import ../plane { point }
+import ../sheet { Sheet }
 import ../specimen { Specimen }
 import ../spore_print { rays }
 import ./ages
@@ -15,8 +16,8 @@ const study_y = 868.0
 const study_radius = 150.0
 const study_caption_y = 1058.0
 
-pub fn draw(specimen: Specimen, finish: Finish) -> Marks {
-  frame.draw(specimen.design)
+pub fn draw(specimen: Specimen, sheet: Sheet, finish: Finish) -> Marks {
+  frame.draw(specimen.design, sheet)
     + ages.draw(specimen, finish)
     + section_study(specimen, 310.0)
     + gill_study(specimen, 815.0)

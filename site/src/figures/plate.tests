@@ -7,7 +7,7 @@ import ./marks { Mark }
 
 test "the plate's captions give the counts of the gills that it draws" {
   specimen = grow(Design())
-  texts = draw(specimen, :engraved)
+  texts = draw(specimen, Sheet {}, :engraved)
     .filter_map(mark => if mark is :words(it) { some(it.text) } else { none })
   oldest = specimen.at(:elder).gills
   long = oldest.count(gill => gill.start <= 50_265)  // That's the girth of a 16 mm stem.
@@ -30,7 +30,7 @@ test "the plate charts the oldest gills, and calls those that reach the stem lon
     specimen = grow(design)
     oldest = specimen.at(:elder).gills
     (stem, cap) = (F64(design.get(:stem_width)), F64(design.get(:cap_width)))
-    marks = draw(specimen, :wash)
+    marks = draw(specimen, Sheet {}, :wash)
     lines = gill_lines(marks, point(815.0, 868.0))
     expect_charted(lines, 300.0 / cap, oldest, cap / 2.0)
     long = lines.count(line => line[0].length() <= 150.0 * stem / cap)
@@ -56,7 +56,7 @@ test "with the dials at their ends, every figure stays inside the border" (ends:
   }
 
   design = dialed(settings)
-  figures = draw(grow(design), :wash)[frame.draw(design).size..]
+  figures = draw(grow(design), Sheet {}, :wash)[frame.draw(design, Sheet {}).size..]
   expect figures.all(
     mark => points_of(mark).all(at => 45.0 < at.x < 1555.0 and 130.0 < at.y < 1100.0)
   )
@@ -65,7 +65,8 @@ test "with the dials at their ends, every figure stays inside the border" (ends:
 test "engraving adds fine marks to each age's cap and stem, and to the print" {
   var design = Design()
   design.has_veil = false
-  (washed, engraved) = (draw(grow(design), :wash), draw(grow(design), :engraved))
+  (washed, engraved) =
+    (draw(grow(design), Sheet {}, :wash), draw(grow(design), Sheet {}, :engraved))
 
   // Each age's stem and then its cap is drawn inside an outline. So is the section's flesh, last.
   (plain, fine) = (detail_sizes(washed), detail_sizes(engraved))

@@ -1,0 +1,32 @@
+// The controls that choose the sheet.
+import ./sheet { Ground }
+import ./studio
+
+pub view SheetControls() {
+  <fieldset class="sheet">
+    <legend>"Sheet"</legend>
+    <Options label="Ground">
+      for ground in Ground.all {
+        <Option
+          name="ground"
+          label={ground.label}
+          is_chosen={studio.sheet.ground == ground}
+          on.choose={studio.adjust_sheet(it => it.ground = ground)}
+        />
+      }
+    </Options>
+  </fieldset>
+}
+
+view Options(label: Str, children: view()) {
+  <div class="dial" role="radiogroup" aria-label={label}>
+    <span>{label}</span>
+    <div class="options">children()</div>
+  </div>
+}
+
+view Option(name: HtmlName, label: Str, is_chosen: Bool, on.choose) {
+  <label>
+    <input type="radio" name={name} checked={is_chosen} on.change={on.choose()}/>{label}
+  </label>
+}
