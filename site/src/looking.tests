@@ -1,6 +1,7 @@
 // Helpers that read the painted canvas, as someone with a hand lens would.
 import math { tau }
 import test_tabs { BrowserTab, TestColor, css }
+import ./figures/marks { Mark, Marks }
 import ./figures/pose { Pose }
 import ./plane { Outline, Point, point, polar, sweep }
 
@@ -59,4 +60,14 @@ pub fn encloses(outline: [Point], at: Point) -> Bool {
   }
 
   turns != 0
+}
+
+// The marks, with those that are kept inside an outline taken out of it.
+pub fn unclipped(marks: [Mark]) -> Marks {
+  var found = Marks()
+  for mark in marks {
+    if mark is :inside(_, inner) { found += unclipped(inner) } else { found.push(mark) }
+  }
+
+  found
 }

@@ -5,7 +5,7 @@ import ../gills { Gill, Underside }
 import ../plane { Outline, Point, circle }
 import ../specimen { Age, girth_at, stem_girth }
 import ./disc { Disc, radians }
-import ./marks { Marks, blend, cream, ink, inked, thinned, umber }
+import ./marks { Mark, Marks, blend, cream, ink, inked, thinned, umber }
 
 table ink_of(age: Age) -> Color {
   :button  => ink
@@ -15,10 +15,29 @@ table ink_of(age: Age) -> Color {
   :elder   => rgb(196, 48, 36)
 }
 
+// This one is measured by a scale bar, so its band of the cap's color and all its ink are inside
+// the rim. The band is pale, to let the newest gills show.
 pub fn draw(design: Design, underside: Underside, disc: Disc) -> Marks {
   rim = disc.radius_of(underside.girth)
-  var marks = inked(circle(disc.middle, rim + 5.0), :flat(design.pigment.color))
-  marks += inked(circle(disc.middle, rim), :flat(cream), width: 0.6)
+  edge = circle(disc.middle, rim)
+  [
+    :fill([edge], :flat(blend(cream, design.pigment.color, 0.3))),
+    :fill([circle(disc.middle, 0.95 * rim)], :flat(cream)),
+    :inside(edge, [Mark.stroke([edge], ink, 1.1)] + gills_and_stem(design, underside, disc)),
+  ]
+}
+
+// This one has a band of the cap's full color outside the rim.
+pub fn draw_banded(design: Design, underside: Underside, disc: Disc) -> Marks {
+  rim = disc.radius_of(underside.girth)
+  inked(circle(disc.middle, rim + 5.0), :flat(design.pigment.color))
+    + inked(circle(disc.middle, rim), :flat(cream), width: 0.6)
+    + gills_and_stem(design, underside, disc)
+}
+
+fn gills_and_stem(design: Design, underside: Underside, disc: Disc) -> Marks {
+  rim = disc.radius_of(underside.girth)
+  var marks = Marks()
 
   // A line is never so thick that it touches the next, which may be under half the spacing away.
   width = min(disc.radius / 90.0, 1.7 * disc.radius_of(underside.spacing))

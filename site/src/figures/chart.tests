@@ -1,14 +1,14 @@
 import math { tau }
+import ../looking { unclipped }
 import ../plane { polar }
 import ../samples { Settings, dialed }
 import ../specimen { grow }
-import ./marks { Mark }
 
 // The lines that are in one of the ages' inks, measured from the chart's middle. They come in order
 // round it, clockwise from the right.
 pub fn gill_lines(marks: [Mark], middle: Point) -> List<Outline> {
   var found = List<Outline>()
-  for mark in marks {
+  for mark in unclipped(marks) {
     :stroke(lines, color, _) = mark else continue
     if Age.all.any(age => ink_of(age) == color) and lines.all(it => it.size == 2) {
       found += lines.map(it => it.map(at => at - middle))
@@ -35,7 +35,7 @@ test "each ink draws the gills that are new at its age" (settings: Settings) {
     draw(specimen.design, oldest, Disc { middle: Point.zero(), radius: 150.0, girth: oldest.girth })
   var drawn = 0
   for age in Age.all {
-    for mark in marks {
+    for mark in unclipped(marks) {
       if mark is :stroke(lines, color, _) and color == ink_of(age) {
         drawn += lines.count(it => it.size == 2)
       }
@@ -51,10 +51,27 @@ test "a circle as wide as an age's cap crosses just that age's gills" (age: Age)
   life_size = Disc { middle: Point.zero(), radius: 55.0, girth: oldest.girth }
   radius = [15.99, 23.51, 36.2, 48.42, 54.999][Int(age)]
   var crossed = 0
-  for mark in draw(specimen.design, oldest, life_size) {
+  for mark in unclipped(draw(specimen.design, oldest, life_size)) {
     :stroke(lines, _, _) = mark else continue
     crossed += lines.count(it => it.size == 2 and it[0].length() <= radius <= it[1].length())
   }
 
   expect crossed == specimen.at(age).gills.size
+}
+
+test "no paint of the plate's chart is outside the rim, so that it's as wide as its cap" {
+  oldest = grow(Design()).at(:elder)
+  for mark in draw(Design(), oldest, Disc {
+    middle: Point.zero(),
+    radius: 55.0,
+    girth: oldest.girth,
+  }) {
+    edge = match mark {
+      :fill(outlines, _) => outlines[0]
+      :inside(outline, _) => outline
+      else => panic("a line that isn't clipped would spread past the rim")
+    }
+
+    expect edge.all(at => at.length() < 55.001)
+  }
 }

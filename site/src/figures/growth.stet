@@ -26,7 +26,7 @@ pub fn draw(specimen: Specimen, spread: Spread, ground: Ground, finish: Finish) 
     + scale_bar(point(90.0, 150.0), pose.scale)
     + portrait.draw(pose, underside.gills, specimen.veil, tuft, finish)
     + caption(point(pose.foot.x, caption_y), age_reached(spread).label, "{width} mm across")
-    + chart.draw(design, underside, disc)
+    + chart.draw_banded(design, underside, disc)
     + inks(point(disc.middle.x, 200.0))
     + caption(point(disc.middle.x, caption_y), "From below, inked by age", "{count} gills")
 }

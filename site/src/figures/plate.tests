@@ -68,9 +68,10 @@ test "engraving adds fine marks to each age's cap and stem, and to the print" {
   (washed, engraved) =
     (draw(grow(design), Sheet {}, :wash), draw(grow(design), Sheet {}, :engraved))
 
-  // Each age's stem and then its cap is drawn inside an outline. So is the section's flesh, last.
+  // Each age's stem and then its cap is drawn inside an outline. So are the section's flesh and the
+  // chart.
   (plain, fine) = (detail_sizes(washed), detail_sizes(engraved))
-  expect plain.size == 11 and every i in 0..10 { fine[i] > plain[i] + 200 }
+  expect plain.size == 12 and every i in 0..10 { fine[i] > plain[i] + 200 }
   expect dot_count(engraved) == dot_count(washed) + 9000
 }
 
