@@ -5,6 +5,12 @@ import vectors { Vec2 }
 pub type Point = Vec2<F64>
 pub type Outline = List<Point>
 
+pub data Rect { left: F64, top: F64, right: F64, bottom: F64 }
+
+pub fn Rect.width(self) -> F64 { @right - @left }
+
+pub fn Rect.height(self) -> F64 { @bottom - @top }
+
 pub fn point(x: F64, y: F64) -> Point { Point { x, y } }
 
 pub fn polar(radius: F64, angle: F64) -> Point { point(angle.cos(), angle.sin()) * radius }

@@ -1,65 +1,66 @@
-// Draws the five ages in a row, all at one scale.
+// Draws the five ages, each in its tuft, and the fern behind them.
 import ../design { Design }
 import ../form { Form }
-import ../plane { Point, point }
+import ../plane { point }
 import ../specimen { Age, Specimen }
 import ./chart
 import ./fern
+import ./frame { caption }
 import ./ground { Tuft }
+import ./layout { Layout }
 import ./marks { Finish, Marks }
 import ./portrait
 import ./pose { Pose }
-import ./frame { caption, scale_bar }
 
-const left_edge = 90.0
-const row_width = 1420.0
-const ground_y = 596.0
-const headroom = 440.0
-const caption_y = 660.0
-
-// Each age has at least this much of the row, beside its own width, so that its caption fits.
-const elbow_room = 56.0
-
-pub fn draw(specimen: Specimen, finish: Finish) -> Marks {
-  poses = line_up(specimen.design)
-  var marks = scale_bar(point(left_edge, 160.0), poses[0].scale)
-  beside_button = poses[0].foot.x - poses[0].form.radius * poses[0].scale - 30.0
-  marks += fern.draw(point(max(beside_button, 100.0), ground_y), 370.0, 0.85)
-  for i, pose in poses {
-    age = Age.all[i]
-    gills = specimen.at(age).gills
-    to_border = min(pose.foot.x, frame.width - pose.foot.x) - 50.0
-    tuft = Tuft {
-      foot: pose.foot,
-      reach: min(72.0 + 11.0 * F64(i), to_border / 1.5),
-      seed: 5 * specimen.design.number + i,
-    }
-
-    marks += portrait.draw(pose, gills, specimen.veil, tuft, finish)
-    marks += caption(point(pose.foot.x, caption_y), "{i + 1}. {age.label}", "{gills.size} gills")
-    marks += chart.key(age, point(pose.foot.x - 50.0, caption_y + 19.0))
-  }
-
-  marks
+pub fn draw(specimen: Specimen, layout: Layout, finish: Finish) -> List<Marks> {
+  Age.all.map(age => {
+    pose = posed(specimen.design, layout, age)
+    portrait.draw(
+      pose,
+      specimen.at(age).gills,
+      specimen.veil,
+      tuft(specimen.design, layout, age),
+      finish,
+    )
+  })
 }
 
-// Stands the ages side by side, as large as they'll go.
-fn line_up(design: Design) -> List<Pose> {
-  forms = Age.all.map(age => Form(design, age.spread))
-  reaches = forms.map(portrait.reach)
-  var breadth = 0.0, tallest = 0.0
-  for reach in reaches {
-    breadth += reach.left + reach.right
-    tallest = max(tallest, reach.up)
+fn posed(design: Design, layout: Layout, age: Age) -> Pose {
+  place = layout.ages[Int(age)]
+  Pose(Form(design, age.spread), place.at, place.scale)
+}
+
+// Grass droops half as far again as a tuft's reach. It stops short of the border and the next foot.
+fn tuft(design: Design, layout: Layout, age: Age) -> Tuft {
+  foot = layout.ages[Int(age)].at
+  var room = min(foot.x - layout.field.left, layout.field.right - foot.x) + 40.0
+  for other in layout.ages {
+    if other.at != foot {
+      room = min(room, (other.at - foot).length() - button_radius(design, layout))
+    }
   }
 
-  scale = min((row_width - 5.0 * elbow_room) / breadth, headroom / tallest)
-  space = (row_width - breadth * scale) / 5.0
-  var x = left_edge + space * 0.75, poses = List<Pose>()
-  for i, reach in reaches {
-    poses.push(Pose(forms[i], point(x + reach.left * scale, ground_y), scale))
-    x += (reach.left + reach.right) * scale + space * 0.95
+  Tuft {
+    foot,
+    reach: min(72.0 + 11.0 * F64(Int(age)), room / 1.5),
+    seed: 5 * design.number + Int(age),
   }
+}
 
-  poses
+fn button_radius(design: Design, layout: Layout) -> F64 {
+  Form(design, Age.button.spread).radius * layout.ages[0].scale
+}
+
+pub fn backdrop(design: Design, layout: Layout) -> Marks {
+  foot = layout.ages[0].at
+  x = max(foot.x - button_radius(design, layout) - 30.0, layout.field.left + 10.0)
+  fern.draw(point(x, foot.y), layout.headroom * 370.0 / 440.0, 0.85)
+}
+
+pub fn captions(specimen: Specimen, layout: Layout) -> Marks {
+  Age.all.flat_map(age => {
+    at = layout.ages[Int(age)].caption_at()
+    caption(at, "{Int(age) + 1}. {age.label}", "{specimen.at(age).gills.size} gills")
+      + chart.key(age, at + point(-50.0, 19.0))
+  })
 }

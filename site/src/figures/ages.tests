@@ -2,8 +2,16 @@ import test_tabs { css, open_tab, wait }
 import ../design { PlateNumber }
 import ../looking { colors_at, is_plain_on_top, scarlet_at, within_skyline }
 import ../samples { Settings, coded, dialed, seeded }
+import ../sheet { Sheet }
 import ../specimen { grow }
 import ./blades { blades_in, expect_blades }
+import ./measuring { bar_lengths }
+import ./plate
+
+fn line_up(design: Design) -> List<Pose> {
+  layout = Layout(design)
+  Age.all.map(age => posed(design, layout, age))
+}
 
 test "the caps stand apart, inside the border and above the ground" (
   settings: Settings,
@@ -13,14 +21,14 @@ test "the caps stand apart, inside the border and above the ground" (
   var taken_up_to = 50.0
   for pose in line_up(dialed(settings, number: number)) {
     outline = pose.skyline() + pose.rim()
-    expect outline.all(at => taken_up_to < at.x < 1550.0 and 150.0 < at.y < ground_y + 10.0)
+    expect outline.all(at => taken_up_to < at.x < 1550.0 and 150.0 < at.y < pose.foot.y + 10.0)
     taken_up_to = outline.map(at => at.x).max() else panic("no outline")
   }
 }
 
 fn expect_own_blades(design: Design) {
   specimen = grow(design)
-  drawn = blades_in(draw(specimen, :wash))
+  drawn = blades_in(draw(specimen, Layout(design), :wash).flat_map(marks => marks))
   expect drawn.size == 5
   for i, pose in line_up(design) { expect_blades(drawn[i], pose, specimen.at(Age.all[i]).gills) }
 }
@@ -33,8 +41,7 @@ test "each age of any design has a blade just where each of its gills is" (seed:
 }
 
 test "the scale bar measures the old cap at its 110 mm" {
-  :stroke(lines, _, _) = draw(grow(Design()), :wash)[0] else panic("the scale bar comes first")
-  three_cm = lines[0][3].x - lines[0][0].x
+  three_cm = bar_lengths(plate.draw(grow(Design()), Sheet {}, :wash))[0]
   rim = line_up(Design())[4].near_rim()
   expect (30.0 * (rim[0] - rim[rim.size - 1]).length() / three_cm).is_near(110.0, 0.2)
 }

@@ -1,4 +1,4 @@
-// Lays out the whole plate.
+// Draws the whole plate.
 import ../plane { point }
 import ../sheet { Sheet }
 import ../specimen { Specimen }
@@ -7,43 +7,48 @@ import ./ages
 import ./chart
 import ./disc { Disc }
 import ./dust
+import ./frame { caption, caption_bar, scale_bar }
+import ./layout { Layout, Place }
 import ./marks { Finish, Marks }
 import ./section
-import ./frame { caption }
-
-// The three studies stand in a row under the five ages.
-const study_y = 868.0
-const study_radius = 150.0
-const study_caption_y = 1058.0
 
 pub fn draw(specimen: Specimen, sheet: Sheet, finish: Finish) -> Marks {
-  frame.draw(specimen.design, sheet)
-    + ages.draw(specimen, finish)
-    + section_study(specimen, 310.0)
-    + gill_study(specimen, 815.0)
-    + print_study(specimen, 1290.0, finish)
+  layout = Layout(specimen.design)
+  var marks = frame.draw(specimen.design, sheet) + ages.backdrop(specimen.design, layout)
+  for figure in figures(specimen, layout, finish) { marks += figure }
+  marks + captions(specimen, layout) + bars(layout)
 }
 
-fn section_study(specimen: Specimen, x: F64) -> Marks {
-  section.draw(specimen, point(x, study_y), point(420.0, 2.0 * study_radius))
-    + caption(point(x, study_caption_y), "6. Cut section", "mature, with the stem trimmed")
+fn figures(specimen: Specimen, layout: Layout, finish: Finish) -> List<Marks> {
+  ages.draw(specimen, layout, finish) + [
+    section.draw(specimen, layout.section.at, layout.section.scale),
+    chart.draw(specimen.design, specimen.at(:elder), disc_at(specimen, layout.chart)),
+    dust.draw(specimen, disc_at(specimen, layout.print), finish),
+  ]
 }
 
-fn gill_study(specimen: Specimen, x: F64) -> Marks {
+fn disc_at(specimen: Specimen, place: Place) -> Disc {
+  radius = F64(specimen.design.get(:cap_width)) / 2.0 * place.scale
+  Disc { middle: place.at, radius, girth: specimen.at(:elder).girth }
+}
+
+fn captions(specimen: Specimen, layout: Layout) -> Marks {
   long = specimen.long_gills()
   short = specimen.at(:elder).gills.size - long
-  chart.draw(specimen.design, specimen.at(:elder), study_disc(specimen, x)) + caption(
-    point(x, study_caption_y),
-    "7. The gills, inked by age",
-    "{long} long and {short} short",
-  )
+  ages.captions(specimen, layout)
+    + caption(layout.section.caption_at(), "6. Cut section", "mature, with the stem trimmed")
+    + caption(
+      layout.chart.caption_at(),
+      "7. The gills, inked by age",
+      "{long} long and {short} short",
+    )
+    + caption(layout.print.caption_at(), "8. Spore print", "{rays(specimen).size} rays")
 }
 
-fn print_study(specimen: Specimen, x: F64, finish: Finish) -> Marks {
-  dust.draw(specimen, study_disc(specimen, x), finish)
-    + caption(point(x, study_caption_y), "8. Spore print", "{rays(specimen).size} rays")
-}
-
-fn study_disc(specimen: Specimen, x: F64) -> Disc {
-  Disc { middle: point(x, study_y), radius: study_radius, girth: specimen.at(:elder).girth }
+// The ages' bar is in the corner above them, and each study's is under its caption.
+fn bars(layout: Layout) -> Marks {
+  scale_bar(point(layout.field.left, layout.field.top + 4.0), layout.ages[0].scale)
+    + [layout.section, layout.chart, layout.print].flat_map(
+      study => caption_bar(study.caption_at() + point(0.0, 49.0), study.scale)
+    )
 }

@@ -1,9 +1,10 @@
 import ../design { Design }
-import ../plane { Point }
-import ../samples { dialed, gill_extremes }
-import ../specimen { grow }
+import ../plane { Point, Rect }
+import ../samples { dialed, gill_extremes, seeded }
+import ../specimen { Age, grow }
 import ./chart { expect_charted, gill_lines }
-import ./marks { Mark }
+import ./marks { Mark, ink }
+import ./measuring { bar_lengths, box_of, is_within, labels, overlap }
 
 test "the plate's captions give the counts of the gills that it draws" {
   specimen = grow(Design())
@@ -12,7 +13,7 @@ test "the plate's captions give the counts of the gills that it draws" {
   oldest = specimen.at(:elder).gills
   long = oldest.count(gill => gill.start <= 50_265)  // That's the girth of a 16 mm stem.
   expect texts[..3] == ["FUNGI IMAGINARII", "PLATE XXVII", "Nusquamita glaucovelata"]
-  expect texts[5..].chunks(2).map(pair => pair.join(": ")) == [
+  expect texts[4..20].chunks(2).map(pair => pair.join(": ")) == [
     "1. Button: {specimen.at(:button).gills.size} gills",
     "2. Young: {specimen.at(:young).gills.size} gills",
     "3. Opening: {specimen.at(:opening).gills.size} gills",
@@ -56,10 +57,11 @@ test "with the dials at their ends, every figure stays inside the border" (ends:
   }
 
   design = dialed(settings)
-  figures = draw(grow(design), Sheet {}, :wash)[frame.draw(design, Sheet {}).size..]
-  expect figures.all(
-    mark => points_of(mark).all(at => 45.0 < at.x < 1555.0 and 130.0 < at.y < 1100.0)
+  drawn = draw(grow(design), Sheet {}, :wash)[frame.draw(design, Sheet {}).size..]
+  expect drawn.all(
+    mark => points_of(mark).all(at => 45.0 < at.x < 1555.0 and 130.0 < at.y <= 1100.0)
   )
+  expect_sound(grow(design), Sheet {})
 }
 
 test "engraving adds fine marks to each age's cap and stem, and to the print" {
@@ -81,4 +83,74 @@ fn detail_sizes(marks: [Mark]) -> List<Int> {
 
 fn dot_count(marks: [Mark]) -> Int {
   marks.sum(mark => if mark is :dots(points, _, _) { points.size } else { 0 })
+}
+
+// All eight figures are inside the border, and nothing overlaps. The fern and the tufts are
+// scenery, which may touch the ages of its own row and nothing else.
+fn expect_apart(specimen: Specimen, sheet: Sheet, layout: Layout, drawn: [Marks]) {
+  framing = frame.draw(specimen.design, sheet)
+  border = box_of([framing.last_where(mark => mark is :stroke(_, _, _)) else panic("no border")])
+  notes = (
+    framing.filter(mark => mark is :words(_)) + captions(specimen, layout) + bars(layout)
+  ).map(mark => box_of([mark]))
+  studies = drawn[5..].map(marks => box_of(marks))
+  mushrooms = drawn[..5].map(marks => box_of(marks.filter(mark => mark is :inside(_, _))))
+  expect drawn.size == 8
+  solid = mushrooms + studies + notes
+  for box in solid {
+    expect is_within(box, border)
+    expect solid.filter(other => overlap(box, other)) == [box]
+  }
+
+  scenery =
+    drawn[..5].map(marks => box_of(marks)) + [box_of(ages.backdrop(specimen.design, layout))]
+  for i, box in scenery {
+    expect is_within(box, border)
+    expect (studies + notes).filter(other => overlap(box, other)) == []
+    for j, other in scenery {
+      expect layout.ages[i % 5].at.y == layout.ages[j % 5].at.y or not overlap(box, other)
+    }
+  }
+}
+
+// How far across each figure is drawn, at its rim.
+fn widths_of(drawn: [Marks]) -> List<F64> {
+  caps = drawn[..5].map(marks => {
+    some(:inside(cap, _)) = marks.last_where(mark => mark is :inside(_, _)) else panic("no cap")
+
+    // A cap's outline ends with 91 points along the front of its rim.
+    (cap[cap.size - 91] - cap[cap.size - 1]).length()
+  })
+
+  some(:inside(flesh, _)) =
+    drawn[5].last_where(mark => mark is :inside(_, _)) else panic("no flesh")
+  some(:fill(shapes, :radial(middle, _, _))) = drawn[7].last() else panic("no rays")
+  radius =
+    shapes.flat_map(shape => shape.map(at => (at - middle).length())).max() else panic("no rays")
+  caps + [box_of([:dots(flesh, ink, 0.0)]).width(), box_of(drawn[6]).width(), 2.0 * radius]
+}
+
+// Measured by its own bar, each figure has the width that the dials give it.
+fn expect_true_bars(design: Design, lengths: [F64], drawn: [Marks]) {
+  (stem, cap) = (F64(design.get(:stem_width)), F64(design.get(:cap_width)))
+  expect lengths.size == 4
+  for i, width in widths_of(drawn) {
+    in_life = stem + (cap - stem) * [0.17, 0.33, 0.6, 0.86, 1.0, 0.86, 1.0, 1.0][i]
+
+    // The two ends of a standing cap's wavy rim may be at different heights.
+    slack = if i < 5 { 0.01 * in_life } else { 0.001 }
+    expect (30.0 * width / lengths[max(i - 4, 0)]).is_near(in_life, slack)
+  }
+}
+
+fn expect_sound(specimen: Specimen, sheet: Sheet) {
+  layout = Layout(specimen.design)
+  drawn = figures(specimen, layout, :wash)
+  expect_apart(specimen, sheet, layout, drawn)
+  expect_true_bars(specimen.design, bar_lengths(bars(layout)), drawn)
+}
+
+test "any plate has true bars, and all its parts apart and inside the border" (seed: u32) {
+  set_time_limit(5m)
+  expect_sound(grow(seeded(seed)), Sheet {})
 }

@@ -1,6 +1,7 @@
 // Draws the mature mushroom cut down its middle. The knife passes beside a long gill on the left,
 // and on the right it leaves the short gills standing in front of the next long one.
 import random
+import ../design { Design }
 import ../form { Form }
 import ../gills { Gill }
 import ../plane { Outline, Point, ease, mix, point, sweep }
@@ -16,8 +17,8 @@ fn Cut.at(self, x: F64, height: F64) -> Point { @origin + point(x, -height) * @s
 
 fn Cut.stem_radius(self, height: F64) -> F64 { @form.stem_radius_at(@form.rim_height() + height) }
 
-pub fn draw(specimen: Specimen, middle: Point, room: Point) -> Marks {
-  cut = fitted(Form(specimen.design, Age.mature.spread), middle, room)
+pub fn draw(specimen: Specimen, middle: Point, scale: F64) -> Marks {
+  cut = centered(Form(specimen.design, Age.mature.spread), middle, scale)
   gills = specimen.at(:mature).gills
   var marks = blade(cut, gills[0], -1.0) + blade(cut, gills[0], 1.0)
   for gill in first_short_gills(cut.form, gills) { marks += blade(cut, gill, 1.0) }
@@ -26,10 +27,20 @@ pub fn draw(specimen: Specimen, middle: Point, room: Point) -> Marks {
   marks + flesh(cut)
 }
 
-fn fitted(form: Form, middle: Point, room: Point) -> Cut {
+// Its width and height, in millimeters.
+pub fn extent(design: Design) -> Point {
+  form = Form(design, Age.mature.spread)
+  (top, bottom) = top_and_bottom(form)
+  point(2.0 * form.radius, top - bottom)
+}
+
+fn top_and_bottom(form: Form) -> (F64, F64) {
   top = sweep(20, t => form.top(t * form.radius)).max() else 0.0
-  bottom = max(form.neck() - 0.85 * form.radius, -0.8 * form.rim_height())
-  scale = min(room.x / (2.0 * form.radius), room.y / (top - bottom))
+  (top, max(form.neck() - 0.85 * form.radius, -0.8 * form.rim_height()))
+}
+
+fn centered(form: Form, middle: Point, scale: F64) -> Cut {
+  (top, bottom) = top_and_bottom(form)
   Cut { form, origin: middle + point(0.0, (top + bottom) / 2.0 * scale), scale, bottom }
 }
 

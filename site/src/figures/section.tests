@@ -1,12 +1,11 @@
 import math { tau }
-import ../design { Design }
 import ../plane { area }
 import ../samples { coded, gill_extremes, seeded }
 import ../specimen { grow }
 
 // The width of each shape in the section, from the back to the front.
 fn widths(design: Design) -> List<F64> {
-  draw(grow(design), Point.zero(), point(400.0, 900.0)).filter_map(mark => {
+  draw(grow(design), Point.zero(), 400.0 / 96.84).filter_map(mark => {
     :fill(outlines, _) = mark else return none
     xs = outlines[0].map(at => at.x)
     some(try xs.max() - try xs.min())
@@ -67,7 +66,7 @@ fn expect_true_section(take design: Design) -> Int {
   stem = F64(design.get(:stem_width)) / 2.0
   rim = mix(stem, F64(design.get(:cap_width)) / 2.0, 0.86)
   var shapes = List<Outline>()
-  for mark in draw(specimen, Point.zero(), point(420.0, 300.0)) {
+  for mark in draw(specimen, Point.zero(), 4.0) {
     if mark is :fill(outlines, _) { shapes += outlines }
   }
 
