@@ -39,13 +39,14 @@ hgroup p { font-size: 0.8125rem; }
 
 /* A whole number of pixels each way keeps the fine lines sharp. */
 .frame {
-  width: round(down, min(100cqw, (100cqh - var(--player-height, 0rem)) * 4 / 3), 4px);
+  width: round(down, min(100cqw, (100cqh - var(--player-height, 0rem)) * var(--shape)), 4px);
   box-shadow: 0 0.5rem 2rem #0009;
 }
 
 /* Zoomable shrinks to fit its picture, so the canvas takes its width from the frame. */
 .frame { container-type: inline-size; }
-canvas { display: block; width: 100cqw; aspect-ratio: 4 / 3; background: #f5edd9; }
+canvas { display: block; width: 100cqw; aspect-ratio: var(--shape); background: #f5edd9; }
+.white canvas { background: white; }
 /* The zoom buttons cover as little of the plate as they can. */
 .frame :has(> button) { flex-direction: row-reverse; }
 .frame button:is(:disabled, [aria-disabled="true"]):not(:focus-visible) { opacity: 0; }
@@ -95,6 +96,7 @@ canvas { display: block; width: 100cqw; aspect-ratio: 4 / 3; background: #f5edd9
 .name input { grid-column: 2 / -1; font: italic 1rem var(--font-heading); }
 .switches { display: flex; flex-wrap: wrap; gap: 0 1.5rem; align-items: center; min-height: 2rem; }
 .controls .sheet { margin-top: 0.6rem; }
+.sheet select { grid-column: 2 / -1; font-size: inherit; }
 .options { grid-column: 2 / -1; display: grid; grid-template-columns: 6rem auto; }
 .swatches { grid-column: 2 / -1; display: flex; flex-wrap: wrap; gap: 0.4rem; }
 
@@ -125,7 +127,7 @@ canvas { display: block; width: 100cqw; aspect-ratio: 4 / 3; background: #f5edd9
 /* If it's tall enough, the picture stays in view while they scroll under it. */
 @media screen and (max-width: 52rem) and (orientation: portrait) {
   .stage { position: sticky; top: 0; z-index: 1; }
-  .controls :is(input, button) { scroll-margin-top: calc(75vw + 4rem); }
+  .controls :is(input, button) { scroll-margin-top: calc(80vw + 4rem); }
 }
 
 @page { size: landscape; margin: 1cm; }
@@ -134,7 +136,7 @@ canvas { display: block; width: 100cqw; aspect-ratio: 4 / 3; background: #f5edd9
   :root, .studio { display: block; height: auto; background: none; color-scheme: light; }
   .studio > :not(.stage), .frame button, .player { display: none; }
   .stage { display: block; margin: 0; container-type: normal; }
-  .frame { width: min(100%, 24.5cm, 99vh * 4 / 3); margin-inline: auto; box-shadow: none; }
+  .frame { width: min(100%, 24.5cm, 99vh * var(--shape)); margin-inline: auto; box-shadow: none; }
 
   /* The whole plate is printed, however far it's zoomed on the screen. */
   .frame * { transform: none !important; scale: none !important; translate: none !important; transition: none !important; }

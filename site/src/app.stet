@@ -12,10 +12,10 @@ import ./studio
 import ./toolbar { ExportButtons, HistoryButtons }
 import ./words
 
-// No file is saved until an engraved plate has been painted at its full size.
+// No file is saved until an engraved plate has been painted at its own sheet's full size.
 claim before Files.download(_) {
-  any plate.draw(_, _, finish) returned marks {
-    finish == :engraved and painter.paint(_, marks, 4500.0) returned _
+  any plate.draw(_, sheet, finish) returned marks {
+    finish == :engraved and painter.paint(_, marks, sheet, sheet.pixels().0) returned _
   }
 }
 

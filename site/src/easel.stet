@@ -3,9 +3,12 @@ import extra/zoomable { Zoom, Zoomable }
 import ./figures/growth
 import ./figures/marks { Finish, Marks }
 import ./figures/plate
-import ./painter { print_pixels }
+import ./painter
 import ./sheet { Ground, Sheet }
 import ./specimen { Specimen, Spread }
+
+// This is about the longest canvas that a phone allows.
+const longest_on_screen = 4500
 
 pub type Subject = plate(Specimen, Sheet) | growth(Specimen, Spread, Ground)
 
@@ -16,6 +19,18 @@ fn Subject.draw(self, finish: Finish) -> Marks {
   }
 }
 
+fn Subject.sheet(self) -> Sheet {
+  match self {
+    :plate(_, sheet) => sheet
+    :growth(_, _, ground) => Sheet { ground }
+  }
+}
+
+fn widest_on_screen(sheet: Sheet) -> Int {
+  (width, height) = sheet.pixels()
+  longest_on_screen * width / max(width, height)
+}
+
 // A canvas that shows the subject. It's painted again to suit the screen, the zoom or the printer.
 // `finish` is only for the screen, since a printout is always engraved.
 pub view Easel(subject: Subject, finish: Finish, label: Str) {
@@ -23,17 +38,21 @@ pub view Easel(subject: Subject, finish: Finish, label: Str) {
   var screen_pixels = 0.0
   var zoom = Zoom.new()
 
+  live sheet = subject.sheet()
   live marks = subject.draw(finish)
 
   // The zoom is rounded up, so that a pinch doesn't repaint at every move.
-  live pixels = min(@screen_pixels * @zoom.scale.ceil(), print_pixels)
+  live pixels =
+    (@screen_pixels * @zoom.scale.ceil()).round().to_int_clamped(0, widest_on_screen(@sheet))
 
   fn watch(element: HTMLCanvasElement) {
     @canvas = element
     measure(element)
     ResizeObserver(_ => measure(element)).observe(element)
-    window.on_beforeprint(_ => painter.paint(element, subject.draw(:engraved), print_pixels))
-    window.on_afterprint(_ => painter.paint(element, @marks, @pixels))
+    window.on_beforeprint(
+      _ => painter.paint(element, subject.draw(:engraved), @sheet, @sheet.pixels().0)
+    )
+    window.on_afterprint(_ => painter.paint(element, @marks, @sheet, @pixels))
   }
 
   fn measure(element: HTMLCanvasElement) {
@@ -50,13 +69,13 @@ pub view Easel(subject: Subject, finish: Finish, label: Str) {
   }
 
   task repaint {
-    run while @pixels > 0.0
+    run while @pixels > 0
     restart on @marks, @pixels
 
-    if @canvas is some(canvas) { painter.paint(canvas, @marks, @pixels) }
+    if @canvas is some(canvas) { painter.paint(canvas, @marks, @sheet, @pixels) }
   }
 
-  <div class="frame">
+  <div class="frame {@sheet.ground.name}" style.--shape={@sheet.size().x / @sheet.size().y}>
     <Zoomable label="Look closer" zoom={edit @zoom} most={5.0}>
       <canvas role="img" aria-label={label} on.mount={watch(element)}></canvas>
     </Zoomable>

@@ -73,3 +73,17 @@ test "a printout fills most of one sheet, and no more, from a postcard up to leg
   expect picture.y + picture.height <= F64(height) and picture.x + picture.width <= F64(width)
   expect picture.height > 0.9 * F64(height)
 }
+
+test "the plate on screen has its paper's shape" {
+  set_time_limit(2m)
+  tab = open_tab("/")
+  for (paper, shape) in [("A3", 420.0 / 297.0), ("8 × 10 in", 1.25), ("Classic", 4.0 / 3.0)] {
+    tab.type("Paper", paper)
+    wait(1s)
+    picture = tab.bounding_box(css("canvas"))
+    expect picture.height.is_near(picture.width / shape, 0.5)
+      and picture.y + picture.height <= 800.0
+    expect F64(pixels(tab)) == picture.width.round()
+    expect tab.attribute(css("canvas"), "height")?.to_float()?.is_near(picture.height, 1.0) == true
+  }
+}

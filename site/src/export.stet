@@ -13,7 +13,7 @@ pub action save_picture() {
 
   file_name = "{words.name(studio.design)}.png"
   canvas = document.create_element("canvas")
-  painter.paint(canvas, plate.draw(studio.specimen, studio.sheet, :engraved), painter.print_pixels)
+  painter.paint(canvas, plate.draw(studio.specimen, studio.sheet, :engraved), studio.sheet, studio.sheet.pixels().0)
   if await canvas.blob("image/png") is some(picture) {
     Files.download(File([picture], file_name, type: "image/png"))
   } else {

@@ -3,22 +3,19 @@ import browser
 import colors { Color }
 import math { tau }
 import ./figures/marks { Label, Mark, Paint, ink }
-import ./figures/frame
 import ./plane { Outline, Point }
+import ./sheet { Sheet }
 
 const typefaces =
   `"Iowan Old Style", "Palatino Linotype", Palatino, Georgia, "Liberation Serif", serif`
 
-// This is 15 inches at 300 to the inch, and about the largest canvas that a phone allows.
-pub const print_pixels = 4500.0
-
 // Sizes the canvas to be this many pixels wide, and fills it with the sheet.
-pub fn paint(canvas: HTMLCanvasElement, marks: [Mark], pixels: F64) {
-  scale = pixels.round() / frame.width
-  canvas.width = pixels.round()
-  canvas.height = (frame.height * scale).floor()
+pub fn paint(canvas: HTMLCanvasElement, marks: [Mark], sheet: Sheet, width: Int) {
+  height = sheet.height_at(width)
+  canvas.width = width
+  canvas.height = height
   pen = canvas.get_context("2d") else return
-  pen.scale(scale, scale)
+  pen.scale(F64(width) / sheet.size().x, F64(height) / sheet.size().y)
   pen.line_cap = :round
   pen.line_join = :round
   pen.text_align = :center
@@ -100,6 +97,11 @@ fn write(pen: CanvasRenderingContext2D, label: Label) {
   slant = if label.lettering == :italic { "italic" } else { "normal" }
   pen.font = "{slant} {label.size}px {typefaces}"
   pen.letter_spacing = if label.lettering == :spaced { "3px" } else { "0px" }
+  length = pen.measure_text(label.text).width
+  if length > label.room {
+    pen.font = "{slant} {max(label.size * label.room / length, label.least_size)}px {typefaces}"
+  }
+
   pen.fill_style = "{ink}"
   pen.fill_text(label.text, label.at.x, label.at.y, label.room)
 }

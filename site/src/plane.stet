@@ -11,6 +11,14 @@ pub fn Rect.width(self) -> F64 { @right - @left }
 
 pub fn Rect.height(self) -> F64 { @bottom - @top }
 
+pub fn Rect.inset(self, by: F64) -> Rect {
+  Rect { left: @left + by, top: @top + by, right: @right - by, bottom: @bottom - by }
+}
+
+pub fn Rect.outline(self) -> Outline {
+  [point(@left, @top), point(@right, @top), point(@right, @bottom), point(@left, @bottom), point(@left, @top)]
+}
+
 pub fn point(x: F64, y: F64) -> Point { Point { x, y } }
 
 pub fn polar(radius: F64, angle: F64) -> Point { point(angle.cos(), angle.sin()) * radius }

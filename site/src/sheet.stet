@@ -1,5 +1,6 @@
 // Everything that a person chooses about the sheet that a plate is drawn on. None of it reaches the
 // mushroom, which is grown from its Design alone.
+import ./plane { Point, point }
 
 pub const pixels_per_inch = 300
 
@@ -7,16 +8,18 @@ pub const pixels_per_inch = 300
 const mm = 1000
 const inch = 25_400
 
-// Classic is printed to fit any paper, so its sides give only its shape and its pixels.
-pub table Paper | label: Str   | short_side: Int | long_side: Int {
-  classic       | "Classic"    | 45 * inch / 4   | 15 * inch
-  a4            | "A4"         | 210 * mm        | 297 * mm
-  a3            | "A3"         | 297 * mm        | 420 * mm
-  a2            | "A2"         | 420 * mm        | 594 * mm
-  letter        | "Letter"     | 17 * inch / 2   | 11 * inch
-  in8x10        | "8 × 10 in"  | 8 * inch        | 10 * inch
-  in11x14       | "11 × 14 in" | 11 * inch       | 14 * inch
-  in16x20       | "16 × 20 in" | 16 * inch       | 20 * inch
+// Classic is printed to fit any paper, so its sides give only its shape and its pixels. Marks are
+// measured in units, and `units` is how many go along the long side. A small paper needs nearly as
+// many as a large one, so that its lettering leaves room for the figures.
+pub table Paper | label: Str | short_side: Int | long_side: Int | units: Int {
+  classic | "Classic" | 45 * inch / 4 | 15 * inch | 1600
+  a4 | "A4" | 210 * mm | 297 * mm | 1980
+  a3 | "A3" | 297 * mm | 420 * mm | 2100
+  a2 | "A2" | 420 * mm | 594 * mm | 2200
+  letter | "Letter" | 17 * inch / 2 | 11 * inch | 1815
+  in8x10 | "8 × 10 in" | 8 * inch | 10 * inch | 1700
+  in11x14 | "11 × 14 in" | 11 * inch | 14 * inch | 1890
+  in16x20 | "16 × 20 in" | 16 * inch | 20 * inch | 1900
 }
 
 pub table WayUp | label: Str {
@@ -44,6 +47,17 @@ fn Sheet.sides(self) -> (Int, Int) {
   }
 }
 
+// Its width and height in units.
+pub fn Sheet.size(self) -> Point {
+  (width, height) = @sides()
+  point(F64(width * @paper.units), F64(height * @paper.units)) / F64(@paper.long_side)
+}
+
+pub fn Sheet.units_per_mm(self) -> F64 { F64(@paper.units * mm) / F64(@paper.long_side) }
+
+// Kept links and Watch it grow are laid out as they were before there was a choice of sheets.
+pub fn Sheet.is_original(self) -> Bool { @paper == :classic and @way_up == :wide }
+
 // The width and height of its saved picture.
 pub fn Sheet.pixels(self) -> (Int, Int) {
   claim is_nearest_pixel(result.0, @sides().0) and is_nearest_pixel(result.1, @sides().1)
@@ -52,6 +66,14 @@ pub fn Sheet.pixels(self) -> (Int, Int) {
 
   (width, height) = @sides()
   ((width * pixels_per_inch + inch / 2) / inch, (height * pixels_per_inch + inch / 2) / inch)
+}
+
+// How many pixels high it is, in a picture that's this many wide.
+pub fn Sheet.height_at(self, width: Int) -> Int {
+  claim if width == @pixels().0 { result == @pixels().1 }
+
+  (full_width, full_height) = @pixels()
+  width * full_height / full_width
 }
 
 spec fn is_nearest_pixel(pixels: Int, micrometers: Int) -> Bool {

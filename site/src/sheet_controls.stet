@@ -1,10 +1,16 @@
 // The controls that choose the sheet.
-import ./sheet { Ground }
+import ./sheet { Ground, Paper }
 import ./studio
 
 pub view SheetControls() {
   <fieldset class="sheet">
     <legend>"Sheet"</legend>
+    <div class="dial">
+      <label for="paper">"Paper"</label>
+      <select id="paper" value={studio.sheet.paper} on.change={studio.adjust_sheet(it => it.paper = value)}>
+        for paper in Paper.all { <option value={paper.name}>{paper.label}</option> }
+      </select>
+    </div>
     <Options label="Ground">
       for ground in Ground.all {
         <Option

@@ -9,7 +9,7 @@ import ./measuring { bar_lengths }
 import ./plate
 
 fn line_up(design: Design) -> List<Pose> {
-  layout = Layout(design)
+  layout = Layout(design, Sheet {})
   Age.all.map(age => posed(design, layout, age))
 }
 
@@ -28,7 +28,7 @@ test "the caps stand apart, inside the border and above the ground" (
 
 fn expect_own_blades(design: Design) {
   specimen = grow(design)
-  drawn = blades_in(draw(specimen, Layout(design), :wash).flat_map(marks => marks))
+  drawn = blades_in(draw(specimen, Layout(design, Sheet {}), :wash).flat_map(marks => marks))
   expect drawn.size == 5
   for i, pose in line_up(design) { expect_blades(drawn[i], pose, specimen.at(Age.all[i]).gills) }
 }

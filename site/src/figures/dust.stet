@@ -14,7 +14,7 @@ const grains = 9000
 
 // A bare line is rounded off this far past its gill's end. So even a gill that has only just
 // started leaves a notch in the rim, and the rays can be counted.
-const tip_length = 2.0
+fn tip_length(disc: Disc) -> F64 { disc.radius / 75.0 }
 
 pub fn draw(specimen: Specimen, disc: Disc, finish: Finish) -> Marks {
   spores = specimen.design.spores
@@ -26,7 +26,7 @@ pub fn draw(specimen: Specimen, disc: Disc, finish: Finish) -> Marks {
   fall = fading(spores.color, [0.0, 0.3, 0.62, 0.74, 0.78, 0.72, 0.62, 0.52])
   marks.push(:fill(ray_outlines(specimen, disc), :radial(disc.middle, disc.radius, fall)))
   if finish == :engraved {
-    marks.push(:dots(scatter(specimen, disc), thinned(spores.color, 0.55), 0.42))
+    marks.push(:dots(scatter(specimen, disc), thinned(spores.color, 0.55), 0.0028 * disc.radius))
   }
 
   marks
@@ -45,7 +45,7 @@ fn ray_outlines(specimen: Specimen, disc: Disc) -> List<Outline> {
 
 // The radii at which a ray's side bends. It's straight, but for the tip of its gill's bare line.
 fn bends(disc: Disc, hole: F64, start: Girth) -> List<F64> {
-  tip = sweep(4, t => disc.radius_of(start) - tip_length * (1.0 - t))
+  tip = sweep(4, t => disc.radius_of(start) - tip_length(disc) * (1.0 - t))
   [hole] + tip.filter(radius => hole < radius < disc.radius) + [disc.radius]
 }
 
@@ -53,8 +53,8 @@ fn bends(disc: Disc, hole: F64, start: Girth) -> List<F64> {
 fn across(ray: Ray, disc: Disc, radius: F64, share: F64) -> Point {
   (from, to) = (radians(ray.gap.from), radians(ray.gap.to))
   bare = (to - from) * 0.2
-  left = from + bare * ease(-tip_length, 0.0, radius - disc.radius_of(ray.from_start)).sqrt()
-  right = to - bare * ease(-tip_length, 0.0, radius - disc.radius_of(ray.to_start)).sqrt()
+  left = from + bare * ease(-tip_length(disc), 0.0, radius - disc.radius_of(ray.from_start)).sqrt()
+  right = to - bare * ease(-tip_length(disc), 0.0, radius - disc.radius_of(ray.to_start)).sqrt()
 
   // The cap lay face down, so its print is its mirror image.
   disc.at(radius, -mix(left, right, share))

@@ -5,44 +5,79 @@ import ../design { Design }
 import ../plane { Outline, Point, Rect, point, sweep }
 import ../sheet { Sheet }
 import ../words
-import ./marks { Mark, Marks, blend, ink, label, paper, thinned, umber }
+import ./marks { Label, Mark, Marks, blend, ink, label, paper, thinned, umber }
 
-pub const width = 1600.0
-pub const height = 1200.0
+// Nothing but the ground comes this near to the edge of a real paper.
+const bare_edge_mm = 10.0
 
-// The part of the sheet that's left for the figures and their captions.
-pub const field = Rect { left: 90.0, top: 156.0, right: 1510.0, bottom: 1106.0 }
+// This is at least 7 point on every paper.
+const smallest_lettering = 18.0
 
 pub fn draw(design: Design, sheet: Sheet) -> Marks {
-  rules: Marks = [:stroke([border(36.0)], ink, 2.0), :stroke([border(43.0)], ink, 0.7)]
-  blank(sheet) + rules + lettering(design)
+  rules: Marks = [
+    :stroke([border(sheet).outline()], ink, 2.0),
+    :stroke([border(sheet).inset(7.0).outline()], ink, 0.7),
+  ]
+  blank(sheet) + rules + lettering(design, sheet)
+}
+
+fn edge(sheet: Sheet) -> Rect {
+  Rect { left: 0.0, top: 0.0, right: sheet.size().x, bottom: sheet.size().y }
+}
+
+fn border(sheet: Sheet) -> Rect {
+  edge(sheet)
+    .inset(if sheet.paper == :classic { 36.0 } else { bare_edge_mm * sheet.units_per_mm() + 3.0 })
+}
+
+// The part of the sheet that the lettering leaves for the figures and their captions.
+pub fn field(sheet: Sheet) -> Rect {
+  Rect { left, top, right, bottom } = border(sheet)
+  foot = if sheet.is_original() { 58.0 } else { 74.0 }
+  Rect { left: left + 54.0, top: top + 120.0, right: right - 54.0, bottom: bottom - foot }
 }
 
 fn blank(sheet: Sheet) -> Marks {
-  if sheet.ground == :white { return [:fill([border(0.0)], :flat(rgb(255, 255, 255)))] }
+  (size, whole) = (sheet.size(), edge(sheet).outline())
+  if sheet.ground == :white { return [:fill([whole], :flat(rgb(255, 255, 255)))] }
 
   var dice = random.new(1)
   tones = [0.0, 0.0, 0.0, 0.025, 0.11].map(share => blend(paper, umber, share))
-  flecks = List.filled_by(1500, _ => point(dice.float() * width, dice.float() * height))
+  flecks = List.filled_by(1500, _ => point(dice.float(), dice.float()) * size)
   [
-    :fill([border(0.0)], :radial(point(width, height) / 2.0, 1000.0, tones)),
+    :fill([whole], :radial(size / 2.0, size.length() / 2.0, tones)),
     :dots(flecks, thinned(umber, 0.1), 0.7),
   ]
 }
 
 // The mushroom's name along the top, and its description along the bottom.
-fn lettering(design: Design) -> Marks {
+fn lettering(design: Design, sheet: Sheet) -> Marks {
+  Rect { left, top, right, bottom } = border(sheet)
+  (middle, width) = ((left + right) / 2.0, right - left)
+  number = "PLATE {words.roman(design.number)}"
   [
-    label("FUNGI IMAGINARII", point(196.0, 92.0), 18.0, lettering: :spaced),
     label(
-      "PLATE {words.roman(design.number)}",
-      point(1420.0, 92.0),
-      18.0,
+      "FUNGI IMAGINARII",
+      point(left + 160.0, top + 56.0),
+      smallest_lettering,
+      lettering: :spaced,
+    ),
+    label(
+      number,
+      point(right - 144.0, top + 56.0),
+      smallest_lettering,
       lettering: :spaced,
       room: 220.0,
     ),
-    label(words.name(design), point(800.0, 112.0), 50.0, lettering: :italic, room: 920.0),
-    label(words.description(design), point(800.0, 1132.0), 20.0),
+    :words(Label {
+      text: words.name(design),
+      at: point(middle, top + 76.0),
+      size: 50.0,
+      least_size: if sheet.is_original() { 50.0 } else { smallest_lettering },
+      lettering: :italic,
+      room: width - 608.0,
+    }),
+    label(words.description(design), point(middle, bottom - 32.0), 20.0, room: width - 88.0),
   ]
 }
 
@@ -59,7 +94,10 @@ pub fn scale_bar(left: Point, scale: F64) -> Marks {
 // The same as one line of a caption, with its length beside it. `middle` is on the baseline.
 pub fn caption_bar(middle: Point, scale: F64) -> Marks {
   left = middle - point(15.0 * scale + 24.0, 0.0)
-  [ruler(left - point(0.0, 1.0), scale), label("3 cm", left + point(30.0 * scale + 29.0, 0.0), 20.0, lettering: :italic)]
+  [
+    ruler(left - point(0.0, 1.0), scale),
+    label("3 cm", left + point(30.0 * scale + 29.0, 0.0), 20.0, lettering: :italic),
+  ]
 }
 
 fn ruler(left: Point, scale: F64) -> Mark {
@@ -67,15 +105,4 @@ fn ruler(left: Point, scale: F64) -> Mark {
   var lines: List<Outline> = [ticks]
   for at in ticks { lines.push([at, at - point(0.0, 7.0)]) }
   :stroke(lines, ink, 1.1)
-}
-
-fn border(inset: F64) -> Outline {
-  (right, bottom) = (width - inset, height - inset)
-  [
-    point(inset, inset),
-    point(right, inset),
-    point(right, bottom),
-    point(inset, bottom),
-    point(inset, inset),
-  ]
 }

@@ -2,6 +2,7 @@
 import ../design { Design }
 import ../form { Form }
 import ../plane { Point, Rect, point }
+import ../sheet { Sheet }
 import ../specimen { Age }
 import ./frame
 import ./portrait { Reach }
@@ -60,23 +61,27 @@ fn total(lengths: [F64]) -> F64 {
   sum
 }
 
-pub fn Layout.new(design: Design) -> Layout {
-  (sizes, field) = (measure(design), frame.field)
-  study_height = 300.0
-  band = field.height() - age_captions - row_gap - study_height - study_captions
+// Every sheet is shared out in the proportions that Classic has.
+pub fn Layout.new(design: Design, sheet: Sheet) -> Layout {
+  (sizes, field) = (measure(design), frame.field(sheet))
+  free = field.height() - age_captions - row_gap - study_captions
+  study_height = free * 300.0 / 767.0
+  band = free - study_height
+  across = [220.0, 725.0, 1200.0].map(x => field.left + field.width() * x / 1420.0)
   scale = min(
     (field.width() - 5.0 * elbow_room) / breadth(sizes.ages),
     min((band - toe_room) / height(sizes.ages), band / (height(sizes.ages) + depth(sizes.ages))),
   )
-  section_scale = min(420.0 / sizes.section.x, study_height / sizes.section.y)
+  section_scale =
+    min(field.width() * 420.0 / 1420.0 / sizes.section.x, study_height / sizes.section.y)
   floor = field.bottom - study_captions
   ages = stand(sizes.ages, scale, field, field.top + band)
   Layout {
     field,
     ages,
-    section: lay(310.0, floor, study_height, section_scale),
-    chart: lay(815.0, floor, study_height, study_height / sizes.disc),
-    print: lay(1290.0, floor, study_height, study_height / sizes.disc),
+    section: lay(across[0], floor, study_height, section_scale),
+    chart: lay(across[1], floor, study_height, study_height / sizes.disc),
+    print: lay(across[2], floor, study_height, study_height / sizes.disc),
     headroom: ages[0].at.y - field.top,
   }
 }

@@ -18,8 +18,9 @@ pub type Finish = wash | engraved
 
 pub type Lettering = roman | italic | spaced
 
-// `at` is the middle of the baseline. Words that are longer than `room` are squeezed to fit.
-pub data Label { text: Text, at: Point, size: F64, lettering: Lettering, room: F64 }
+// `at` is the middle of the baseline. Words that are longer than `room` are made smaller, down to
+// `least_size`, and then squeezed to fit.
+pub data Label { text: Text, at: Point, size: F64, least_size: F64, lettering: Lettering, room: F64 }
 
 pub type Mark =
   | fill(outlines: List<Outline>, paint: Paint)
@@ -37,7 +38,7 @@ pub fn label(
   lettering: Lettering = :roman,
   room: F64 = 1440.0,
 ) -> Mark {
-  :words(Label { text, at, size, lettering, room })
+  :words(Label { text, at, size, least_size: size, lettering, room })
 }
 
 // A painted shape with a line of ink round it. Its `detail` is kept inside that line.

@@ -13,7 +13,7 @@ import ./marks { Finish, Marks }
 import ./section
 
 pub fn draw(specimen: Specimen, sheet: Sheet, finish: Finish) -> Marks {
-  layout = Layout(specimen.design)
+  layout = Layout(specimen.design, sheet)
   var marks = frame.draw(specimen.design, sheet) + ages.backdrop(specimen.design, layout)
   for figure in figures(specimen, layout, finish) { marks += figure }
   marks + captions(specimen, layout) + bars(layout)

@@ -1,6 +1,7 @@
 import ../design { Design }
 import ../plane { Point, Rect }
 import ../samples { dialed, gill_extremes, seeded }
+import ../sheet { Paper }
 import ../specimen { Age, grow }
 import ./chart { expect_charted, gill_lines }
 import ./marks { Mark, ink }
@@ -144,13 +145,16 @@ fn expect_true_bars(design: Design, lengths: [F64], drawn: [Marks]) {
 }
 
 fn expect_sound(specimen: Specimen, sheet: Sheet) {
-  layout = Layout(specimen.design)
+  layout = Layout(specimen.design, sheet)
   drawn = figures(specimen, layout, :wash)
   expect_apart(specimen, sheet, layout, drawn)
   expect_true_bars(specimen.design, bar_lengths(bars(layout)), drawn)
 }
 
-test "any plate has true bars, and all its parts apart and inside the border" (seed: u32) {
+test "any plate has true bars, and all its parts apart and inside the border" (
+  seed: u32,
+  paper: Paper,
+) {
   set_time_limit(5m)
-  expect_sound(grow(seeded(seed)), Sheet {})
+  expect_sound(grow(seeded(seed)), Sheet { paper })
 }
