@@ -19,6 +19,9 @@ claim before Files.download(_) {
   }
 }
 
+// Nor is one saved if the browser has left the canvas blank.
+claim before Files.download(_) { painter.is_painted(_) returned true }
+
 table Showing | label: Str {
   plate       | "The plate"
   growth      | "Watch it grow"

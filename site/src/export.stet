@@ -2,6 +2,7 @@
 import browser
 import router
 import widgets/toasts
+import ./density
 import ./figures/plate
 import ./film
 import ./painter
@@ -11,14 +12,24 @@ import ./words
 pub action save_picture() {
   skip if running
 
-  file_name = "{words.name(studio.design)}.png"
+  (file_name, sheet) = ("{words.name(studio.design)}.png", copy studio.sheet)
   canvas = document.create_element("canvas")
-  painter.paint(canvas, plate.draw(studio.specimen, studio.sheet, :engraved), studio.sheet, studio.sheet.pixels().0)
-  if await canvas.blob("image/png") is some(picture) {
+  painter.paint(canvas, plate.draw(studio.specimen, sheet, :engraved), sheet, sheet.pixels().0)
+  made = if painter.is_painted(canvas) { await canvas.blob("image/png") } else { none }
+  if made is some(png) {
+    picture = if sheet.paper == :classic { png } else { with_density(png) }
     Files.download(File([picture], file_name, type: "image/png"))
   } else {
-    toasts.show("This browser couldn't make the picture.", kind: :error)
+    toasts.show("This browser couldn't make the picture, so nothing was saved.", kind: :error)
   }
+}
+
+fn with_density(png: Blob) -> Blob {
+  Blob([
+    png.slice(0, density.header_size),
+    Blob([Uint8Array(density.chunk())]),
+    png.slice(density.header_size),
+  ])
 }
 
 // This waits for the picture to rest, so that it isn't painted for the screen while it's printed.

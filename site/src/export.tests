@@ -2,7 +2,7 @@ import math { tau }
 import test_tabs { BrowserTab, TestColor, TestFile, css, open_tab, wait }
 import ./design { Spores }
 import ./looking { colors_at, pixels }
-import ./picture { Picture }
+import ./picture { Picture, chunks }
 import ./plane { Outline, Point, circle, point, polar, sweep }
 import ./samples { coded }
 import ./specimen { grow }
@@ -47,6 +47,16 @@ test "the saved plate is a large PNG with the mushroom's name" {
   file = save(tab)
   expect file.name == "Elf.png" and file.body[1..4] == "PNG".bytes
   expect file.body.be32(16) == 4500 and file.body.be32(20) == 3375
+}
+
+test "a real paper's picture has 300 pixels to the inch, and says so" {
+  set_time_limit(3m)
+  tab = open_tab("/")
+  tab.type("Paper", "A4")
+  png = save(tab).body
+  expect png.be32(16) == 3508 and png.be32(20) == 2480
+  marked = chunks(png, "pHYs")
+  expect marked.be32(0) == 11811 and marked.be32(4) == 11811 and marked[8..] == [1]
 }
 
 test "the saved picture is the whole engraved plate, whatever the screen is showing" {

@@ -22,6 +22,13 @@ pub fn paint(canvas: HTMLCanvasElement, marks: [Mark], sheet: Sheet, width: Int)
   for mark in marks { paint_mark(pen, mark) }
 }
 
+// A browser may leave a canvas blank if it's too large, and not say so. Every ground is opaque.
+pub fn is_painted(canvas: HTMLCanvasElement) -> Bool {
+  pen = canvas.get_context("2d") else return false
+  last_pixel = pen.get_image_data(canvas.width - 1, canvas.height - 1, 1, 1) catch _ { return false }
+  last_pixel.data.list()[3] > 0
+}
+
 fn paint_mark(pen: CanvasRenderingContext2D, mark: Mark) {
   match mark {
     :fill(outlines, paint) => {

@@ -11,19 +11,25 @@ pub fn Picture.new(png: [u8]) -> Picture {
 
   // It has eight bits to a channel, is in color with or without opacity, and isn't interlaced.
   expect png[24] == 8 and png[25] is 2 | 6 and png[28] == 0
-  var packed = List<u8>(), at = 8
-  while at < png.size {
-    size = number_at(png, at)
-    if png[at + 4..at + 8] == "IDAT".bytes { packed.extend(png[at + 8..at + 8 + size]) }
-    at += size + 12
-  }
-
+  packed = chunks(png, "IDAT")
   (width, height) = (number_at(png, 16), number_at(png, 20))
   channels = if png[25] == 6 { 4 } else { 3 }
   stride = 1 + width * channels
   var rows = gzip.decompress(packed, max_output: stride * height, format: :zlib)
   for y in 0..height { unpack_row(edit rows, y * stride, stride, channels) }
   Picture { width, height, channels, rows }
+}
+
+// All that the chunks of one kind hold.
+pub fn chunks(png: [u8], kind: Str) -> List<u8> {
+  var found = List<u8>(), at = 8
+  while at < png.size {
+    size = number_at(png, at)
+    if png[at + 4..at + 8] == kind.bytes { found.extend(png[at + 8..at + 8 + size]) }
+    at += size + 12
+  }
+
+  found
 }
 
 fn number_at(png: [u8], at: Int) -> Int { Int(png.be32(at) else panic("the PNG is cut short")) }
