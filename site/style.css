@@ -130,13 +130,15 @@ canvas { display: block; width: 100cqw; aspect-ratio: var(--shape); background: 
   .controls :is(input, button) { scroll-margin-top: calc(80vw + 4rem); }
 }
 
-@page { size: landscape; margin: 1cm; }
-
+/* The paper's size and margins are set by easel.stet. */
 @media print {
   :root, .studio { display: block; height: auto; background: none; color-scheme: light; }
   .studio > :not(.stage), .frame button, .player { display: none; }
   .stage { display: block; margin: 0; container-type: normal; }
   .frame { width: min(100%, 24.5cm, 99vh * var(--shape)); margin-inline: auto; box-shadow: none; }
+
+  /* It's fixed, so that rounding can't spill it onto a second sheet or make the browser shrink it. */
+  .frame.full-size { position: fixed; top: 0; left: 0; width: var(--paper-width); }
 
   /* The whole plate is printed, however far it's zoomed on the screen. */
   .frame * { transform: none !important; scale: none !important; translate: none !important; transition: none !important; }

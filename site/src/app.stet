@@ -15,7 +15,7 @@ import ./words
 // No file is saved until an engraved plate has been painted at its own sheet's full size.
 claim before Files.download(_) {
   any plate.draw(_, sheet, finish) returned marks {
-    finish == :engraved and painter.paint(_, marks, sheet, sheet.pixels().0) returned _
+    finish == :engraved and painter.paint(_, marks, sheet, sheet.pixels()) returned _
   }
 }
 

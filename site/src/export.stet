@@ -14,7 +14,7 @@ pub action save_picture() {
 
   (file_name, sheet) = ("{words.name(studio.design)}.png", copy studio.sheet)
   canvas = document.create_element("canvas")
-  painter.paint(canvas, plate.draw(studio.specimen, sheet, :engraved), sheet, sheet.pixels().0)
+  painter.paint(canvas, plate.draw(studio.specimen, sheet, :engraved), sheet, sheet.pixels())
   made = if painter.is_painted(canvas) { await canvas.blob("image/png") } else { none }
   if made is some(png) {
     picture = if sheet.paper == :classic { png } else { with_density(png) }

@@ -9,9 +9,9 @@ import ./sheet { Sheet }
 const typefaces =
   `"Iowan Old Style", "Palatino Linotype", Palatino, Georgia, "Liberation Serif", serif`
 
-// Sizes the canvas to be this many pixels wide, and fills it with the sheet.
-pub fn paint(canvas: HTMLCanvasElement, marks: [Mark], sheet: Sheet, width: Int) {
-  height = sheet.height_at(width)
+// Sizes the canvas to be this many pixels wide and high, and fills it with the sheet.
+pub fn paint(canvas: HTMLCanvasElement, marks: [Mark], sheet: Sheet, pixels: (Int, Int)) {
+  (width, height) = pixels
   canvas.width = width
   canvas.height = height
   pen = canvas.get_context("2d") else return
@@ -25,7 +25,10 @@ pub fn paint(canvas: HTMLCanvasElement, marks: [Mark], sheet: Sheet, width: Int)
 // A browser may leave a canvas blank if it's too large, and not say so. Every ground is opaque.
 pub fn is_painted(canvas: HTMLCanvasElement) -> Bool {
   pen = canvas.get_context("2d") else return false
-  last_pixel = pen.get_image_data(canvas.width - 1, canvas.height - 1, 1, 1) catch _ { return false }
+  last_pixel = pen.get_image_data(canvas.width - 1, canvas.height - 1, 1, 1) catch _ {
+    return false
+  }
+
   last_pixel.data.list()[3] > 0
 }
 

@@ -16,7 +16,13 @@ pub fn Rect.inset(self, by: F64) -> Rect {
 }
 
 pub fn Rect.outline(self) -> Outline {
-  [point(@left, @top), point(@right, @top), point(@right, @bottom), point(@left, @bottom), point(@left, @top)]
+  [
+    point(@left, @top),
+    point(@right, @top),
+    point(@right, @bottom),
+    point(@left, @bottom),
+    point(@left, @top),
+  ]
 }
 
 pub fn point(x: F64, y: F64) -> Point { Point { x, y } }

@@ -6,20 +6,20 @@ pub const pixels_per_inch = 300
 
 // Lengths of paper are in micrometers.
 const mm = 1000
-const inch = 25_400
+pub const inch = 25_400
 
 // Classic is printed to fit any paper, so its sides give only its shape and its pixels. Marks are
 // measured in units, and `units` is how many go along the long side. A small paper needs nearly as
 // many as a large one, so that its lettering leaves room for the figures.
-pub table Paper | label: Str | short_side: Int | long_side: Int | units: Int {
-  classic | "Classic" | 45 * inch / 4 | 15 * inch | 1600
-  a4 | "A4" | 210 * mm | 297 * mm | 1980
-  a3 | "A3" | 297 * mm | 420 * mm | 2100
-  a2 | "A2" | 420 * mm | 594 * mm | 2200
-  letter | "Letter" | 17 * inch / 2 | 11 * inch | 1815
-  in8x10 | "8 × 10 in" | 8 * inch | 10 * inch | 1700
-  in11x14 | "11 × 14 in" | 11 * inch | 14 * inch | 1890
-  in16x20 | "16 × 20 in" | 16 * inch | 20 * inch | 1900
+pub table Paper | label: Str   | short_side: Int | long_side: Int | units: Int {
+  classic       | "Classic"    | 45 * inch / 4   | 15 * inch      | 1600
+  a4            | "A4"         | 210 * mm        | 297 * mm       | 1980
+  a3            | "A3"         | 297 * mm        | 420 * mm       | 2100
+  a2            | "A2"         | 420 * mm        | 594 * mm       | 2200
+  letter        | "Letter"     | 17 * inch / 2   | 11 * inch      | 1815
+  in8x10        | "8 × 10 in"  | 8 * inch        | 10 * inch      | 1700
+  in11x14       | "11 × 14 in" | 11 * inch       | 14 * inch      | 1890
+  in16x20       | "16 × 20 in" | 16 * inch       | 20 * inch      | 1900
 }
 
 pub table WayUp | label: Str {
@@ -39,13 +39,15 @@ pub data Sheet {
   wants_life_size: Bool = false,
 }
 
-// Its width, and then its height.
-fn Sheet.sides(self) -> (Int, Int) {
+// Its width and height, in micrometers.
+pub fn Sheet.sides(self) -> (Int, Int) {
   match @way_up {
     :wide => (@paper.long_side, @paper.short_side)
     :upright => (@paper.short_side, @paper.long_side)
   }
 }
+
+pub fn Sheet.millimeters(self) -> Point { point(F64(@sides().0), F64(@sides().1)) / F64(mm) }
 
 // Its width and height in units.
 pub fn Sheet.size(self) -> Point {
@@ -66,14 +68,6 @@ pub fn Sheet.pixels(self) -> (Int, Int) {
 
   (width, height) = @sides()
   ((width * pixels_per_inch + inch / 2) / inch, (height * pixels_per_inch + inch / 2) / inch)
-}
-
-// How many pixels high it is, in a picture that's this many wide.
-pub fn Sheet.height_at(self, width: Int) -> Int {
-  claim if width == @pixels().0 { result == @pixels().1 }
-
-  (full_width, full_height) = @pixels()
-  width * full_height / full_width
 }
 
 spec fn is_nearest_pixel(pixels: Int, micrometers: Int) -> Bool {

@@ -7,7 +7,11 @@ pub view SheetControls() {
     <legend>"Sheet"</legend>
     <div class="dial">
       <label for="paper">"Paper"</label>
-      <select id="paper" value={studio.sheet.paper} on.change={studio.adjust_sheet(it => it.paper = value)}>
+      <select
+        id="paper"
+        value={studio.sheet.paper}
+        on.change={studio.adjust_sheet(it => it.paper = value)}
+      >
         for paper in Paper.all { <option value={paper.name}>{paper.label}</option> }
       </select>
     </div>

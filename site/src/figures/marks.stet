@@ -20,7 +20,14 @@ pub type Lettering = roman | italic | spaced
 
 // `at` is the middle of the baseline. Words that are longer than `room` are made smaller, down to
 // `least_size`, and then squeezed to fit.
-pub data Label { text: Text, at: Point, size: F64, least_size: F64, lettering: Lettering, room: F64 }
+pub data Label {
+  text: Text,
+  at: Point,
+  size: F64,
+  least_size: F64,
+  lettering: Lettering,
+  room: F64,
+}
 
 pub type Mark =
   | fill(outlines: List<Outline>, paint: Paint)

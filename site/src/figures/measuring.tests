@@ -31,7 +31,9 @@ pub fn box_of(marks: [Mark]) -> Rect {
   box
 }
 
-pub fn overlap(a: Rect, b: Rect) -> Bool { shared(a, b).width() > 0.0 and shared(a, b).height() > 0.0 }
+pub fn overlap(a: Rect, b: Rect) -> Bool {
+  shared(a, b).width() > 0.0 and shared(a, b).height() > 0.0
+}
 
 pub fn is_within(inner: Rect, outer: Rect) -> Bool { shared(inner, outer) == inner }
 
@@ -40,7 +42,12 @@ const nothing = Rect { left: 1e9, top: 1e9, right: -1e9, bottom: -1e9 }
 fn round(points: [Point], margin: F64) -> Rect {
   var box = nothing
   for at in points {
-    box = joined(box, Rect { left: at.x - margin, top: at.y - margin, right: at.x + margin, bottom: at.y + margin })
+    box = joined(box, Rect {
+      left: at.x - margin,
+      top: at.y - margin,
+      right: at.x + margin,
+      bottom: at.y + margin,
+    })
   }
 
   box
@@ -51,13 +58,28 @@ fn lettered(label: Label) -> Rect {
   letter = if label.lettering == :spaced { 0.7 * label.size + 3.0 } else { 0.49 * label.size }
   half = min(letter * F64(label.text.char_count()), label.room) / 2.0
   (x, y) = (label.at.x, label.at.y)
-  Rect { left: x - half, top: y - 0.75 * label.size, right: x + half, bottom: y + 0.25 * label.size }
+  Rect {
+    left: x - half,
+    top: y - 0.75 * label.size,
+    right: x + half,
+    bottom: y + 0.25 * label.size,
+  }
 }
 
 fn joined(a: Rect, b: Rect) -> Rect {
-  Rect { left: min(a.left, b.left), top: min(a.top, b.top), right: max(a.right, b.right), bottom: max(a.bottom, b.bottom) }
+  Rect {
+    left: min(a.left, b.left),
+    top: min(a.top, b.top),
+    right: max(a.right, b.right),
+    bottom: max(a.bottom, b.bottom),
+  }
 }
 
 fn shared(a: Rect, b: Rect) -> Rect {
-  Rect { left: max(a.left, b.left), top: max(a.top, b.top), right: min(a.right, b.right), bottom: min(a.bottom, b.bottom) }
+  Rect {
+    left: max(a.left, b.left),
+    top: max(a.top, b.top),
+    right: min(a.right, b.right),
+    bottom: min(a.bottom, b.bottom),
+  }
 }

@@ -1,0 +1,183 @@
+#!/usr/bin/env python3
+"""Tries what a page test can't: real printouts, as PDFs, and a browser that can't make a picture."""
+import base64
+import contextlib
+import functools
+import http.server
+import json
+import os
+import re
+import shutil
+import signal
+import subprocess
+import tempfile
+import threading
+import time
+import zlib
+
+SCARLET = "27_scarlet_rust_veil_ring_110_45_20_35_115_16_55_25_40_20_45"
+MM_PER_POINT = 25.4 / 72
+
+
+class Site(http.server.SimpleHTTPRequestHandler):
+    def log_message(self, *_):
+        pass
+
+
+class Tab:
+    """A tab of Chromium, which is driven by the DevTools protocol over a pipe."""
+
+    def __init__(self, chromium):
+        self.chromium, self.sent, self.unread, self.session = chromium, 0, bytearray(), {}
+        target = self.call("Target.createTarget", url="about:blank")
+        self.session = self.call("Target.attachToTarget", flatten=True, **target)
+
+    def receive(self):
+        searched = 0
+        while (end := self.unread.find(0, searched)) < 0:
+            searched = len(self.unread)
+            self.unread += self.chromium.stdout.read1()
+            assert len(self.unread) > searched, "Chromium has gone"
+        message, self.unread = self.unread[:end], self.unread[end + 1:]
+        return json.loads(message)
+
+    def call(self, method, **params):
+        self.sent += 1
+        request = {"id": self.sent, "method": method, "params": params, **self.session}
+        self.chromium.stdin.write(json.dumps(request).encode() + b"\0")
+        self.chromium.stdin.flush()
+        while (reply := self.receive()).get("id") != self.sent:
+            pass
+        assert "result" in reply, reply
+        return reply["result"]
+
+    def run(self, script):
+        reply = self.call("Runtime.evaluate", expression=script, awaitPromise=True)
+        assert "exceptionDetails" not in reply, reply
+        return reply["result"].get("value")
+
+    def wait_for(self, condition):
+        while not self.run(f"Boolean({condition})"):
+            time.sleep(0.05)
+
+    def visit(self, sheet):
+        self.run("window.isStale = true")
+        self.call("Page.navigate", url=f"{os.environ['URL']}/?plate={SCARLET}&sheet={sheet}")
+        self.wait_for("!window.isStale && document.querySelector('canvas')?.hasAttribute('width')")
+
+    def click(self, label):
+        controls = "[...document.querySelectorAll('button, label')]"
+        self.run(f"{controls}.find(it => it.textContent == {label!r}).click()")
+        self.run("new Promise(requestAnimationFrame)")
+
+
+@contextlib.contextmanager
+def open_tab():
+    handler = functools.partial(Site, directory=os.environ["SITE"])
+    server = http.server.ThreadingHTTPServer(("127.0.0.1", int(os.environ["PORT"])), handler)
+    threading.Thread(target=server.serve_forever, daemon=True).start()
+    program = os.environ.get("CHROME_PATH") or shutil.which("chromium")
+    assert program, "this needs Chromium, on PATH or by CHROME_PATH"
+    with tempfile.TemporaryDirectory(ignore_cleanup_errors=True) as profile:
+        flags = ["--headless", "--remote-debugging-pipe", f"--user-data-dir={profile}"]
+        flags += ["--window-size=1280,800", "--disable-background-networking", "--disable-dev-shm-usage"]
+        flags += ["--no-sandbox"]  # It won't start as root otherwise, and it opens only this page.
+
+        # Chromium wants its pipe on descriptors 3 and 4.
+        command = ["sh", "-c", 'exec "$@" 3<&0 4>&1 >/dev/null 2>&1', "sh", program, *flags]
+        with subprocess.Popen(command, stdin=subprocess.PIPE, stdout=subprocess.PIPE) as chromium:
+            try:
+                yield Tab(chromium)
+            finally:
+                chromium.terminate()
+
+
+def printout(tab):
+    return base64.b64decode(tab.call("Page.printToPDF", preferCSSPageSize=True)["data"])
+
+
+def expect_one_engraved_sheet(pdf, lengths):
+    """The lengths are the sheet's width and height, and its plate's left, top, width and height."""
+    [page] = re.findall(rb"/Type /Page\n.*?endobj", pdf, re.S)
+    width, height = map(float, re.search(rb"/MediaBox \[0 0 (\S+) (\S+)\]", page).groups())
+    contents = re.search(rb"/Contents (\d+)", page)[1]
+    packed = re.search(rb"\n" + contents + rb" 0 obj.*?stream\n(.*?)\nendstream", pdf, re.S)[1]
+    strokes = zlib.decompress(packed)
+
+    # Only an engraved picture has these hairlines, which hatch the stems.
+    assert re.search(rb"/CA \.3[45]\d*\n.{0,40}/LW \.5\n", pdf, re.S), "it's only a wash"
+
+    # The ground is the first shape. Each transform before it scales and moves it.
+    ground = re.search(rb"0 0 m\n\S+ 0 l\n(\S+) (\S+) l\n", strokes)
+    across, down, x, y = 1, 1, 0, 0
+    for transform in re.findall(rb"(.*) cm\n", strokes[:ground.start()]):
+        a, _, _, d, e, f = map(float, transform.split())
+        across, down, x, y = across * a, down * d, x + across * e, y + down * f
+    points = [width, height, x, height - y, across * float(ground[1]), -down * float(ground[2])]
+    found = [length * MM_PER_POINT for length in points]
+
+    # Chromium rounds a page to its own grid, which has about three steps to the millimeter.
+    assert all(abs(a - b) < 0.4 for a, b in zip(found, lengths)), (found, lengths)
+
+
+def a_real_paper_prints_at_full_size(tab):
+    for paper, short, long in [
+        ("a4", 210, 297), ("a3", 297, 420), ("a2", 420, 594), ("letter", 215.9, 279.4),
+        ("in8x10", 203.2, 254), ("in11x14", 279.4, 355.6), ("in16x20", 406.4, 508),
+    ]:
+        tab.visit(f"{paper}_wide_white_fit")
+        expect_one_engraved_sheet(printout(tab), [long, short, 0, 0, long, short])
+
+
+# This printer has Letter paper, and these are the lengths from before there was a choice of sheets.
+def classic_and_the_growth_print_fitted(tab):
+    fitted = [279.4, 215.9, 17.3, 10, 241.8, 181.4]
+    tab.visit("classic_wide_tinted_fit")
+    expect_one_engraved_sheet(printout(tab), fitted)
+    tab.visit("a4_upright_white_fit")
+    tab.click("Watch it grow")
+    expect_one_engraved_sheet(printout(tab), fitted)
+
+
+# Some browsers leave a canvas blank if it has too many pixels, and don't say so.
+BLANK_IF_LARGE = """
+  for (const name of ['fill', 'fillRect', 'stroke']) {
+    const real = CanvasRenderingContext2D.prototype[name]
+    CanvasRenderingContext2D.prototype[name] = function (...given) {
+      if (this.canvas.width * this.canvas.height <= 4096 * 4096) real.apply(this, given)
+    }
+  }
+"""
+
+
+def a_picture_that_cannot_be_made_is_not_saved(tab):
+    for fault in [
+        BLANK_IF_LARGE,
+        "HTMLCanvasElement.prototype.getContext = () => null",
+        "HTMLCanvasElement.prototype.toBlob = answer => answer(null)",
+        "CanvasRenderingContext2D.prototype.getImageData = () => { throw RangeError('no memory') }",
+        "",
+    ]:
+        tab.visit("a3_wide_white_fit")
+        tab.run("window.isSaved = false; HTMLAnchorElement.prototype.click = () => isSaved = true")
+        tab.run(fault)
+        tab.click("Save the plate")
+        tab.wait_for("isSaved || document.querySelector('.toast')")
+        says_so = "couldn't make the picture" in tab.run("document.body.textContent")
+        assert (says_so, tab.run("isSaved")) == (bool(fault), not fault), fault
+
+
+def a_paper_with_too_many_pixels_still_prints_at_full_size(tab):
+    tab.visit("a3_wide_white_fit")
+    tab.run(BLANK_IF_LARGE)
+    expect_one_engraved_sheet(printout(tab), [420, 297, 0, 0, 420, 297])
+
+
+if __name__ == "__main__":
+    signal.signal(signal.SIGALRM, signal.default_int_handler)
+    signal.alarm(300)
+    with open_tab() as tab:
+        a_real_paper_prints_at_full_size(tab)
+        classic_and_the_growth_print_fitted(tab)
+        a_picture_that_cannot_be_made_is_not_saved(tab)
+        a_paper_with_too_many_pixels_still_prints_at_full_size(tab)
