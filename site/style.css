@@ -126,8 +126,10 @@ canvas { display: block; width: 100cqw; aspect-ratio: var(--shape); background: 
 
 /* If it's tall enough, the picture stays in view while they scroll under it. */
 @media screen and (max-width: 52rem) and (orientation: portrait) {
-  .stage { position: sticky; top: 0; z-index: 1; }
-  .controls :is(input, button) { scroll-margin-top: calc(80vw + 4rem); }
+  .studio { --tallest-plate: max(80vw, 55svh); }
+  .stage { position: sticky; top: 0; z-index: 1; background: var(--baize); }
+  .frame { max-width: calc(var(--tallest-plate) * var(--shape)); margin-inline: auto; }
+  .controls :is(input, button) { scroll-margin-top: calc(var(--tallest-plate) + 4rem); }
 }
 
 /* The paper's size and margins are set by easel.stet. */
@@ -135,7 +137,7 @@ canvas { display: block; width: 100cqw; aspect-ratio: var(--shape); background: 
   :root, .studio { display: block; height: auto; background: none; color-scheme: light; }
   .studio > :not(.stage), .frame button, .player { display: none; }
   .stage { display: block; margin: 0; container-type: normal; }
-  .frame { width: min(100%, 24.5cm, 99vh * var(--shape)); margin-inline: auto; box-shadow: none; }
+  .frame { width: min(100%, 24.5cm, 24.5cm * var(--shape), 99vh * var(--shape)); margin-inline: auto; box-shadow: none; }
 
   /* It's fixed, so that rounding can't spill it onto a second sheet or make the browser shrink it. */
   .frame.full-size { position: fixed; top: 0; left: 0; width: var(--paper-width); }

@@ -127,6 +127,8 @@ def a_real_paper_prints_at_full_size(tab):
     ]:
         tab.visit(f"{paper}_wide_white_fit")
         expect_one_engraved_sheet(printout(tab), [long, short, 0, 0, long, short])
+        tab.click("Upright")
+        expect_one_engraved_sheet(printout(tab), [short, long, 0, 0, short, long])
 
 
 # This printer has Letter paper, and these are the lengths from before there was a choice of sheets.
@@ -134,9 +136,13 @@ def classic_and_the_growth_print_fitted(tab):
     fitted = [279.4, 215.9, 17.3, 10, 241.8, 181.4]
     tab.visit("classic_wide_tinted_fit")
     expect_one_engraved_sheet(printout(tab), fitted)
+    tab.click("Upright")
+    expect_one_engraved_sheet(printout(tab), [215.9, 279.4, 16.2, 10, 181.4, 241.8])
     tab.visit("a4_upright_white_fit")
     tab.click("Watch it grow")
     expect_one_engraved_sheet(printout(tab), fitted)
+    tab.click("The plate")
+    expect_one_engraved_sheet(printout(tab), [210, 297, 0, 0, 210, 297])
 
 
 # Some browsers leave a canvas blank if it has too many pixels, and don't say so.

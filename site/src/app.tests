@@ -58,3 +58,10 @@ test "nothing that a wandering hand does breaks it" {
   tab.set_frame_rate(4)
   tab.run_random_steps(40)
 }
+
+test "on a phone, an upright plate leaves room for the dials under it" {
+  tab = open_tab("/?sheet=a4_upright_tinted_fit")
+  tab.resize(360, 740)
+  plate = tab.bounding_box(css("canvas"))
+  expect 370.0 < plate.height < 440.0 and (plate.width / plate.height).is_near(210.0 / 297.0, 0.002)
+}

@@ -49,14 +49,36 @@ test "the saved plate is a large PNG with the mushroom's name" {
   expect file.body.be32(16) == 4500 and file.body.be32(20) == 3375
 }
 
-test "a real paper's picture has 300 pixels to the inch, and says so" {
-  set_time_limit(3m)
-  tab = open_tab("/")
-  tab.type("Paper", "A4")
+test "an upright Classic is saved turned" {
+  set_time_limit(2m)
+  tab = open_tab("/?plate={samples.scarlet}")
+  tab.click("Upright")
   png = save(tab).body
-  expect png.be32(16) == 3508 and png.be32(20) == 2480
-  marked = chunks(png, "pHYs")
+  expect png.be32(16) == 3375 and png.be32(20) == 4500
+}
+
+test "an upright A4 is saved at 300 to the inch with a bare edge, even from Watch it grow" {
+  set_time_limit(3m)
+  tab = open_tab("/?plate={samples.scarlet}")
+  tab.type("Paper", "A4")
+  for choice in ["Upright", "White", "Watch it grow", "Pause"] { tab.click(choice) }
+  growth = tab.bounding_box(css("canvas"))
+  expect (growth.width / growth.height).is_near(4.0 / 3.0, 0.001)
+
+  png = save(tab).body
+  (saved, marked) = (Picture(png), chunks(png, "pHYs"))
+  expect saved.width == 2480 and saved.height == 3508
   expect marked.be32(0) == 11811 and marked.be32(4) == 11811 and marked[8..] == [1]
+  white = TestColor { r: 255, g: 255, b: 255, a: 255 }
+  for depth in 0..118 {
+    expect every x in 0..2480 {
+      saved.pixel(x, depth) == white and saved.pixel(x, 3507 - depth) == white
+    }
+
+    expect every y in 0..3508 {
+      saved.pixel(depth, y) == white and saved.pixel(2479 - depth, y) == white
+    }
+  }
 }
 
 test "the saved picture is the whole engraved plate, whatever the screen is showing" {

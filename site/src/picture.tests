@@ -63,8 +63,12 @@ pub fn Picture.colors_at(self, points: [Point]) -> List<TestColor> {
   points.map(spot => {
     pixel = spot * (F64(@width) / 1600.0)
     (x, y) = (pixel.x.to_int_clamped(0, @width - 1), pixel.y.to_int_clamped(0, @height - 1))
-    at = y * (1 + @width * @channels) + 1 + x * @channels
-    opacity = if @channels == 4 { @rows[at + 3] } else { 255 }
-    TestColor { r: @rows[at], g: @rows[at + 1], b: @rows[at + 2], a: opacity }
+    @pixel(x, y)
   })
+}
+
+pub fn Picture.pixel(self, x: Int, y: Int) -> TestColor {
+  at = y * (1 + @width * @channels) + 1 + x * @channels
+  opacity = if @channels == 4 { @rows[at + 3] } else { 255 }
+  TestColor { r: @rows[at], g: @rows[at + 1], b: @rows[at + 2], a: opacity }
 }

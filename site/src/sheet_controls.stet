@@ -1,5 +1,5 @@
 // The controls that choose the sheet.
-import ./sheet { Ground, Paper }
+import ./sheet { Ground, Paper, WayUp }
 import ./studio
 
 pub view SheetControls() {
@@ -15,6 +15,11 @@ pub view SheetControls() {
         for paper in Paper.all { <option value={paper.name}>{paper.label}</option> }
       </select>
     </div>
+    <Options label="Way up">
+      for way_up in WayUp.all {
+        <Option name="way-up" label={way_up.label} is_chosen={studio.sheet.way_up == way_up} on.choose={studio.adjust_sheet(it => it.way_up = way_up)}/>
+      }
+    </Options>
     <Options label="Ground">
       for ground in Ground.all {
         <Option

@@ -68,7 +68,9 @@ table word(dial: Dial, setting: Int) -> Str {
   _           | _          => "large"
 }
 
-pub fn description(design: Design) -> Text {
+fn description(design: Design) -> Text { sentences(design).join(" ") }
+
+pub fn sentences(design: Design) -> List<Text> {
   veil = if design.has_veil { ", patched with veil" } else { "" }
   ring = if design.has_ring { ", ringed" } else { "" }
 
@@ -79,7 +81,7 @@ pub fn description(design: Design) -> Text {
     "Stem {design.get(:stem_height)} × {say(design, :stem_width)}, {say(design, :foot)}{ring}.",
     "Gills {say(design, :gill_reach)}, at most {say(design, :gill_spacing)} apart.",
     "Spores {design.spores.name}.",
-  ].join(" ")
+  ]
 }
 
 // What the plate shows, for someone who can't see it.

@@ -12,6 +12,9 @@ import ./marks { Finish, Marks }
 import ./portrait
 import ./pose { Pose }
 
+// A taller one would crowd the young caps.
+const tallest_fern = 420.0
+
 pub fn draw(specimen: Specimen, layout: Layout, finish: Finish) -> List<Marks> {
   Age.all.map(age => {
     pose = posed(specimen.design, layout, age)
@@ -35,7 +38,7 @@ fn tuft(design: Design, layout: Layout, age: Age) -> Tuft {
   foot = layout.ages[Int(age)].at
   var room = min(foot.x - layout.field.left, layout.field.right - foot.x) + 40.0
   for other in layout.ages {
-    if other.at != foot {
+    if other.at.y == foot.y and other.at != foot {
       room = min(room, (other.at - foot).length() - button_radius(design, layout))
     }
   }
@@ -54,7 +57,9 @@ fn button_radius(design: Design, layout: Layout) -> F64 {
 pub fn backdrop(design: Design, layout: Layout) -> Marks {
   foot = layout.ages[0].at
   x = max(foot.x - button_radius(design, layout) - 30.0, layout.field.left + 10.0)
-  fern.draw(point(x, foot.y), layout.headroom * 370.0 / 440.0, 0.85)
+
+  // Its leaves rise a little over its height, and have to stay under the scale bar.
+  fern.draw(point(x, foot.y), min((layout.headroom - 50.0) * 370.0 / 390.0, tallest_fern), 0.85)
 }
 
 pub fn captions(specimen: Specimen, layout: Layout) -> Marks {

@@ -33,8 +33,12 @@ fn border(sheet: Sheet) -> Rect {
 // The part of the sheet that the lettering leaves for the figures and their captions.
 pub fn field(sheet: Sheet) -> Rect {
   Rect { left, top, right, bottom } = border(sheet)
-  foot = if sheet.is_original() { 58.0 } else { 74.0 }
-  Rect { left: left + 54.0, top: top + 120.0, right: right - 54.0, bottom: bottom - foot }
+  (head, foot) = match sheet.way_up {
+    :wide => (120.0, if sheet.is_original() { 58.0 } else { 74.0 })
+    :upright => (156.0, 100.0)
+  }
+
+  Rect { left: left + 54.0, top: top + head, right: right - 54.0, bottom: bottom - foot }
 }
 
 fn blank(sheet: Sheet) -> Marks {
@@ -50,12 +54,18 @@ fn blank(sheet: Sheet) -> Marks {
   ]
 }
 
-// The mushroom's name along the top, and its description along the bottom.
+// The mushroom's name along the top, and its description along the bottom. An upright sheet gives
+// the name a line of its own, and the description two.
 fn lettering(design: Design, sheet: Sheet) -> Marks {
   Rect { left, top, right, bottom } = border(sheet)
   (middle, width) = ((left + right) / 2.0, right - left)
   number = "PLATE {words.roman(design.number)}"
-  [
+  (name_drop, name_room) = match sheet.way_up {
+    :wide => (76.0, width - 608.0)
+    :upright => (120.0, width - 88.0)
+  }
+
+  var marks: Marks = [
     label(
       "FUNGI IMAGINARII",
       point(left + 160.0, top + 56.0),
@@ -71,14 +81,22 @@ fn lettering(design: Design, sheet: Sheet) -> Marks {
     ),
     :words(Label {
       text: words.name(design),
-      at: point(middle, top + 76.0),
+      at: point(middle, top + name_drop),
       size: 50.0,
       least_size: if sheet.is_original() { 50.0 } else { smallest_lettering },
       lettering: :italic,
-      room: width - 608.0,
+      room: name_room,
     }),
-    label(words.description(design), point(middle, bottom - 32.0), 20.0, room: width - 88.0),
   ]
+  lines = words.sentences(design)
+    .chunks(if sheet.way_up == :wide { 4 } else { 2 })
+    .map(line => line.join(" "))
+  for i, line in lines {
+    y = bottom - 32.0 - 26.0 * F64(lines.size - 1 - i)
+    marks.push(label(line, point(middle, y), 20.0, room: width - 88.0))
+  }
+
+  marks
 }
 
 // A figure's title, and a line of detail under it.

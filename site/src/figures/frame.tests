@@ -1,4 +1,4 @@
-import ../sheet { Paper }
+import ../samples { every_sheet }
 import ../specimen { grow }
 import ./measuring { box_of, is_within, labels }
 import ./plate
@@ -6,7 +6,7 @@ import ./plate
 test "on a real paper, only the ground is within 10 mm of the edge, and no lettering is under 7 point" {
   set_time_limit(2m)
   specimen = grow(Design())
-  for sheet in Paper.all[1..].map(real => Sheet { paper: real, ground: :white }) {
+  for sheet in every_sheet().filter(it => it.paper != :classic and it.ground == :white) {
     marks = plate.draw(specimen, sheet, :wash)
 
     // This goes by the saved picture, which has 300 pixels to the inch.

@@ -1,8 +1,8 @@
 // Works out where the eight figures go, and at what scales. A scale is in units to the millimeter.
 import ../design { Design }
 import ../form { Form }
-import ../plane { Point, Rect, point }
-import ../sheet { Sheet }
+import ../plane { Point, Rect, mix, point }
+import ../sheet { Sheet, WayUp }
 import ../specimen { Age }
 import ./frame
 import ./portrait { Reach }
@@ -13,6 +13,9 @@ const elbow_room = 56.0
 
 // A row of ages has at least this much room below the ground, for the fronts of their feet.
 const toe_room = 27.0
+
+// Over short mushrooms, the fern is given this much height if there's any to spare.
+const fern_headroom = 440.0
 
 // The captions take this much under a row, and then there's a gap before the next.
 const age_captions = 71.0
@@ -61,45 +64,149 @@ fn total(lengths: [F64]) -> F64 {
   sum
 }
 
-// Every sheet is shared out in the proportions that Classic has.
+// The ways to set out the studies. Their places and their greatest widths are shares of the field's
+// width. A stack has the section in a row of its own.
+table Studies | section_x: F64 | chart_x: F64 | print_x: F64 | section_width: F64
+    | disc_width: F64 {
+  wide_row   | 220.0 / 1420.0 | 725.0 / 1420.0 | 1200.0 / 1420.0 | 420.0 / 1420.0 | 0.29
+  narrow_row | 0.16           | 0.5            | 0.84            | 0.3            | 0.3
+  stack      | 0.5            | 0.26           | 0.74            | 0.6            | 0.44
+}
+
+// What goes in each row, and how large it is.
+data Plan {
+  rows: List<List<Reach>>,
+  studies: Studies,
+  ages_scale: F64 = 0.0,
+  section_scale: F64 = 0.0,
+  disc_scale: F64 = 0.0,
+}
+
+// How much of the field's height is left for figures by the captions and the gaps.
+fn Plan.free_height(self, field: Rect) -> F64 {
+  study_rows = if @studies == :stack { 2.0 } else { 1.0 }
+  field.height()
+    + row_gap
+    - F64(@rows.size) * (age_captions + row_gap)
+    - study_rows * (study_captions + row_gap)
+}
+
+// The largest scale at which the ages fit a space, apart from their captions.
+fn Plan.largest_ages(self, wide: F64, tall: F64) -> F64 {
+  (heights, count) = (total(@rows.map(row => height(row))), F64(@rows.size))
+  var scale = (tall - count * toe_room) / heights
+  for row in @rows {
+    scale = min(scale, tall / (heights + count * depth(row)))
+    scale = min(scale, (wide - F64(row.size) * elbow_room) / breadth(row))
+  }
+
+  scale
+}
+
+fn Plan.age_heights(self) -> List<F64> {
+  @rows.map(row => height(row) * @ages_scale + max(toe_room, depth(row) * @ages_scale))
+}
+
+fn Plan.study_heights(self, sizes: Sizes) -> List<F64> {
+  (cut, disc) = (sizes.section.y * @section_scale, sizes.disc * @disc_scale)
+  if @studies == :stack { [cut, disc] } else { [max(cut, disc)] }
+}
+
+// How much taller the first row would have to be, to give the fern its usual height.
+fn Plan.fern_want(self) -> F64 { max(fern_headroom + toe_room - @age_heights()[0], 0.0) }
+
+// The ways that the ages may be shared among rows.
+fn groupings(ages: [Reach], way_up: WayUp) -> List<List<List<Reach>>> {
+  match way_up {
+    :wide => [[ages]]
+    :upright => [[ages[..3], ages[3..]], [ages]]
+  }
+}
+
+// The ages are as large as they'll go, once the studies have the least that they need. The studies
+// then grow into what's left.
+fn sized_to_fit(sizes: Sizes, field: Rect, way_up: WayUp) -> Plan {
+  var plans = groupings(sizes.ages, way_up)
+    .map(rows => Plan { rows, studies: if way_up == :wide { :wide_row } else { :narrow_row } })
+  least = if way_up == :wide {
+    plans[0].free_height(field) * 300.0 / 767.0
+  } else {
+    0.27 * field.width()
+  }
+
+  for edit plan in plans {
+    plan.ages_scale = plan.largest_ages(field.width(), plan.free_height(field) - least)
+  }
+
+  var best = plans.max_by(plan => plan.ages_scale) else panic("there's always a plan")
+  taken = total(best.age_heights()) + best.fern_want()
+
+  // The section is no taller than a disc, and at most 1.4 times as wide.
+  section_per_disc = min(1.4 / sizes.section.x, 1.0 / sizes.section.y)
+  in_row = max(best.free_height(field) - taken, least)
+  in_stack = (in_row - study_captions - row_gap) / (1.0 + section_per_disc * sizes.section.y)
+  if way_up == :upright and in_stack >= least { best.studies = :stack }
+  disc = min(
+    if best.studies == :stack { in_stack } else { in_row },
+    best.studies.disc_width * field.width(),
+  )
+  best.disc_scale = disc / sizes.disc
+  best.section_scale =
+    min(section_per_disc * disc, best.studies.section_width * field.width() / sizes.section.x)
+  best
+}
+
 pub fn Layout.new(design: Design, sheet: Sheet) -> Layout {
   (sizes, field) = (measure(design), frame.field(sheet))
-  free = field.height() - age_captions - row_gap - study_captions
-  study_height = free * 300.0 / 767.0
-  band = free - study_height
-  across = [220.0, 725.0, 1200.0].map(x => field.left + field.width() * x / 1420.0)
-  scale = min(
-    (field.width() - 5.0 * elbow_room) / breadth(sizes.ages),
-    min((band - toe_room) / height(sizes.ages), band / (height(sizes.ages) + depth(sizes.ages))),
+  set_out(sized_to_fit(sizes, field, sheet.way_up), sizes, field)
+}
+
+// Spare height goes first to the fern, and then evenly above, between and below the rows.
+fn set_out(plan: Plan, sizes: Sizes, field: Rect) -> Layout {
+  (age_heights, study_heights) = (plan.age_heights(), plan.study_heights(sizes))
+  spare = plan.free_height(field) - total(age_heights + study_heights)
+  for_fern = min(plan.fern_want(), spare)
+  air = (spare - for_fern) / F64(age_heights.size + study_heights.size + 1)
+  var y = field.top + for_fern + air, ages = List<Place>()
+  for i, tall in age_heights {
+    ages += stand(plan.rows[i], plan.ages_scale, field, y + tall, has_fern: i == 0)
+    y += tall + age_captions + row_gap + air
+  }
+
+  studies = plan.studies
+  cut = lay(
+    mix(field.left, field.right, studies.section_x),
+    y,
+    study_heights[0],
+    plan.section_scale,
   )
-  section_scale =
-    min(field.width() * 420.0 / 1420.0 / sizes.section.x, study_height / sizes.section.y)
-  floor = field.bottom - study_captions
-  ages = stand(sizes.ages, scale, field, field.top + band)
+  if studies == :stack { y += study_heights[0] + study_captions + row_gap + air }
+  last = study_heights[study_heights.size - 1]
   Layout {
     field,
     ages,
-    section: lay(across[0], floor, study_height, section_scale),
-    chart: lay(across[1], floor, study_height, study_height / sizes.disc),
-    print: lay(across[2], floor, study_height, study_height / sizes.disc),
+    section: cut,
+    chart: lay(mix(field.left, field.right, studies.chart_x), y, last, plan.disc_scale),
+    print: lay(mix(field.left, field.right, studies.print_x), y, last, plan.disc_scale),
     headroom: ages[0].at.y - field.top,
   }
 }
 
 // Stands a row of ages side by side, with their toes no lower than `floor`.
-fn stand(row: [Reach], scale: F64, field: Rect, floor: F64) -> List<Place> {
+fn stand(row: [Reach], scale: F64, field: Rect, floor: F64, has_fern: Bool) -> List<Place> {
   ground = floor - max(toe_room, depth(row) * scale)
   space = (field.width() - breadth(row) * scale) / F64(row.size)
-  var x = field.left + space * 0.75, places = List<Place>()
+  (before, between) = if has_fern { (0.75, 0.95) } else { (0.6, 0.8) }
+  var x = field.left + space * before, places = List<Place>()
   for age in row {
     places.push(Place { at: point(x + age.left * scale, ground), scale, caption_y: floor + 37.0 })
-    x += (age.left + age.right) * scale + space * 0.95
+    x += (age.left + age.right) * scale + space * between
   }
 
   places
 }
 
-// Lays a study in the middle of a row that's `tall`, and ends at `floor`.
-fn lay(x: F64, floor: F64, tall: F64, scale: F64) -> Place {
-  Place { at: point(x, floor - tall / 2.0), scale, caption_y: floor + 33.0 }
+// Lays a study halfway down its row.
+fn lay(x: F64, top: F64, tall: F64, scale: F64) -> Place {
+  Place { at: point(x, top + tall / 2.0), scale, caption_y: top + tall + 33.0 }
 }

@@ -1,3 +1,5 @@
+import ../samples { coded, scarlet, seeded }
+
 test "Classic has its figures where it had them before there was a choice of sheets" {
   layout = Layout(Design(), Sheet {})
   for i, x in [185.375, 372.233, 601.908, 921.0, 1314.38] {
@@ -8,4 +10,18 @@ test "Classic has its figures where it had them before there was a choice of she
   for (study, x) in [(layout.section, 310.0), (layout.chart, 815.0), (layout.print, 1290.0)] {
     expect (study.at - point(x, 868.0)).length() < 0.001
   }
+}
+
+test "the ages read in order, in one row or two, and share a scale" (seed: u32, sheet: Sheet) {
+  set_time_limit(2m)
+  ages = Layout(seeded(seed), sheet).ages
+  for i in 1..5 {
+    expect (ages[i - 1].at.y, ages[i - 1].at.x) < (ages[i].at.y, ages[i].at.x)
+    expect ages[i].scale == ages[0].scale and [ages[0].at.y, ages[4].at.y].has(ages[i].at.y)
+  }
+}
+
+test "Scarlet's old cap is at least 50 mm across on an upright A4" {
+  sheet = Sheet { paper: :a4, way_up: :upright }
+  expect 110.0 * Layout(coded(scarlet), sheet).ages[4].scale / sheet.size().x * 210.0 >= 50.0
 }

@@ -1,6 +1,6 @@
 import ../design { Design }
 import ../plane { Point, Rect }
-import ../samples { dialed, gill_extremes, seeded }
+import ../samples { dialed, extreme, gill_extremes, seeded }
 import ../sheet { Paper }
 import ../specimen { Age, grow }
 import ./chart { expect_charted, gill_lines }
@@ -62,7 +62,6 @@ test "with the dials at their ends, every figure stays inside the border" (ends:
   expect drawn.all(
     mark => points_of(mark).all(at => 45.0 < at.x < 1555.0 and 130.0 < at.y <= 1100.0)
   )
-  expect_sound(grow(design), Sheet {})
 }
 
 test "engraving adds fine marks to each age's cap and stem, and to the print" {
@@ -153,8 +152,32 @@ fn expect_sound(specimen: Specimen, sheet: Sheet) {
 
 test "any plate has true bars, and all its parts apart and inside the border" (
   seed: u32,
-  paper: Paper,
+  sheet: Sheet,
 ) {
   set_time_limit(5m)
-  expect_sound(grow(seeded(seed)), Sheet { paper })
+  expect_sound(grow(seeded(seed)), sheet)
+}
+
+test "so has a plate with its dials at their ends" (seed: u32, sheet: Sheet) {
+  set_time_limit(5m)
+  expect_sound(grow(extreme(seed)), sheet)
+}
+
+test "the fern stays under the scale bar when the first of two rows is low" {
+  expect_sound(grow(seeded(2)), Sheet { way_up: :upright })
+}
+
+test "an upright plate that's sized to fit has no big empty band" (seed: u32, paper: Paper, is_extreme: Bool) {
+  set_time_limit(5m)
+  design = if is_extreme { extreme(seed) } else { seeded(seed) }
+  (specimen, sheet) = (grow(design), Sheet { paper, way_up: :upright })
+  layout = Layout(design, sheet)
+  lettering = labels(frame.draw(design, sheet) + captions(specimen, layout) + bars(layout))
+  parts = figures(specimen, layout, :wash) + [ages.backdrop(design, layout)]
+  boxes = (parts.map(marks => box_of(marks)) + lettering.map(it => box_of([:words(it)]))).sorted_by(box => box.top)
+  var inked_to = boxes[0].bottom
+  for box in boxes {
+    expect box.top - inked_to < sheet.size().y / 9.0
+    inked_to = max(inked_to, box.bottom)
+  }
 }
