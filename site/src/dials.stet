@@ -119,8 +119,8 @@ view Swatch(name: HtmlName, label: Str, color: Color, is_chosen: Bool, on.choose
   />
 }
 
-view Switch(label: Str, is_on: Bool, on.flip: Bool) {
+pub view Switch(label: Str, is_on: Bool, is_disabled: Bool = false, on.flip: Bool) {
   <label>
-    <input type="checkbox" role="switch" checked={is_on} on.change={on.flip(checked)}/>{label}
+    <input type="checkbox" role="switch" checked={is_on} disabled={is_disabled} on.change={on.flip(checked)}/>{label}
   </label>
 }

@@ -60,6 +60,8 @@ pub fn gill_extremes() -> List<Design> {
 }
 
 pub const scarlet = "27_scarlet_rust_veil_ring_110_45_20_35_115_16_55_25_40_20_45"
+pub const small = "27_scarlet_rust_veil_ring_50_45_20_35_50_6_55_25_40_20_45"
+pub const huge = "27_ivory_white_veil_ring_160_100_100_100_200_30_100_100_20_100_100"
 
 // The codes of mushrooms whose patches are large enough to wrap well round the cap.
 pub const largest_patches = "27_scarlet_rust_veil_ring_110_45_20_35_115_16_55_25_40_20_100"

@@ -57,6 +57,9 @@ pub fn Sheet.size(self) -> Point {
 
 pub fn Sheet.units_per_mm(self) -> F64 { F64(@paper.units * mm) / F64(@paper.long_side) }
 
+// Classic has no size on paper, so there the switch does nothing.
+pub fn Sheet.states_scale(self) -> Bool { @wants_life_size and @paper != :classic }
+
 // Kept links and Watch it grow are laid out as they were before there was a choice of sheets.
 pub fn Sheet.is_original(self) -> Bool { @paper == :classic and @way_up == :wide }
 

@@ -1,4 +1,5 @@
 // The controls that choose the sheet.
+import ./dials { Switch }
 import ./sheet { Ground, Paper, WayUp }
 import ./studio
 
@@ -30,6 +31,9 @@ pub view SheetControls() {
         />
       }
     </Options>
+    <div class="switches">
+      <Switch label="Life size" is_on={studio.sheet.wants_life_size} is_disabled={studio.sheet.paper == :classic} on.flip={studio.adjust_sheet(it => it.wants_life_size = value)}/>
+    </div>
   </fieldset>
 }
 

@@ -1,5 +1,7 @@
 // Names a mushroom and describes it, as a field guide would.
 import ./design { Design, Dial, PlateNumber }
+import ./life_size { Fraction }
+import ./sheet { Paper }
 import ./specimen { Age, Specimen, Spread, age_reached }
 import ./spore_print { rays }
 
@@ -98,6 +100,13 @@ pub fn moment(specimen: Specimen, spread: Spread) -> Text {
 }
 
 fn say(design: Design, dial: Dial) -> Text { reading(dial, design.get(dial)) }
+
+pub fn statement(scale: Fraction, paper: Paper) -> Text {
+  if scale == life_size.whole { return "Life size on {paper.label}" }
+  glyph = if scale.parts == 3 { some("¾") } else { ["½", "⅓", "¼", "⅕", "⅙"].get(scale.of - 2) }
+  fraction = glyph else "1/{scale.of}"
+  "{fraction} life size on {paper.label}"
+}
 
 pub fn roman(number: PlateNumber) -> Text {
   hundreds = ["", "C", "CC", "CCC", "CD", "D", "DC", "DCC", "DCCC", "CM"]

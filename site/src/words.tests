@@ -26,3 +26,10 @@ test "the description gives the dials' settings" {
     == "Cap 110 mm, verdigris, funneled. "
       + "Stem 115 × 16 mm, bulbous. Gills free, at most 2.5 mm apart. Spores rust."
 }
+
+test "a scale is stated as a fraction of life size, with its paper" {
+  scales =
+    [Fraction { parts: 3, of: 4 }] + [1, 2, 3, 4, 5, 6, 7].map(of => Fraction { parts: 1, of })
+  expect scales.map(scale => statement(scale, :a4).replace(" life size on A4", ""))
+    == ["¾", "Life size on A4", "½", "⅓", "¼", "⅕", "⅙", "1/7"]
+}

@@ -38,7 +38,8 @@ pub fn field(sheet: Sheet) -> Rect {
     :upright => (156.0, 100.0)
   }
 
-  Rect { left: left + 54.0, top: top + head, right: right - 54.0, bottom: bottom - foot }
+  stated = if sheet.states_scale() { 22.0 } else { 0.0 }
+  Rect { left: left + 54.0, top: top + head + stated, right: right - 54.0, bottom: bottom - foot }
 }
 
 fn blank(sheet: Sheet) -> Marks {
@@ -116,6 +117,14 @@ pub fn caption_bar(middle: Point, scale: F64) -> Marks {
     ruler(left - point(0.0, 1.0), scale),
     label("3 cm", left + point(30.0 * scale + 29.0, 0.0), 20.0, lettering: :italic),
   ]
+}
+
+// A statement of the scale and the one bar for it, side by side under the mushroom's name.
+pub fn stated_bar(statement: Str, sheet: Sheet, scale: F64) -> Marks {
+  (words_width, bar_width) = (10.0 * F64(statement.char_count()), 30.0 * scale + 48.0)
+  middle = point(sheet.size().x / 2.0, field(sheet).top - 26.0)
+  [label(statement, middle - point(bar_width / 2.0 + 8.0, 0.0), 21.0, room: words_width + 16.0)]
+    + caption_bar(middle + point(words_width / 2.0 + 8.0, 0.0), scale)
 }
 
 fn ruler(left: Point, scale: F64) -> Mark {

@@ -1,8 +1,9 @@
 // Works out where the eight figures go, and at what scales. A scale is in units to the millimeter.
 import ../design { Design }
 import ../form { Form }
+import ../life_size { Fraction, million }
 import ../plane { Point, Rect, mix, point }
-import ../sheet { Sheet, WayUp }
+import ../sheet { Paper, Sheet, WayUp }
 import ../specimen { Age }
 import ./frame
 import ./portrait { Reach }
@@ -19,7 +20,8 @@ const fern_headroom = 440.0
 
 // The captions take this much under a row, and then there's a gap before the next.
 const age_captions = 71.0
-const study_captions = 88.0
+const study_captions = 64.0
+const study_bars = 24.0
 const row_gap = 24.0
 
 // `at` is an age's foot, or a study's middle.
@@ -27,7 +29,8 @@ pub data Place { at: Point, scale: F64, caption_y: F64 }
 
 pub fn Place.caption_at(self) -> Point { point(@at.x, @caption_y) }
 
-// `headroom` is how far the first row may rise above its ground.
+// `headroom` is how far the first row may rise above its ground. `stated` is the scale that all
+// the figures share, if they do.
 pub data Layout {
   field: Rect,
   ages: List<Place>,
@@ -35,6 +38,7 @@ pub data Layout {
   chart: Place,
   print: Place,
   headroom: F64,
+  stated: Fraction?,
 }
 
 // How large a mushroom's figures are, in millimeters. The chart and the print are `disc` across.
@@ -77,9 +81,15 @@ table Studies | section_x: F64 | chart_x: F64 | print_x: F64 | section_width: F6
 data Plan {
   rows: List<List<Reach>>,
   studies: Studies,
+  stated: Fraction? = none,
   ages_scale: F64 = 0.0,
   section_scale: F64 = 0.0,
   disc_scale: F64 = 0.0,
+}
+
+// How far it is from the bottom of a row of studies to the top of the next.
+fn Plan.under_studies(self) -> F64 {
+  study_captions + row_gap + if @stated is none { study_bars } else { 0.0 }
 }
 
 // How much of the field's height is left for figures by the captions and the gaps.
@@ -88,12 +98,13 @@ fn Plan.free_height(self, field: Rect) -> F64 {
   field.height()
     + row_gap
     - F64(@rows.size) * (age_captions + row_gap)
-    - study_rows * (study_captions + row_gap)
+    - study_rows * @under_studies()
 }
 
-// The largest scale at which the ages fit a space, apart from their captions.
-fn Plan.largest_ages(self, wide: F64, tall: F64) -> F64 {
-  (heights, count) = (total(@rows.map(row => height(row))), F64(@rows.size))
+// The largest scale at which the ages fit a space, apart from their captions. They share its
+// height with `others`, which is in millimeters at the same scale.
+fn Plan.largest_ages(self, wide: F64, tall: F64, others: F64 = 0.0) -> F64 {
+  (heights, count) = (total(@rows.map(row => height(row))) + others, F64(@rows.size))
   var scale = (tall - count * toe_room) / heights
   for row in @rows {
     scale = min(scale, tall / (heights + count * depth(row)))
@@ -144,7 +155,7 @@ fn sized_to_fit(sizes: Sizes, field: Rect, way_up: WayUp) -> Plan {
   // The section is no taller than a disc, and at most 1.4 times as wide.
   section_per_disc = min(1.4 / sizes.section.x, 1.0 / sizes.section.y)
   in_row = max(best.free_height(field) - taken, least)
-  in_stack = (in_row - study_captions - row_gap) / (1.0 + section_per_disc * sizes.section.y)
+  in_stack = (in_row - best.under_studies()) / (1.0 + section_per_disc * sizes.section.y)
   if way_up == :upright and in_stack >= least { best.studies = :stack }
   disc = min(
     if best.studies == :stack { in_stack } else { in_row },
@@ -156,15 +167,61 @@ fn sized_to_fit(sizes: Sizes, field: Rect, way_up: WayUp) -> Plan {
   best
 }
 
+// The largest scale that all eight figures can share on this sheet.
+fn Plan.limit(self, sizes: Sizes, sheet: Sheet) -> life_size.Limit {
+  field = frame.field(sheet)
+  studies = Plan { ..self, section_scale: 1.0, disc_scale: 1.0 }.study_heights(sizes)
+  scale = min(
+    @largest_ages(field.width(), @free_height(field), others: total(studies)),
+    field.width() * min(@studies.section_width / sizes.section.x, @studies.disc_width / sizes.disc),
+  )
+  (scale / sheet.units_per_mm() * F64(million)).floor().to_int() else panic("a figure has no size")
+}
+
+// Of the plans that allow the largest stated scale, this is the one that best fills the sheet.
+fn sized_to_life(sizes: Sizes, sheet: Sheet) -> Plan {
+  choices: List<Studies> = if sheet.way_up == :wide { [:wide_row] } else { [:narrow_row, :stack] }
+  var plans = List<Plan>()
+  for rows in groupings(sizes.ages, sheet.way_up) {
+    for studies in choices {
+      stated = life_size.largest_within(
+        Plan { rows, studies, stated: life_size.whole }.limit(sizes, sheet)
+      )
+      scale = stated.share() * sheet.units_per_mm()
+      plans.push(Plan {
+        rows,
+        studies,
+        stated,
+        ages_scale: scale,
+        section_scale: scale,
+        disc_scale: scale,
+      })
+    }
+  }
+
+  plans.max_by(plan => (plan.ages_scale, -plan.spare_height(sizes, frame.field(sheet))))
+    else panic("there's always a plan")
+}
+
+fn Plan.spare_height(self, sizes: Sizes, field: Rect) -> F64 {
+  @free_height(field) - total(@age_heights() + @study_heights(sizes))
+}
+
 pub fn Layout.new(design: Design, sheet: Sheet) -> Layout {
   (sizes, field) = (measure(design), frame.field(sheet))
-  set_out(sized_to_fit(sizes, field, sheet.way_up), sizes, field)
+  plan = if sheet.states_scale() {
+    sized_to_life(sizes, sheet)
+  } else {
+    sized_to_fit(sizes, field, sheet.way_up)
+  }
+
+  set_out(plan, sizes, field)
 }
 
 // Spare height goes first to the fern, and then evenly above, between and below the rows.
 fn set_out(plan: Plan, sizes: Sizes, field: Rect) -> Layout {
   (age_heights, study_heights) = (plan.age_heights(), plan.study_heights(sizes))
-  spare = plan.free_height(field) - total(age_heights + study_heights)
+  spare = plan.spare_height(sizes, field)
   for_fern = min(plan.fern_want(), spare)
   air = (spare - for_fern) / F64(age_heights.size + study_heights.size + 1)
   var y = field.top + for_fern + air, ages = List<Place>()
@@ -180,7 +237,7 @@ fn set_out(plan: Plan, sizes: Sizes, field: Rect) -> Layout {
     study_heights[0],
     plan.section_scale,
   )
-  if studies == :stack { y += study_heights[0] + study_captions + row_gap + air }
+  if studies == :stack { y += study_heights[0] + plan.under_studies() + air }
   last = study_heights[study_heights.size - 1]
   Layout {
     field,
@@ -189,6 +246,7 @@ fn set_out(plan: Plan, sizes: Sizes, field: Rect) -> Layout {
     chart: lay(mix(field.left, field.right, studies.chart_x), y, last, plan.disc_scale),
     print: lay(mix(field.left, field.right, studies.print_x), y, last, plan.disc_scale),
     headroom: ages[0].at.y - field.top,
+    stated: plan.stated,
   }
 }
 

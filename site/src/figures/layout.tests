@@ -25,3 +25,14 @@ test "Scarlet's old cap is at least 50 mm across on an upright A4" {
   sheet = Sheet { paper: :a4, way_up: :upright }
   expect 110.0 * Layout(coded(scarlet), sheet).ages[4].scale / sheet.size().x * 210.0 >= 50.0
 }
+
+test "the ticket's mushrooms get the scales that it gives" {
+  (code, paper, of) = each(
+    (scarlet, Paper.a2, 1),
+    (scarlet, Paper.a4, 2),
+    (samples.small, Paper.letter, 1),
+    (samples.small, Paper.a2, 1),
+  )
+  expect Layout(coded(code), Sheet { paper, wants_life_size: true }).stated
+    == Fraction { parts: 1, of }
+}

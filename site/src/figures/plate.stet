@@ -3,6 +3,7 @@ import ../plane { point }
 import ../sheet { Sheet }
 import ../specimen { Specimen }
 import ../spore_print { rays }
+import ../words
 import ./ages
 import ./chart
 import ./disc { Disc }
@@ -16,7 +17,7 @@ pub fn draw(specimen: Specimen, sheet: Sheet, finish: Finish) -> Marks {
   layout = Layout(specimen.design, sheet)
   var marks = frame.draw(specimen.design, sheet) + ages.backdrop(specimen.design, layout)
   for figure in figures(specimen, layout, finish) { marks += figure }
-  marks + captions(specimen, layout) + bars(layout)
+  marks + captions(specimen, layout) + bars(layout, sheet)
 }
 
 fn figures(specimen: Specimen, layout: Layout, finish: Finish) -> List<Marks> {
@@ -45,8 +46,12 @@ fn captions(specimen: Specimen, layout: Layout) -> Marks {
     + caption(layout.print.caption_at(), "8. Spore print", "{rays(specimen).size} rays")
 }
 
-// The ages' bar is in the corner above them, and each study's is under its caption.
-fn bars(layout: Layout) -> Marks {
+fn bars(layout: Layout, sheet: Sheet) -> Marks {
+  if layout.stated is some(scale) {
+    return frame.stated_bar(words.statement(scale, sheet.paper), sheet, layout.ages[0].scale)
+  }
+
+  // The ages' bar is in the corner above them, and each study's is under its caption.
   scale_bar(point(layout.field.left, layout.field.top + 4.0), layout.ages[0].scale)
     + [layout.section, layout.chart, layout.print].flat_map(
       study => caption_bar(study.caption_at() + point(0.0, 49.0), study.scale)

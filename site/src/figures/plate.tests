@@ -91,7 +91,7 @@ fn expect_apart(specimen: Specimen, sheet: Sheet, layout: Layout, drawn: [Marks]
   framing = frame.draw(specimen.design, sheet)
   border = box_of([framing.last_where(mark => mark is :stroke(_, _, _)) else panic("no border")])
   notes = (
-    framing.filter(mark => mark is :words(_)) + captions(specimen, layout) + bars(layout)
+    framing.filter(mark => mark is :words(_)) + captions(specimen, layout) + bars(layout, sheet)
   ).map(mark => box_of([mark]))
   studies = drawn[5..].map(marks => box_of(marks))
   mushrooms = drawn[..5].map(marks => box_of(marks.filter(mark => mark is :inside(_, _))))
@@ -130,24 +130,46 @@ fn widths_of(drawn: [Marks]) -> List<F64> {
   caps + [box_of([:dots(flesh, ink, 0.0)]).width(), box_of(drawn[6]).width(), 2.0 * radius]
 }
 
-// Measured by its own bar, each figure has the width that the dials give it.
-fn expect_true_bars(design: Design, lengths: [F64], drawn: [Marks]) {
+// Each figure has the width that the dials give it, if these are the `lengths` of 3 cm in each.
+fn expect_true_widths(design: Design, lengths: [F64], drawn: [Marks]) {
   (stem, cap) = (F64(design.get(:stem_width)), F64(design.get(:cap_width)))
-  expect lengths.size == 4
   for i, width in widths_of(drawn) {
     in_life = stem + (cap - stem) * [0.17, 0.33, 0.6, 0.86, 1.0, 0.86, 1.0, 1.0][i]
 
     // The two ends of a standing cap's wavy rim may be at different heights.
     slack = if i < 5 { 0.01 * in_life } else { 0.001 }
-    expect (30.0 * width / lengths[max(i - 4, 0)]).is_near(in_life, slack)
+    expect (30.0 * width / lengths[i]).is_near(in_life, slack)
   }
+}
+
+table share_named(word: Str) -> F64 {
+  "Life" => 1.0
+  "¾" => 0.75
+  "½" => 0.5
+  "⅓" => 1.0 / 3.0
+  "¼" => 0.25
+  "⅕" => 0.2
+  else => 0.0
 }
 
 fn expect_sound(specimen: Specimen, sheet: Sheet) {
   layout = Layout(specimen.design, sheet)
   drawn = figures(specimen, layout, :wash)
   expect_apart(specimen, sheet, layout, drawn)
-  expect_true_bars(specimen.design, bar_lengths(bars(layout)), drawn)
+  lengths = bar_lengths(bars(layout, sheet))
+  texts = labels(bars(layout, sheet)).map(it => it.text)
+  if not sheet.wants_life_size or sheet.paper == :classic {
+    expect texts == ["3 cm", "3 cm", "3 cm", "3 cm"] and lengths.size == 4
+    expect_true_widths(specimen.design, List.filled(4, lengths[0]) + lengths, drawn)
+    return
+  }
+
+  // The bar is as long as the plate says, in a saved picture of 300 pixels to the inch.
+  expect texts[1..] == ["3 cm"] and lengths.size == 1
+  expect_true_widths(specimen.design, List.filled(8, lengths[0]), drawn)
+  on_paper = lengths[0] / sheet.size().x * F64(sheet.pixels().0) / 300.0 * 25.4
+  expect texts[0].ends_with("ife size on {sheet.paper.label}")
+  expect on_paper.is_near(30.0 * share_named(texts[0].cut(' ').0), 0.01)
 }
 
 test "any plate has true bars, and all its parts apart and inside the border" (
@@ -172,7 +194,7 @@ test "an upright plate that's sized to fit has no big empty band" (seed: u32, pa
   design = if is_extreme { extreme(seed) } else { seeded(seed) }
   (specimen, sheet) = (grow(design), Sheet { paper, way_up: :upright })
   layout = Layout(design, sheet)
-  lettering = labels(frame.draw(design, sheet) + captions(specimen, layout) + bars(layout))
+  lettering = labels(frame.draw(design, sheet) + captions(specimen, layout) + bars(layout, sheet))
   parts = figures(specimen, layout, :wash) + [ages.backdrop(design, layout)]
   boxes = (parts.map(marks => box_of(marks)) + lettering.map(it => box_of([:words(it)]))).sorted_by(box => box.top)
   var inked_to = boxes[0].bottom
