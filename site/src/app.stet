@@ -37,6 +37,8 @@ const commands = [
 var showing = Showing.plate
 var listener = shortcuts.Listener()
 
+live scale_words = studio.stated_scale.map(scale => " {words.statement(scale, studio.sheet.paper)}.") else ""
+
 fn press(event: KeyEvent) {
   step = @listener.press(event, commands) else return
   match step {
@@ -56,7 +58,7 @@ view Picture() {
     :plate => <Easel
       subject={:plate(studio.specimen, studio.sheet)}
       finish={studio.finish}
-      label={words.summary(studio.specimen)}
+      label={words.summary(studio.specimen) + @scale_words}
     />
     :growth => {
       <Easel

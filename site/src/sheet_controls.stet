@@ -1,7 +1,10 @@
 // The controls that choose the sheet.
 import ./dials { Switch }
+import ./figures/layout
+import ./life_size
 import ./sheet { Ground, Paper, WayUp }
 import ./studio
+import ./words
 
 pub view SheetControls() {
   <fieldset class="sheet">
@@ -18,7 +21,12 @@ pub view SheetControls() {
     </div>
     <Options label="Way up">
       for way_up in WayUp.all {
-        <Option name="way-up" label={way_up.label} is_chosen={studio.sheet.way_up == way_up} on.choose={studio.adjust_sheet(it => it.way_up = way_up)}/>
+        <Option
+          name="way-up"
+          label={way_up.label}
+          is_chosen={studio.sheet.way_up == way_up}
+          on.choose={studio.adjust_sheet(it => it.way_up = way_up)}
+        />
       }
     </Options>
     <Options label="Ground">
@@ -32,8 +40,18 @@ pub view SheetControls() {
       }
     </Options>
     <div class="switches">
-      <Switch label="Life size" is_on={studio.sheet.wants_life_size} is_disabled={studio.sheet.paper == :classic} on.flip={studio.adjust_sheet(it => it.wants_life_size = value)}/>
+      <Switch
+        label="Life size"
+        is_on={studio.sheet.wants_life_size}
+        is_disabled={studio.sheet.paper == :classic}
+        on.flip={studio.adjust_sheet(it => it.wants_life_size = value)}
+      />
     </div>
+    <small aria-live="polite">
+      if studio.stated_scale is some(scale) and scale != life_size.whole {
+        {words.advice(layout.smallest_life_size_paper(studio.design, studio.sheet.way_up))}
+      }
+    </small>
   </fieldset>
 }
 

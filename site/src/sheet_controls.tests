@@ -12,6 +12,19 @@ fn white_along_top(tab: BrowserTab) -> Int {
   colors_at(tab, sweep(100, t => point(2.0 + 1596.0 * t, 2.0))).count(color => color == white)
 }
 
+fn choices(tab: BrowserTab) -> Text {
+  chosen =
+    ["Wide", "Upright", "Tinted", "White", "Life size"].filter(label => tab.is_checked(label))
+  "{tab.value("Paper")} {chosen.join(" ")}"
+}
+
+// What the plate's description says after the count of its rays.
+fn statement(tab: BrowserTab) -> Text {
+  tab.name_of(css("canvas")).cut_text("rays.").1?.trim() else panic("no rays")
+}
+
+fn note(tab: BrowserTab) -> Text { tab.texts(css(".sheet small")).join("") }
+
 test "a white ground is pure white, in Watch it grow too, and pale spores keep their card" {
   set_time_limit(2m)
   tab = open_tab("/")
@@ -41,5 +54,63 @@ test "a link with only its sheet damaged opens its mushroom on the usual sheet, 
   tab = open_tab("/?plate={scarlet}&sheet=a4_upright_white_li&name=Elf")
   expect tab.has_text(css(".toast"), "sheet is damaged") and tab.count(css(".toast")) == 1
   expect tab.is_checked("Scarlet cap") and tab.value("Name") == "Elf"
-  expect tab.is_checked("Tinted")
+  expect choices(tab) == "classic Wide Tinted"
+}
+
+test "an old link is Classic, Wide and Tinted, and each choice is one Undo step" {
+  set_time_limit(3m)
+  tab = open_tab("/?plate={scarlet}")
+  expect choices(tab) == "classic Wide Tinted" and tab.is_disabled("Life size")
+  tab.type("Paper", "A3")
+  for choice in ["Upright", "White", "Life size"] { tab.click(choice) }
+  for expected in [
+    "a3 Upright White Life size",
+    "a3 Upright White",
+    "a3 Upright Tinted",
+    "a3 Wide Tinted",
+  ] {
+    expect choices(tab) == expected
+    expect tab.name_of(css("canvas"))
+      .contains("36, 54, 83, 106, 125 gills, and its spore print has 125 rays")
+    tab.press_in("Paper", "ctrl+z")
+  }
+
+  expect choices(tab) == "classic Wide Tinted" and tab.is_disabled("Undo")
+}
+
+test "a reduced plate has a note that names the paper for life size, or says there's none" {
+  set_time_limit(3m)
+  tab = open_tab("/?plate={scarlet}&sheet=a2_wide_tinted_life")
+  expect statement(tab) == "Life size on A2." and note(tab) == ""
+  tab.type("Paper", "A4")
+  expect statement(tab) == "½ life size on A4."
+  expect note(tab) == "16 × 20 in is the smallest paper that holds it life size this way up."
+  tab.type("Paper", "16 × 20 in")
+  expect statement(tab) == "Life size on 16 × 20 in." and note(tab) == ""
+  tab.visit("/?plate={samples.huge}&sheet=in8x10_upright_white_life")
+  expect note(tab) == "No paper holds it life size this way up."
+  tab.click("Life size")
+  expect statement(tab) == "" and note(tab) == ""
+}
+
+test "the sheet stays through Find another, Classic and Undo, a reload and a copied link" {
+  set_time_limit(3m)
+  tab = open_tab("/?plate={scarlet}")
+  tab.type("Paper", "A2")
+  tab.click("Life size")
+  hers = tab.name_of(css("canvas"))
+  tab.click("Find another")
+  expect choices(tab) == "a2 Wide Tinted Life size" and tab.name_of(css("canvas")) != hers
+  tab.click("Undo")
+  expect choices(tab) == "a2 Wide Tinted Life size" and tab.name_of(css("canvas")) == hers
+  tab.type("Paper", "Classic")
+  expect tab.is_disabled("Life size") and tab.is_checked("Life size")
+  expect statement(tab) == "" and note(tab) == ""
+  tab.click("Undo")
+  expect statement(tab) == "Life size on A2."
+  tab.reload()
+  expect tab.name_of(css("canvas")) == hers
+  tab.click("Copy link")
+  expect tab.copied()?.ends_with(tab.address()) == true
+  expect open_tab(tab.address(), browser: "friend").name_of(css("canvas")) == hers
 }

@@ -3,6 +3,7 @@ import router
 import extra/undo { History }
 import widgets/toasts
 import ./design { Design, Dial }
+import ./figures/layout
 import ./figures/marks { Finish }
 import ./forage
 import ./link
@@ -27,6 +28,7 @@ var in_use = Set<Control>()
 pub live design = @choices.design
 pub live sheet = @choices.sheet
 pub live specimen = grow(@design)
+pub live stated_scale = layout.stated_scale(@design, @sheet)
 pub live finish: Finish = if hurry.running { :wash } else { :engraved }
 pub live can_undo = @history.can_undo() or @choices != @settled
 pub live can_redo = @history.can_redo() and @choices == @settled

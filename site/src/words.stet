@@ -108,6 +108,14 @@ pub fn statement(scale: Fraction, paper: Paper) -> Text {
   "{fraction} life size on {paper.label}"
 }
 
+// What to say of a plate that's reduced, given the smallest paper that would hold it life size.
+pub fn advice(smallest: Paper?) -> Text {
+  match smallest {
+    some(paper) => "{paper.label} is the smallest paper that holds it life size this way up."
+    none => "No paper holds it life size this way up."
+  }
+}
+
 pub fn roman(number: PlateNumber) -> Text {
   hundreds = ["", "C", "CC", "CCC", "CD", "D", "DC", "DCC", "DCCC", "CM"]
   tens = ["", "X", "XX", "XXX", "XL", "L", "LX", "LXX", "LXXX", "XC"]

@@ -218,6 +218,19 @@ pub fn Layout.new(design: Design, sheet: Sheet) -> Layout {
   set_out(plan, sizes, field)
 }
 
+// The scale that a plate states, without the work of laying it out.
+pub fn stated_scale(design: Design, sheet: Sheet) -> Fraction? {
+  if sheet.states_scale() { sized_to_life(measure(design), sheet).stated } else { none }
+}
+
+pub fn smallest_life_size_paper(design: Design, way_up: WayUp) -> Paper? {
+  sizes = measure(design)
+  life_size.smallest(Paper.all.filter(paper => {
+    sheet = Sheet { paper, way_up, wants_life_size: true }
+    sheet.states_scale() and sized_to_life(sizes, sheet).stated == life_size.whole
+  }))
+}
+
 // Spare height goes first to the fern, and then evenly above, between and below the rows.
 fn set_out(plan: Plan, sizes: Sizes, field: Rect) -> Layout {
   (age_heights, study_heights) = (plan.age_heights(), plan.study_heights(sizes))

@@ -36,3 +36,18 @@ test "the ticket's mushrooms get the scales that it gives" {
   expect Layout(coded(code), Sheet { paper, wants_life_size: true }).stated
     == Fraction { parts: 1, of }
 }
+
+test "the paper that the note names gives life size, and none of less area does" (
+  seed: u32,
+  way_up: WayUp,
+) {
+  set_time_limit(5m)
+  design = seeded(seed)
+  by_area: List<Paper> = [:in8x10, :letter, :a4, :in11x14, :a3, :in16x20, :a2]
+  expect smallest_life_size_paper(design, way_up) == by_area.first_where(paper => {
+    sheet = Sheet { paper, way_up, ground: :white, wants_life_size: true }
+    drawn_at = Layout(design, sheet).stated
+    expect drawn_at == stated_scale(design, sheet)
+    drawn_at == Fraction { parts: 1, of: 1 }
+  })
+}
