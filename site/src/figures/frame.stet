@@ -35,7 +35,7 @@ pub fn field(sheet: Sheet) -> Rect {
   Rect { left, top, right, bottom } = border(sheet)
   (head, foot) = match sheet.way_up {
     :wide => (120.0, if sheet.is_original() { 58.0 } else { 74.0 })
-    :upright => (156.0, 100.0)
+    :upright => (154.0, 90.0)
   }
 
   stated = if sheet.states_scale() { 22.0 } else { 0.0 }

@@ -73,7 +73,7 @@ fn total(lengths: [F64]) -> F64 {
 table Studies | section_x: F64 | chart_x: F64 | print_x: F64 | section_width: F64
     | disc_width: F64 {
   wide_row   | 220.0 / 1420.0 | 725.0 / 1420.0 | 1200.0 / 1420.0 | 420.0 / 1420.0 | 0.29
-  narrow_row | 0.16           | 0.5            | 0.84            | 0.3            | 0.3
+  narrow_row | 0.145          | 0.49           | 0.85            | 0.3            | 0.32
   stack      | 0.5            | 0.26           | 0.74            | 0.6            | 0.44
 }
 

@@ -37,6 +37,12 @@ test "the ticket's mushrooms get the scales that it gives" {
     == Fraction { parts: 1, of }
 }
 
+test "Scarlet keeps its scale when an A2 or an A4 is turned upright" {
+  (paper, of) = each((Paper.a2, 1), (Paper.a4, 2))
+  expect stated_scale(coded(scarlet), Sheet { paper, way_up: :upright, wants_life_size: true })
+    == Fraction { parts: 1, of }
+}
+
 test "the paper that the note names gives life size, and none of less area does" (
   seed: u32,
   way_up: WayUp,
