@@ -9,8 +9,16 @@ import ./frame
 import ./portrait { Reach }
 import ./section
 
-// Each age has at least this much of its row, beside its own width, so that its caption fits.
+// Each age has at least this much of its row, beside its own width. Ages stand closer if that saves
+// stepping down to a smaller stated scale.
 const elbow_room = 56.0
+const least_elbow_room = 30.0
+
+// A row's spare width is shared among its ages, and this much of a share goes between two of them.
+const between_ages = 0.95
+
+// Two feet are at least this far apart, so that their captions fit.
+const caption_pitch = 120.0
 
 // A row of ages has at least this much room below the ground, for the fronts of their feet.
 const toe_room = 27.0
@@ -108,7 +116,24 @@ fn Plan.largest_ages(self, wide: F64, tall: F64, others: F64 = 0.0) -> F64 {
   var scale = (tall - count * toe_room) / heights
   for row in @rows {
     scale = min(scale, tall / (heights + count * depth(row)))
-    scale = min(scale, (wide - F64(row.size) * elbow_room) / breadth(row))
+    scale = min(
+      scale,
+      largest_abreast(row, wide, if @stated is none { elbow_room } else { least_elbow_room }),
+    )
+  }
+
+  scale
+}
+
+fn largest_abreast(row: [Reach], wide: F64, elbow: F64) -> F64 {
+  count = F64(row.size)
+  var scale = (wide - count * elbow) / breadth(row)
+  for i in 1..row.size {
+    // As the row grows, two narrow neighbors lose more of the space between them than they gain.
+    closing = between_ages * breadth(row) / count - row[i - 1].right - row[i].left
+    if closing > 0.0 {
+      scale = min(scale, (between_ages * wide / count - caption_pitch) / closing)
+    }
   }
 
   scale
@@ -267,11 +292,11 @@ fn set_out(plan: Plan, sizes: Sizes, field: Rect) -> Layout {
 fn stand(row: [Reach], scale: F64, field: Rect, floor: F64, has_fern: Bool) -> List<Place> {
   ground = floor - max(toe_room, depth(row) * scale)
   space = (field.width() - breadth(row) * scale) / F64(row.size)
-  (before, between) = if has_fern { (0.75, 0.95) } else { (0.6, 0.8) }
+  before = if has_fern { 0.75 } else { 0.525 }
   var x = field.left + space * before, places = List<Place>()
   for age in row {
     places.push(Place { at: point(x + age.left * scale, ground), scale, caption_y: floor + 37.0 })
-    x += (age.left + age.right) * scale + space * between
+    x += (age.left + age.right) * scale + space * between_ages
   }
 
   places

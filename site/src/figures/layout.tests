@@ -43,6 +43,14 @@ test "Scarlet keeps its scale when an A2 or an A4 is turned upright" {
     == Fraction { parts: 1, of }
 }
 
+test "the largest mushroom's ages close ranks, to be a quarter of life size on 8 × 10" {
+  expect stated_scale(coded(samples.huge), Sheet {
+    paper: :in8x10,
+    way_up: :upright,
+    wants_life_size: true,
+  }) == Fraction { parts: 1, of: 4 }
+}
+
 test "the paper that the note names gives life size, and none of less area does" (
   seed: u32,
   way_up: WayUp,
