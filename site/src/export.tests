@@ -1,7 +1,7 @@
 import math { tau }
-import test_tabs { BrowserTab, TestColor, TestFile, css, open_tab, wait }
+import test_tabs { TestColor, css, open_tab, wait }
 import ./design { Spores }
-import ./looking { colors_at, pixels }
+import ./looking { colors_at, pixels, save }
 import ./picture { Picture, chunks }
 import ./plane { Outline, Point, circle, point, polar, sweep }
 import ./samples { coded }
@@ -10,15 +10,6 @@ import ./specimen { grow }
 with test_tabs
 
 const print_middle = point(1290.0, 868.0)
-
-fn save(tab: BrowserTab) -> TestFile {
-  tab.click("Save the plate")
-
-  // The PNG takes real time to make, which the test's clock outruns. The time limit ends this.
-  while tab.downloads().is_empty() { wait(100ms) }
-  expect tab.downloads().size == 1
-  tab.downloads()[0]
-}
 
 // The middles of the nearest pixels of a picture that's 4500 wide.
 fn on_pixels(points: [Point]) -> Outline {

@@ -1,6 +1,6 @@
 // Helpers that read the painted canvas, as someone with a hand lens would.
 import math { tau }
-import test_tabs { BrowserTab, TestColor, css }
+import test_tabs { BrowserTab, TestColor, TestFile, css, wait }
 import ./figures/marks { Mark, Marks }
 import ./figures/pose { Pose }
 import ./plane { Outline, Point, point, polar, sweep }
@@ -70,4 +70,13 @@ pub fn unclipped(marks: [Mark]) -> Marks {
   }
 
   found
+}
+
+pub fn save(tab: BrowserTab) -> TestFile {
+  tab.click("Save the plate")
+
+  // The PNG takes real time to make, which the test's clock outruns. The time limit ends this.
+  while tab.downloads().is_empty() { wait(100ms) }
+  expect tab.downloads().size == 1
+  tab.downloads()[0]
 }

@@ -1,8 +1,11 @@
 import ../design { Design }
-import ../plane { Point, Rect }
-import ../samples { dialed, extreme, gill_extremes, seeded }
+import ../plane { Outline, Point, Rect, area }
+import ../samples { coded, dialed, every_sheet, extreme, gill_extremes, seeded }
 import ../sheet { Paper }
 import ../specimen { Age, grow }
+import ./blades { blades_in, expect_blades }
+import ./pose { Pose }
+import ../form { Form }
 import ./chart { expect_charted, gill_lines }
 import ./marks { Mark, ink }
 import ./measuring { bar_lengths, box_of, is_within, labels, overlap }
@@ -144,12 +147,12 @@ fn expect_true_widths(design: Design, lengths: [F64], drawn: [Marks]) {
 
 table share_named(word: Str) -> F64 {
   "Life" => 1.0
-  "¾" => 0.75
-  "½" => 0.5
-  "⅓" => 1.0 / 3.0
-  "¼" => 0.25
-  "⅕" => 0.2
-  else => 0.0
+  "¾"    => 0.75
+  "½"    => 0.5
+  "⅓"    => 1.0 / 3.0
+  "¼"    => 0.25
+  "⅕"    => 0.2
+  else   => 0.0
 }
 
 fn expect_sound(specimen: Specimen, sheet: Sheet) {
@@ -189,17 +192,62 @@ test "the fern stays under the scale bar when the first of two rows is low" {
   expect_sound(grow(seeded(2)), Sheet { way_up: :upright })
 }
 
-test "an upright plate that's sized to fit has no big empty band" (seed: u32, paper: Paper, is_extreme: Bool) {
+test "an upright plate that's sized to fit has no big empty band" (
+  seed: u32,
+  paper: Paper,
+  is_extreme: Bool,
+) {
   set_time_limit(5m)
   design = if is_extreme { extreme(seed) } else { seeded(seed) }
   (specimen, sheet) = (grow(design), Sheet { paper, way_up: :upright })
   layout = Layout(design, sheet)
   lettering = labels(frame.draw(design, sheet) + captions(specimen, layout) + bars(layout, sheet))
   parts = figures(specimen, layout, :wash) + [ages.backdrop(design, layout)]
-  boxes = (parts.map(marks => box_of(marks)) + lettering.map(it => box_of([:words(it)]))).sorted_by(box => box.top)
+  boxes = (parts.map(marks => box_of(marks)) + lettering.map(it => box_of([:words(it)]))).sorted_by(
+    box => box.top
+  )
   var inked_to = boxes[0].bottom
   for box in boxes {
     expect box.top - inked_to < sheet.size().y / 9.0
     inked_to = max(inked_to, box.bottom)
   }
+}
+
+test "the largest mushroom, with the longest name, is sound on every sheet" {
+  set_time_limit(5m)
+  var design = coded(samples.huge)
+  design.name = "W".repeat(60)
+  specimen = grow(design)
+  for sheet in every_sheet() { expect_sound(specimen, sheet) }
+}
+
+test "a mushroom has the same gills and rays on any sheet as on Classic" (seed: u32, sheet: Sheet) {
+  set_time_limit(5m)
+  specimen = grow(seeded(seed))
+  (marks, layout) = (draw(specimen, sheet, :wash), Layout(specimen.design, sheet))
+  for i, place in layout.ages {
+    pose = Pose(Form(specimen.design, Age.all[i].spread), place.at, place.scale)
+    expect_blades(blades_in(marks)[i], pose, specimen.at(Age.all[i]).gills)
+  }
+
+  radius = F64(specimen.design.get(:cap_width)) / 2.0
+  expect_charted(
+    gill_lines(marks, layout.chart.at),
+    layout.chart.scale,
+    specimen.at(:elder).gills,
+    radius,
+  )
+  (here, on_classic) = (ray_shapes(marks), ray_shapes(draw(specimen, Sheet {}, :wash)))
+  expect here.size == on_classic.size
+  for i, shape in here {
+    expect area(shape).is_near(area(on_classic[i]), 1e-9)
+      and (shape[0] - on_classic[i][0]).length() < 1e-6
+  }
+}
+
+// The print's rays, as if its radius were 1.0. They're the last shapes with a round gradient.
+fn ray_shapes(marks: [Mark]) -> List<Outline> {
+  some(:fill(shapes, :radial(middle, radius, _))) =
+    marks.last_where(mark => mark is :fill(_, :radial(_, _, _))) else panic("no rays")
+  shapes.map(shape => shape.map(at => (at - middle) / radius))
 }
