@@ -63,7 +63,7 @@ fn lettering(design: Design, sheet: Sheet) -> Marks {
   number = "PLATE {words.roman(design.number)}"
   (name_drop, name_room) = match sheet.way_up {
     :wide => (76.0, width - 608.0)
-    :upright => (120.0, width - 88.0)
+    :upright => (112.0, width - 88.0)
   }
 
   var marks: Marks = [
