@@ -37,7 +37,8 @@ const commands = [
 var showing = Showing.plate
 var listener = shortcuts.Listener()
 
-live scale_words = studio.stated_scale.map(scale => " {words.statement(scale, studio.sheet.paper)}.") else ""
+live scale_words =
+  studio.stated_scale.map(scale => " {words.statement(scale, studio.sheet.paper)}.") else ""
 
 fn press(event: KeyEvent) {
   step = @listener.press(event, commands) else return

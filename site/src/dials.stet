@@ -121,6 +121,13 @@ view Swatch(name: HtmlName, label: Str, color: Color, is_chosen: Bool, on.choose
 
 pub view Switch(label: Str, is_on: Bool, is_disabled: Bool = false, on.flip: Bool) {
   <label>
-    <input type="checkbox" role="switch" checked={is_on} disabled={is_disabled} on.change={on.flip(checked)}/>{label}
+    <input
+      type="checkbox"
+      role="switch"
+      checked={is_on}
+      disabled={is_disabled}
+      on.change={on.flip(checked)}
+    />
+    {label}
   </label>
 }

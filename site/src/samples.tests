@@ -35,7 +35,10 @@ pub fn seeded(seed: u32) -> Design {
 // A design with every dial at one end or the other, and with or without a veil and a dark card.
 pub fn extreme(seed: u32) -> Design {
   var dice = random.stream(Int(seed), 2), design = seeded(seed)
-  for dial in Dial.all { design.turn(dial, if dice.chance(0.5) { dial.low } else { dial.high }) }
+  for dial in Dial.all {
+    design.turn(dial, if dice.chance(0.5) { dial.low } else { dial.high })
+  }
+
   design.has_veil = dice.chance(0.5)
   design.spores = if dice.chance(0.5) { :white } else { :purple }
   design

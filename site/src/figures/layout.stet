@@ -77,7 +77,7 @@ fn total(lengths: [F64]) -> F64 {
 }
 
 // The ways to set out the studies. Their places and their greatest widths are shares of the field's
-// width. A stack has the section in a row of its own.
+// width, which is 1420 on a wide Classic. A stack has the section in a row of its own.
 table Studies | section_x: F64 | chart_x: F64 | print_x: F64 | section_width: F64
     | disc_width: F64 {
   wide_row   | 220.0 / 1420.0 | 725.0 / 1420.0 | 1200.0 / 1420.0 | 420.0 / 1420.0 | 0.29
@@ -164,6 +164,8 @@ fn groupings(ages: [Reach], way_up: WayUp) -> List<List<List<Reach>>> {
 fn sized_to_fit(sizes: Sizes, field: Rect, way_up: WayUp) -> Plan {
   var plans = groupings(sizes.ages, way_up)
     .map(rows => Plan { rows, studies: if way_up == :wide { :wide_row } else { :narrow_row } })
+
+  // A wide Classic has 767 to share out, and its discs are 300 across.
   least = if way_up == :wide {
     plans[0].free_height(field) * 300.0 / 767.0
   } else {
@@ -292,7 +294,7 @@ fn set_out(plan: Plan, sizes: Sizes, field: Rect) -> Layout {
 fn stand(row: [Reach], scale: F64, field: Rect, floor: F64, has_fern: Bool) -> List<Place> {
   ground = floor - max(toe_room, depth(row) * scale)
   space = (field.width() - breadth(row) * scale) / F64(row.size)
-  before = if has_fern { 0.75 } else { 0.525 }
+  before = if has_fern { 0.75 } else { 1.0 - between_ages / 2.0 }  // That centers a pair.
   var x = field.left + space * before, places = List<Place>()
   for age in row {
     places.push(Place { at: point(x + age.left * scale, ground), scale, caption_y: floor + 37.0 })
