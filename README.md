@@ -9,14 +9,16 @@ print and a Latin name.
   let go, the drag so far is a step of its own. Dials that then move together share a step.
 - **Watch it grow** shows the veil tearing, and short gills starting as the long ones spread apart.
 - Double-click or pinch the picture to look closer.
-- **Save the plate** gives a PNG of 4500 × 3375 pixels. **Print** prints the picture that's showing.
-- The address holds the design, so a bookmark or **Copy link** keeps it. Nothing else is stored.
+- **Sheet** chooses the paper, which way up it goes, its ground, and whether the plate is life size.
+- **Save the plate** gives a PNG. **Print** prints the picture that's showing.
+- The address holds the design and the sheet, so a bookmark or **Copy link** keeps them. Nothing else
+  is stored.
 
 It's written in Stet, whose pages are experimental, and has been tried only in Chromium.
 
     stet run --watch                  # serves the page, and needs Node 22.15 or later
     stet prove --thorough
-    stet test --thorough --scripts    # needs Chromium
+    stet test --thorough --scripts    # needs Chromium and Python 3
 
 ## The sheet
 
@@ -72,7 +74,21 @@ The owner has settled these as they're built.
   fourth longest of the short gills before the next long one. A small cap on a stout stem may have
   none there.
 - A stem has its chosen width where the gills meet it, and tapers or swells below that.
-- The scale bar is for the standing mushrooms. The three studies below them are sized to fit.
+
+## How the sheet's ticket was read
+
+- The chart is as wide as its cap from edge to edge. So on the plate, Classic too, its band of the
+  cap's color is pale and inside the rim. Watch it grow keeps the band outside.
+- The fern and the tufts are scenery. The fern may pass behind a mushroom, and two tufts may meet.
+  Neither touches the border, a study, a bar, the lettering or another row.
+- A wide Classic has its figures where they were, except that a very stout foot stands a little
+  higher to clear its caption, and a tuft stops short of the next foot.
+- A scale fits if the figures do in their usual rows, with their captions. A wide plate has a row of
+  ages and a row of studies. An upright one may split the ages three and two, and may give the
+  section its own row. Nothing is enlarged, so a small mushroom leaves a large paper airy.
+- A long name is set smaller, and is squeezed only if it's still too long at the smallest lettering.
+  A wide Classic just squeezes it.
+- A printout is true to scale if the print dialog is left at 100%, on the paper that's asked for.
 
 ## The rules
 
@@ -89,13 +105,17 @@ These are proved for every setting of the dials.
 | The spore print has exactly as many rays as the oldest cap has gaps. Each lies under a gap of its own, with no gill along it, and one shape is made for each. | spore_print.stet, figures/dust.stet |
 | The rays go once round, and each has the places and starts of the gills on its two sides. | spore_print.stet |
 | No link or gesture can put a dial past its ends. | design.stet |
-| No file is saved until an engraved plate has been painted 4500 pixels wide. | app.stet |
+| A sheet's size in pixels is its paper's at 300 to the inch, to the nearest pixel, and the right way up. | sheet.stet |
+| Given how large the figures may be, the stated scale is the largest of 1, ¾, ½, ⅓ and so on that's no larger. | life_size.stet |
+| Given the papers that hold a mushroom life size, the one that's picked has the least area. | life_size.stet |
+| No file is saved until an engraved plate has been painted at its own sheet's size in pixels, and a canvas has passed the check for being left blank. | app.stet |
 
 The compiler also refuses any code that uses the browser's storage (package.stet).
 
 The proofs stop at the gills and rays that the page works out, and say nothing of where those are
-drawn. The one about saving doesn't say that the file holds that painting, or whose plate it is, and
-it rests on Stet's experimental model of a page. The veil and the drawing aren't proved never to
+drawn. How large the figures may be on a paper, and so which papers hold them, is only tested. The
+rule about saving doesn't say that the file holds that painting, or whose plate it is, and it rests on
+Stet's experimental model of a page. The veil, the layout and the drawing aren't proved never to
 panic, and their indexes are checked as the page runs.
 
 These are only tested, on generated designs or at the dials' ends:
@@ -104,7 +124,11 @@ These are only tested, on generated designs or at the dials' ends:
   on the plate and in Watch it grow. The captions count them.
 - Each bare line in the print lies where its gill is, and is as long but for its tip.
 - The cut section shows the mature cap's own gills, each as long as it grew.
-- The cap and stem have the sizes on the dials, and the figures stay inside the border.
+- The cap and stem have the sizes on the dials.
+- The three things that must hold on every sheet. Lettering is measured by a generous estimate, since
+  the browser chooses the typeface.
+- An upright plate that's sized to fit has no empty band as tall as a ninth of the sheet.
+- The paper that the note names gives life size, and none of less area does.
 - The flesh joins the stem to the rim, and hides the gills behind it.
 - The cap's engraved lines, grooves and stipple lie on skin that's in sight.
 - The veil covers the button's cap right out to its outline, and none of the cap's color shows. Its
@@ -120,10 +144,13 @@ These are only tested too, on a few designs in Chromium:
 - The saved PNG is the whole of the latest plate, engraved, whatever the screen shows. Its print has
   dust under each gap and a bare line under each gill, for the usual gills, very few and very many.
 - A printout is engraved, whether it's from the browser's own command or from Print, which also
-  stops the growth. It fits one sheet. The tests see the canvas and the layout that go to the
-  printer, and not the paper.
-- The address holds the design after every event. In a real browser, the address bar can be a moment
-  behind during a long drag.
+  stops the growth. It fits one sheet. Each real paper's PDF, either way up, has that paper's size
+  and a plate of that size, to 0.4 mm. Nothing has been tried on paper.
+- In saved pictures, the chart, the print and their bars have their lengths to 3 pixels, and the rays
+  can be counted. An A4's is marked 300 to the inch, and has a bare edge.
+- If the browser can't make the picture, the page says so and saves nothing.
+- The address holds the design and the sheet after every event. In a real browser, the address bar can
+  be a moment behind during a long drag.
 - The plate can be made out in windows as small as 320 × 280.
 - Names, links, Undo and zooming work as described above.
 
@@ -131,6 +158,7 @@ These are only tested too, on a few designs in Chromium:
 
 The rules are in the files above, with the veil in veil.stet and the mushroom's shape in form.stet.
 The files in figures/ turn those into a plain list of marks, which painter.stet puts on a canvas.
+figures/layout.stet decides where each figure goes on a sheet, and at what scale.
 figures/sight.stet works out how much of a patch or of the cap's engraving can be seen.
 studio.stet and film.stet hold the state. While a dial moves or the growth plays, the finest lines
 are left out, to keep it quick.
