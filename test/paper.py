@@ -27,7 +27,8 @@ class Site(http.server.SimpleHTTPRequestHandler):
 class Tab:
     """A tab of Chromium, which is driven by the DevTools protocol over a pipe."""
 
-    def __init__(self, chromium):
+    def __init__(self, chromium, port):
+        self.site = f"http://127.0.0.1:{port}"
         self.chromium, self.sent, self.unread, self.session = chromium, 0, bytearray(), {}
         target = self.call("Target.createTarget", url="about:blank")
         self.session = self.call("Target.attachToTarget", flatten=True, **target)
@@ -62,7 +63,7 @@ class Tab:
 
     def visit(self, sheet):
         self.run("window.isStale = true")
-        self.call("Page.navigate", url=f"{os.environ['URL']}/?plate={SCARLET}&sheet={sheet}")
+        self.call("Page.navigate", url=f"{self.site}/?plate={SCARLET}&sheet={sheet}")
         self.wait_for("!window.isStale && document.querySelector('canvas')?.hasAttribute('width')")
 
     def click(self, label):
@@ -74,9 +75,9 @@ class Tab:
 @contextlib.contextmanager
 def open_tab():
     handler = functools.partial(Site, directory=os.environ["SITE"])
-    server = http.server.ThreadingHTTPServer(("127.0.0.1", int(os.environ["PORT"])), handler)
+    server = http.server.ThreadingHTTPServer(("127.0.0.1", 0), handler)
     threading.Thread(target=server.serve_forever, daemon=True).start()
-    program = os.environ.get("CHROME_PATH") or shutil.which("chromium")
+    program = os.environ.get("CHROME_PATH") or os.environ.get("CHROME") or shutil.which("chromium")
     assert program, "this needs Chromium, on PATH or by CHROME_PATH"
     with tempfile.TemporaryDirectory(ignore_cleanup_errors=True) as profile:
         flags = ["--headless", "--remote-debugging-pipe", f"--user-data-dir={profile}"]
@@ -87,7 +88,7 @@ def open_tab():
         command = ["sh", "-c", 'exec "$@" 3<&0 4>&1 >/dev/null 2>&1', "sh", program, *flags]
         with subprocess.Popen(command, stdin=subprocess.PIPE, stdout=subprocess.PIPE) as chromium:
             try:
-                yield Tab(chromium)
+                yield Tab(chromium, server.server_port)
             finally:
                 chromium.terminate()
 
@@ -131,7 +132,7 @@ def a_real_paper_prints_at_full_size(tab):
         expect_one_engraved_sheet(printout(tab), [short, long, 0, 0, short, long])
 
 
-# This printer has Letter paper, and these are the lengths from before there was a choice of sheets.
+# This printer has Letter paper, and `fitted` is from before there was a choice of sheets.
 def classic_and_the_growth_print_fitted(tab):
     fitted = [279.4, 215.9, 17.3, 10, 241.8, 181.4]
     tab.visit("classic_wide_tinted_fit")
