@@ -8,8 +8,9 @@ print and a Latin name.
   name it yourself. Undo (Ctrl+Z) takes back a whole drag. If another control changes before you
   let go, the drag so far is a step of its own. Dials that then move together share a step.
 - **Watch it grow** shows the veil tearing, and short gills starting as the long ones spread apart.
-- Double-click or pinch the picture to look closer.
-- **Sheet** chooses the paper, which way up it goes, its ground, and whether the plate is life size.
+- Double-click or pinch the picture to look closer, or use the zoom buttons, which stay off the sheet.
+- **Sheet** chooses the paper, its margin, which way up it goes, its ground, and whether the plate is
+  life size.
 - **Save the plate** gives a PNG. **Print** prints the picture that's showing.
 - The address holds the design and the sheet, so a bookmark or **Copy link** keeps them. Nothing else
   is stored.
@@ -22,32 +23,47 @@ It's written in Stet, whose pages are experimental, and has been tried only in C
 
 ## The sheet
 
-The plate on screen, the saved picture and the printout all follow four choices. None of them changes
+The plate on screen, the saved picture and the printout all follow five choices. None of them changes
 the mushroom. Each is one Undo step, is kept in the address, and stays through Find another.
 
 - **Paper** is Classic, A4, A3, A2, Letter, 8 × 10 in, 11 × 14 in or 16 × 20 in. Classic saves at
   4500 × 3375, and prints fitted to one sheet, at most 24.5 cm long. The others save at 300 pixels to
-  the inch, which the file records, and print at full size on the paper that they ask for. On those,
-  only the ground comes within 10 mm of the edge, and no lettering is under 7 point. If the browser
-  can't make a picture, the page says so and saves nothing.
+  the inch, which the file records, and print at full size on the paper that they ask for. If the
+  browser can't make a picture, the page says so and saves nothing.
+- **Margin** is 10, 20 or 30 mm. The border and all that's inside it shrink together, about the
+  sheet's middle, until the margin along the two long edges is that wide. The other two come out a
+  little wider. The ground still runs to the edge, and the picture keeps its pixels and its paper. No
+  lettering is under 7 point at 10 mm, or 5.9 point with a wider margin. On Classic the choice is
+  disabled and does nothing, but keeps its setting.
 - **Wide or Upright.** An upright plate is laid out afresh. Its ages may take two rows, in order and
   at one scale.
 - **Ground** is Tinted, or a pure White. Pale spores keep their dark card.
 - **Life size** gives all eight figures one scale and one bar. That's life size if it fits, or else
   the largest that fits of ¾, ½, ⅓, ¼ and so on, and the plate says which. If it's reduced, a note
-  names the smallest paper that holds it life size that way up, or says that none does. With the
-  switch off, the figures are sized to fit, with a bar for the ages and one for each study. On Classic
-  the switch is disabled and does nothing, but keeps its setting.
+  names the smallest paper that holds it life size that way up and with that margin, or says that none
+  does. With the switch off, the figures are sized to fit, with a bar for the ages and one for each
+  study. On Classic the switch is disabled and does nothing, but keeps its setting.
 
-A fresh page or an old link is Classic, Wide and Tinted, with Life size off. So is a link whose sheet
-is damaged, which gives a warning. Watch it grow takes the ground, and nothing else.
+A fresh page or a link with no sheet is Classic, Wide and Tinted, with a 10 mm margin and Life size
+off. So is a link whose sheet or margin is damaged, which gives a warning. A link that names no margin
+has 10 mm. Watch it grow takes the ground, and nothing else.
 
-Three things must hold for every mushroom and sheet:
+Five things must hold for every mushroom and sheet:
 
 1. A ruler agrees with the plate. Each bar is true to its figures, and a stated scale is true on the
    paper that it names.
 2. All eight figures are whole and inside the border. No figure, bar or lettering overlaps another.
 3. A mushroom has the same gills and rays on every sheet.
+4. On a real paper, only the ground comes within the chosen margin of any edge.
+5. With a margin of 10 mm, a plate is just as it was before there was a choice of margin.
+
+## A question for the owner
+
+**Should a wider margin shrink the figures of a Life size plate?** The margin's ticket says that all
+inside the border shrinks together, and doesn't mention Life size. But then "Life size on A2" would be
+false by a tenth, which breaks the first rule above, so that rule wins. With Life size on, the border
+and the lettering shrink as usual, and the figures and their bar keep a true stated scale. It's the
+largest that fits inside the smaller border, so a wider margin may step it down, as from ½ to ⅓.
 
 ## Limits
 
@@ -76,6 +92,8 @@ The owner has settled these as they're built.
 - A stem has its chosen width where the gills meet it, and tapers or swells below that.
 
 ## How the sheet's ticket was read
+
+The owner has accepted these as they're built.
 
 - The chart is as wide as its cap from edge to edge. So on the plate, Classic too, its band of the
   cap's color is pale and inside the rim. Watch it grow keeps the band outside.
