@@ -1,7 +1,7 @@
 // Short codes for the page's address, such as "27_plum_rust_veil_ring_110_45_…" for a design and
-// "a4_upright_white_life" for a sheet.
+// "a4_upright_white_life_30" for a sheet.
 import ./design { Design, Dial, Pigment, PlateNumber, Spores }
-import ./sheet { Ground, Paper, Sheet, WayUp }
+import ./sheet { Ground, Margin, Paper, Sheet, WayUp }
 
 // This is room for the 60 characters that the name's field takes.
 const longest_name_bytes = 240
@@ -30,20 +30,25 @@ pub fn read(text: Str, name: Str) -> Design? {
   if code(design) == text { design } else { none }
 }
 
+// The narrow margin is left out, as it is in links from before there was a choice.
 pub fn sheet_code(sheet: Sheet) -> Text {
   scale = if sheet.wants_life_size { "life" } else { "fit" }
-  "{sheet.paper.name}_{sheet.way_up.name}_{sheet.ground.name}_{scale}"
+  margin = if sheet.margin == :narrow { "" } else { "_{sheet.margin.millimeters}" }
+  "{sheet.paper.name}_{sheet.way_up.name}_{sheet.ground.name}_{scale}{margin}"
 }
 
-// This is none unless `text` is just what `sheet_code` gives for some sheet.
+// This is none unless `text` is what `sheet_code` gives for some sheet. It may also spell out the
+// narrow margin, as someone who edits a link would.
 pub fn read_sheet(text: Str) -> Sheet? {
-  [paper, way_up, ground, scale] = text.split('_').list() else return none
+  [paper, way_up, ground, scale, ..] = text.split('_').list() else return none
   sheet = Sheet {
     paper: try Paper.from_name(paper),
+    margin: Margin.all.first_where(it => text.ends_with("_{it.millimeters}")) else Margin.narrow,
     way_up: try WayUp.from_name(way_up),
     ground: try Ground.from_name(ground),
     wants_life_size: scale == "life",
   }
 
-  if sheet_code(sheet) == text { sheet } else { none }
+  written = sheet_code(sheet)
+  if text == written or (sheet.margin == :narrow and text == "{written}_10") { sheet } else { none }
 }

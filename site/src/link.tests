@@ -39,7 +39,7 @@ test "a damaged code is refused" {
 }
 
 test "every sheet is read back from its code" {
-  expect every_sheet().size == 64
+  expect every_sheet().size == 192
   for sheet in every_sheet() { expect read_sheet(sheet_code(sheet)) == sheet }
 }
 
@@ -51,6 +51,29 @@ expect read_sheet("classic_wide_tinted_fit") == Sheet {}
 
 expect read_sheet("a4_upright_white_life")
   == Sheet { paper: :a4, way_up: :upright, ground: :white, wants_life_size: true }
+
+test "a link's margin is in millimeters, and is 10 if it names none" {
+  (ending, millimeters) = each(("", 10), ("_10", 10), ("_20", 20), ("_30", 30))
+  expect read_sheet("a3_wide_white_fit{ending}")?.margin.millimeters == millimeters
+}
+
+test "a damaged margin is a damaged sheet" {
+  ending = each(
+    "_3",
+    "_0",
+    "_15",
+    "_40",
+    "_030",
+    "_+30",
+    "_30mm",
+    "_30_",
+    "__30",
+    "_30_10",
+    "_10_30",
+    "30",
+  )
+  expect read_sheet("a3_wide_white_fit{ending}") is none
+}
 
 test "a damaged sheet is refused" {
   text = each(

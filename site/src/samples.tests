@@ -2,7 +2,7 @@
 import random
 import ./design { Design, Dial, PlateNumber }
 import ./link
-import ./sheet { Ground, Paper, Sheet, WayUp }
+import ./sheet { Ground, Margin, Paper, Sheet, WayUp }
 import ./specimen { Age, Spread }
 
 // How far each dial is turned, from 0 at its low end to 255 at its high one.
@@ -79,12 +79,9 @@ pub fn every_sheet() -> List<Sheet> {
   for paper in Paper.all {
     for way_up in WayUp.all {
       for ground in Ground.all {
-        sheets += [false, true].map(wants_life_size => Sheet {
-          paper,
-          way_up,
-          ground,
-          wants_life_size,
-        })
+        for wants_life_size in [false, true] {
+          sheets += Margin.all.map(margin => Sheet { paper, margin, way_up, ground, wants_life_size })
+        }
       }
     }
   }

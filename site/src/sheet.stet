@@ -32,8 +32,16 @@ pub table Ground | label: Str {
   white          | "White"
 }
 
+// How wide a real paper's margin is, along its two long edges.
+pub table Margin | millimeters: Int {
+  narrow | 10
+  medium | 20
+  broad | 30
+}
+
 pub data Sheet {
   paper: Paper = :classic,
+  margin: Margin = :narrow,
   way_up: WayUp = :wide,
   ground: Ground = :tinted,
   wants_life_size: Bool = false,
