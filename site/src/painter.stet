@@ -61,6 +61,13 @@ fn paint_mark(pen: CanvasRenderingContext2D, mark: Mark) {
       for inner in marks { paint_mark(pen, inner) }
       pen.restore()
     }
+    :shrunk(toward, share, marks) => {
+      shift = toward * (1.0 - share)
+      pen.save()
+      pen.transform(share, 0, 0, share, shift.x, shift.y)
+      for inner in marks { paint_mark(pen, inner) }
+      pen.restore()
+    }
   }
 }
 

@@ -63,7 +63,37 @@ pub fn Sheet.size(self) -> Point {
   point(F64(width * @paper.units), F64(height * @paper.units)) / F64(@paper.long_side)
 }
 
+// How many units make a millimeter of the paper, for what isn't shrunk to suit the margin.
 pub fn Sheet.units_per_mm(self) -> F64 { F64(@paper.units * mm) / F64(@paper.long_side) }
+
+// The same for what's inside the border, so that a length there is true once it has been shrunk.
+pub fn Sheet.inner_units_per_mm(self) -> F64 { @units_per_mm() / @shrunk_share() }
+
+// A plate is laid out for the narrow margin, and then drawn at this share of that size.
+pub fn Sheet.shrunk_share(self) -> F64 { F64(@shrunk_ratio().0) / F64(@shrunk_ratio().1) }
+
+fn Sheet.shrunk_ratio(self) -> (Int, Int) {
+  claim 0 < result.0 <= result.1
+  claim (result.0 == result.1) == (@paper == :classic or @margin.millimeters == 10)
+  claim if @paper != :classic { excess_margin(@paper.short_side, result, @margin) == 0 }
+
+  // A mount of the chosen width covers nothing but ground, on any side.
+  claim if @paper != :classic {
+    excess_margin(@sides().0, result, @margin) >= 0 and excess_margin(@sides().1, result, @margin) >= 0
+  }
+
+  if @paper == :classic { return (1, 1) }
+  (
+    @paper.short_side - 2 * @margin.millimeters * mm,
+    @paper.short_side - 2 * Margin.narrow.millimeters * mm,
+  )
+}
+
+// How much more than its two margins is left of a side, once all but 10 mm at each end of it has
+// shrunk by `ratio`. It's multiplied through, to keep it whole.
+spec fn excess_margin(side: Int, ratio: (Int, Int), margin: Margin) -> Int {
+  (side - 2000 * margin.millimeters) * ratio.1 - (side - 20_000) * ratio.0
+}
 
 // Classic has no size on paper, so there the switch does nothing.
 pub fn Sheet.states_scale(self) -> Bool { @wants_life_size and @paper != :classic }

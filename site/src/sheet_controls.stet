@@ -49,7 +49,8 @@ pub view SheetControls() {
     </div>
     <small aria-live="polite">
       if studio.stated_scale is some(scale) and scale != life_size.whole {
-        {words.advice(layout.smallest_life_size_paper(studio.design, studio.sheet.way_up))}
+        (way_up, margin) = (studio.sheet.way_up, studio.sheet.margin)
+        {words.advice(layout.smallest_life_size_paper(studio.design, way_up, margin), margin)}
       }
     </small>
   </fieldset>

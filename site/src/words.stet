@@ -1,7 +1,7 @@
 // Names a mushroom and describes it, as a field guide would.
 import ./design { Design, Dial, PlateNumber }
 import ./life_size { Fraction }
-import ./sheet { Paper }
+import ./sheet { Margin, Paper }
 import ./specimen { Age, Specimen, Spread, age_reached }
 import ./spore_print { rays }
 
@@ -109,10 +109,11 @@ pub fn statement(scale: Fraction, paper: Paper) -> Text {
 }
 
 // What to say of a plate that's reduced, given the smallest paper that would hold it life size.
-pub fn advice(smallest: Paper?) -> Text {
+pub fn advice(smallest: Paper?, margin: Margin) -> Text {
+  how = if margin == :narrow { "this way up" } else { "this way up, with this margin" }
   match smallest {
-    some(paper) => "{paper.label} is the smallest paper that holds it life size this way up."
-    none => "No paper holds it life size this way up."
+    some(paper) => "{paper.label} is the smallest paper that holds it life size {how}."
+    none => "No paper holds it life size {how}."
   }
 }
 

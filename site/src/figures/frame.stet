@@ -3,31 +3,37 @@ import colors { rgb }
 import random
 import ../design { Design }
 import ../plane { Outline, Point, Rect, point, sweep }
-import ../sheet { Sheet }
+import ../sheet { Margin, Sheet }
 import ../words
 import ./marks { Label, Mark, Marks, blend, ink, label, paper, thinned, umber }
 
-// Nothing but the ground comes this near to the edge of a real paper.
-const bare_edge_mm = 10.0
-
-// This is at least 7 point on every paper.
+// This is at least 7 point on every paper, and 5.9 once it's shrunk to suit the margin.
 const smallest_lettering = 18.0
 
+// The whole sheet, with `contents` inside its border. Only the ground keeps its size, whatever the
+// margin.
+pub fn around(contents: Marks, design: Design, sheet: Sheet) -> Marks {
+  (framed, share) = (draw(design, sheet) + contents, sheet.shrunk_share())
+  blank(sheet) + if share == 1.0 { framed } else { [:shrunk(sheet.size() / 2.0, share, framed)] }
+}
+
+// The border and its lettering.
 pub fn draw(design: Design, sheet: Sheet) -> Marks {
   rules: Marks = [
     :stroke([border(sheet).outline()], ink, 2.0),
     :stroke([border(sheet).inset(7.0).outline()], ink, 0.7),
   ]
-  blank(sheet) + rules + lettering(design, sheet)
+  rules + lettering(design, sheet)
 }
 
 fn edge(sheet: Sheet) -> Rect {
   Rect { left: 0.0, top: 0.0, right: sheet.size().x, bottom: sheet.size().y }
 }
 
+// On a real paper, it's laid out just inside the narrow margin.
 fn border(sheet: Sheet) -> Rect {
-  edge(sheet)
-    .inset(if sheet.paper == :classic { 36.0 } else { bare_edge_mm * sheet.units_per_mm() + 3.0 })
+  bare_edge = F64(Margin.narrow.millimeters) * sheet.units_per_mm()
+  edge(sheet).inset(if sheet.paper == :classic { 36.0 } else { bare_edge + 3.0 })
 }
 
 // The part of the sheet that the lettering leaves for the figures and their captions.

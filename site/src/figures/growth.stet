@@ -22,13 +22,13 @@ pub fn draw(specimen: Specimen, spread: Spread, ground: Ground, finish: Finish) 
   disc = Disc { middle: point(1170.0, 600.0), radius: 330.0, girth: specimen.at(:elder).girth }
   width = (2.0 * pose.form.radius).to_fixed(0)
   count = underside.gills.size
-  frame.draw(design, Sheet { ground })
-    + scale_bar(point(90.0, 150.0), pose.scale)
+  contents = scale_bar(point(90.0, 150.0), pose.scale)
     + portrait.draw(pose, underside.gills, specimen.veil, tuft, finish)
     + caption(point(pose.foot.x, caption_y), age_reached(spread).label, "{width} mm across")
     + chart.draw_banded(design, underside, disc)
     + inks(point(disc.middle.x, 200.0))
     + caption(point(disc.middle.x, caption_y), "From below, inked by age", "{count} gills")
+  frame.around(contents, design, Sheet { ground })
 }
 
 // Which ink belongs to which age.

@@ -3,7 +3,7 @@ import ../design { Design }
 import ../form { Form }
 import ../life_size { Fraction, million }
 import ../plane { Point, Rect, mix, point }
-import ../sheet { Paper, Sheet, WayUp }
+import ../sheet { Margin, Paper, Sheet, WayUp }
 import ../specimen { Age }
 import ./frame
 import ./portrait { Reach }
@@ -202,7 +202,8 @@ fn Plan.limit(self, sizes: Sizes, sheet: Sheet) -> life_size.Limit {
     @largest_ages(field.width(), @free_height(field), others: total(studies)),
     field.width() * min(@studies.section_width / sizes.section.x, @studies.disc_width / sizes.disc),
   )
-  (scale / sheet.units_per_mm() * F64(million)).floor().to_int() else panic("a figure has no size")
+  (scale / sheet.inner_units_per_mm() * F64(million)).floor().to_int()
+    else panic("a figure has no size")
 }
 
 // Of the plans that allow the largest stated scale, this is the one that best fills the sheet.
@@ -214,7 +215,7 @@ fn sized_to_life(sizes: Sizes, sheet: Sheet) -> Plan {
       stated = life_size.largest_within(
         Plan { rows, studies, stated: life_size.whole }.limit(sizes, sheet)
       )
-      scale = stated.share() * sheet.units_per_mm()
+      scale = stated.share() * sheet.inner_units_per_mm()
       plans.push(Plan {
         rows,
         studies,
@@ -250,10 +251,10 @@ pub fn stated_scale(design: Design, sheet: Sheet) -> Fraction? {
   if sheet.states_scale() { sized_to_life(measure(design), sheet).stated } else { none }
 }
 
-pub fn smallest_life_size_paper(design: Design, way_up: WayUp) -> Paper? {
+pub fn smallest_life_size_paper(design: Design, way_up: WayUp, margin: Margin) -> Paper? {
   sizes = measure(design)
   life_size.smallest(Paper.all.filter(paper => {
-    sheet = Sheet { paper, way_up, wants_life_size: true }
+    sheet = Sheet { paper, margin, way_up, wants_life_size: true }
     sheet.states_scale() and sized_to_life(sizes, sheet).stated == life_size.whole
   }))
 }

@@ -54,12 +54,13 @@ test "the largest mushroom's ages close ranks, to be a quarter of life size on 8
 test "the paper that the note names gives life size, and none of less area does" (
   seed: u32,
   way_up: WayUp,
+  margin: Margin,
 ) {
   set_time_limit(5m)
   design = seeded(seed)
   by_area: List<Paper> = [:in8x10, :letter, :a4, :in11x14, :a3, :in16x20, :a2]
-  expect smallest_life_size_paper(design, way_up) == by_area.first_where(paper => {
-    sheet = Sheet { paper, way_up, ground: :white, wants_life_size: true }
+  expect smallest_life_size_paper(design, way_up, margin) == by_area.first_where(paper => {
+    sheet = Sheet { paper, margin, way_up, ground: :white, wants_life_size: true }
     drawn_at = Layout(design, sheet).stated
     expect drawn_at == stated_scale(design, sheet)
     drawn_at == Fraction { parts: 1, of: 1 }

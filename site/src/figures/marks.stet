@@ -35,6 +35,7 @@ pub type Mark =
   | dots(points: List<Point>, color: Color, radius: F64)
   | words(Label)
   | inside(outline: Outline, marks: List<Mark>)
+  | shrunk(toward: Point, share: F64, marks: List<Mark>)
 
 pub type Marks = List<Mark>
 

@@ -1,6 +1,6 @@
 // Helpers that measure a list of marks, as someone with a ruler would.
 import ../plane { Point, Rect }
-import ./marks { Label, Mark, ink }
+import ./marks { Label, Mark, Marks, ink }
 
 // How long each scale bar is, from its first tick to its last.
 pub fn bar_lengths(marks: [Mark]) -> List<F64> {
@@ -15,6 +15,12 @@ pub fn labels(marks: [Mark]) -> List<Label> {
   marks.filter_map(mark => if mark is :words(label) { some(label) } else { none })
 }
 
+// A sheet's marks as they were laid out, and the share of that size at which they're painted.
+pub fn unshrunk(marks: [Mark]) -> (Marks, F64) {
+  some(:shrunk(_, share, inner)) = marks.last() else return (marks, 1.0)
+  (marks[..marks.size - 1] + inner, share)
+}
+
 // The box round all that these marks paint.
 pub fn box_of(marks: [Mark]) -> Rect {
   var box = nothing
@@ -25,6 +31,10 @@ pub fn box_of(marks: [Mark]) -> Rect {
       :dots(points, _, radius) => box = joined(box, round(points, radius))
       :words(label) => box = joined(box, lettered(label))
       :inside(outline, inner) => box = joined(box, shared(round(outline, 0.0), box_of(inner)))
+      :shrunk(toward, share, inner) => {
+        corners = box_of(inner).outline().map(corner => toward.mix(corner, share))
+        box = joined(box, round(corners, 0.0))
+      }
     }
   }
 

@@ -15,9 +15,9 @@ import ./section
 
 pub fn draw(specimen: Specimen, sheet: Sheet, finish: Finish) -> Marks {
   layout = Layout(specimen.design, sheet)
-  var marks = frame.draw(specimen.design, sheet) + ages.backdrop(specimen.design, layout)
+  var marks = ages.backdrop(specimen.design, layout)
   for figure in figures(specimen, layout, finish) { marks += figure }
-  marks + captions(specimen, layout) + bars(layout, sheet)
+  frame.around(marks + captions(specimen, layout) + bars(layout, sheet), specimen.design, sheet)
 }
 
 fn figures(specimen: Specimen, layout: Layout, finish: Finish) -> List<Marks> {

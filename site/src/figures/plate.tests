@@ -8,7 +8,7 @@ import ./pose { Pose }
 import ../form { Form }
 import ./chart { expect_charted, gill_lines }
 import ./marks { Mark, ink }
-import ./measuring { bar_lengths, box_of, is_within, labels, overlap }
+import ./measuring { bar_lengths, box_of, is_within, labels, overlap, unshrunk }
 
 test "the plate's captions give the counts of the gills that it draws" {
   specimen = grow(Design())
@@ -50,6 +50,7 @@ fn points_of(mark: Mark) -> List<Point> {
     :dots(points, _, _) => points
     :words(label) => [label.at]
     :inside(_, marks) => marks.flat_map(points_of)
+    :shrunk(toward, share, marks) => marks.flat_map(points_of).map(at => toward.mix(at, share))
   }
 }
 
@@ -61,7 +62,7 @@ test "with the dials at their ends, every figure stays inside the border" (ends:
   }
 
   design = dialed(settings)
-  drawn = draw(grow(design), Sheet {}, :wash)[frame.draw(design, Sheet {}).size..]
+  drawn = draw(grow(design), Sheet {}, :wash)[frame.around([], design, Sheet {}).size..]
   expect drawn.all(
     mark => points_of(mark).all(at => 45.0 < at.x < 1555.0 and 130.0 < at.y <= 1100.0)
   )
@@ -152,6 +153,7 @@ table share_named(word: Str) -> F64 {
   "⅓"    => 1.0 / 3.0
   "¼"    => 0.25
   "⅕"    => 0.2
+  "⅙"    => 1.0 / 6.0
   else   => 0.0
 }
 
@@ -170,7 +172,8 @@ fn expect_sound(specimen: Specimen, sheet: Sheet) {
   // The bar is as long as the plate says, in a saved picture of 300 pixels to the inch.
   expect texts[1..] == ["3 cm"] and lengths.size == 1
   expect_true_widths(specimen.design, List.filled(8, lengths[0]), drawn)
-  on_paper = lengths[0] / sheet.size().x * F64(sheet.pixels().0) / 300.0 * 25.4
+  (_, share) = unshrunk(frame.around([], specimen.design, sheet))
+  on_paper = share * lengths[0] / sheet.size().x * F64(sheet.pixels().0) / 300.0 * 25.4
   expect texts[0].ends_with("ife size on {sheet.paper.label}")
   expect on_paper.is_near(30.0 * share_named(texts[0].cut(' ').0), 0.01)
 }
@@ -224,7 +227,7 @@ test "the largest mushroom, with the longest name, is sound on every sheet" {
 test "a mushroom has the same gills and rays on any sheet as on Classic" (seed: u32, sheet: Sheet) {
   set_time_limit(5m)
   specimen = grow(seeded(seed))
-  (marks, layout) = (draw(specimen, sheet, :wash), Layout(specimen.design, sheet))
+  (marks, layout) = (unshrunk(draw(specimen, sheet, :wash)).0, Layout(specimen.design, sheet))
   for i, place in layout.ages {
     pose = Pose(Form(specimen.design, Age.all[i].spread), place.at, place.scale)
     expect_blades(blades_in(marks)[i], pose, specimen.at(Age.all[i]).gills)
@@ -243,6 +246,27 @@ test "a mushroom has the same gills and rays on any sheet as on Classic" (seed: 
     expect area(shape).is_near(area(on_classic[i]), 1e-9)
       and (shape[0] - on_classic[i][0]).length() < 1e-6
   }
+}
+
+test "a wider margin gives the same plate, shrunk toward the middle of the same ground" (
+  seed: u32,
+  sheet: Sheet,
+) {
+  set_time_limit(5m)
+  (specimen, fitted) = (grow(seeded(seed)), Sheet { ..sheet, wants_life_size: false })
+  (marks, usual) =
+    (draw(specimen, fitted, :wash), draw(specimen, Sheet { ..fitted, margin: :narrow }, :wash))
+  if sheet.paper == :classic or sheet.margin == :narrow {
+    expect marks == usual and not marks.any(mark => mark is :shrunk(_, _, _))
+    return
+  }
+
+  some(:shrunk(toward, share, inner)) = marks.last() else panic("nothing is shrunk")
+  ground = if sheet.ground == :white { 1 } else { 2 }
+  expect marks[..marks.size - 1] == usual[..ground] and inner == usual[ground..]
+  short = F64(sheet.paper.short_side) / 1000.0
+  expect share.is_near((short - 2.0 * F64(sheet.margin.millimeters)) / (short - 20.0), 1e-12)
+  expect toward == sheet.size() / 2.0
 }
 
 // The print's rays, as if its radius were 1.0. They're the last shapes with a round gradient.
