@@ -2,7 +2,7 @@
 import ./dials { Switch }
 import ./figures/layout
 import ./life_size
-import ./sheet { Ground, Paper, WayUp }
+import ./sheet { Ground, Margin, Paper, WayUp }
 import ./studio
 import ./words
 
@@ -17,6 +17,19 @@ pub view SheetControls() {
         on.change={studio.adjust_sheet(it => it.paper = value)}
       >
         for paper in Paper.all { <option value={paper.name}>{paper.label}</option> }
+      </select>
+    </div>
+    <div class="dial">
+      <label for="margin">"Margin"</label>
+      <select
+        id="margin"
+        value={studio.sheet.margin}
+        disabled={studio.sheet.paper == :classic}
+        on.change={studio.adjust_sheet(it => it.margin = value)}
+      >
+        for margin in Margin.all {
+          <option value={margin.name}>"{margin.millimeters} mm"</option>
+        }
       </select>
     </div>
     <Options label="Way up">

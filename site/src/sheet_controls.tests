@@ -23,6 +23,17 @@ fn statement(tab: BrowserTab) -> Text {
   tab.name_of(css("canvas")).cut_text("rays.").1?.trim() else panic("no rays")
 }
 
+// What the Margin field reads.
+fn margin(tab: BrowserTab) -> Text {
+  tab.texts(css("#margin option[value={tab.value("Margin")}]")).join("")
+}
+
+// The colors along lines through the picture, from one side to the other.
+fn glance(tab: BrowserTab) -> List<TestColor> {
+  wait(1s)
+  colors_at(tab, [100.0, 400.0, 850.0].flat_map(y => sweep(100, t => point(2.0 + 1596.0 * t, y))))
+}
+
 fn note(tab: BrowserTab) -> Text { tab.texts(css(".sheet small")).join("") }
 
 test "a white ground is pure white, in Watch it grow too, and pale spores keep their card" {
@@ -113,4 +124,73 @@ test "the sheet stays through Find another, Classic and Undo, a reload and a cop
   tab.click("Copy link")
   expect tab.copied()?.ends_with(tab.address()) == true
   expect open_tab(tab.address(), browser: "friend").name_of(css("canvas")) == hers
+}
+
+test "a fresh page and a kept link have a margin of 10 mm, with no warning" {
+  tab = open_tab(each("/", "/?plate={scarlet}", "/?plate={scarlet}&sheet=a3_wide_white_fit"))
+  expect margin(tab) == "10 mm" and tab.count(css(".toast")) == 0
+  expect tab.texts(css("#margin option")) == ["10 mm", "20 mm", "30 mm"]
+}
+
+test "a link with a damaged margin opens its mushroom on the usual sheet, and says so" {
+  tab = open_tab("/?plate={scarlet}&sheet=a3_wide_white_fit_3")
+  expect tab.has_text(css(".toast"), "sheet is damaged") and tab.is_checked("Scarlet cap")
+  expect choices(tab) == "classic Wide Tinted" and margin(tab) == "10 mm"
+}
+
+test "a margin is one Undo step, and stays through Find another, a reload and a copied link" {
+  set_time_limit(3m)
+  kept = "/?plate={scarlet}&sheet=a3_wide_white_fit"
+  tab = open_tab(kept)
+  hers = tab.name_of(css("canvas"))
+  tab.type("Margin", "30 mm")
+  tab.click("Find another")
+  expect margin(tab) == "30 mm" and tab.name_of(css("canvas")) != hers
+  tab.click("Undo")
+  expect margin(tab) == "30 mm" and tab.name_of(css("canvas")) == hers
+  tab.click("Undo")
+  expect margin(tab) == "10 mm" and tab.address() == kept and tab.is_disabled("Undo")
+  tab.click("Redo")
+  expect margin(tab) == "30 mm" and tab.address() == "{kept}_30"
+  tab.reload()
+  expect margin(tab) == "30 mm"
+  tab.click("Copy link")
+  expect tab.copied()?.ends_with(tab.address()) == true
+  expect margin(open_tab(tab.address(), browser: "friend")) == "30 mm"
+}
+
+test "the plate on screen follows the margin, but Classic and Watch it grow don't" {
+  set_time_limit(3m)
+  classic = glance(open_tab("/?plate={scarlet}&sheet=classic_wide_white_fit"))
+  tab = open_tab("/?plate={scarlet}&sheet=a3_wide_white_fit")
+  at_10 = glance(tab)
+  tab.type("Margin", "30 mm")
+  at_30 = glance(tab)
+
+  // The first line is 26 mm from the top, and runs through the name at 10 mm.
+  expect at_30[..101].all(color => color == white) and at_10[..101].any(color => color != white)
+  tab.type("Paper", "Classic")
+  expect tab.is_disabled("Margin") and margin(tab) == "30 mm" and glance(tab) == classic
+  tab.type("Paper", "A3")
+  expect not tab.is_disabled("Margin") and glance(tab) == at_30
+  tab.click("Watch it grow")
+  tab.type("Age", "600")
+  growing = glance(tab)
+  tab.type("Margin", "10 mm")
+  expect glance(tab) == growing
+}
+
+test "a wider margin may step the stated scale down, and the note allows for it" {
+  set_time_limit(3m)
+  tab = open_tab("/?plate={scarlet}&sheet=in16x20_wide_white_life")
+  tab.type("Margin", "20 mm")
+  expect statement(tab) == "Life size on 16 × 20 in." and note(tab) == ""
+  tab.type("Margin", "30 mm")
+  expect statement(tab) == "¾ life size on 16 × 20 in."
+  expect note(tab)
+    == "A2 is the smallest paper that holds it life size this way up, with this margin."
+  tab.type("Paper", "A2")
+  expect statement(tab) == "Life size on A2." and note(tab) == ""
+  tab.click("Upright")
+  expect note(tab) == "No paper holds it life size this way up, with this margin."
 }
