@@ -5,20 +5,29 @@ import test_tabs { TestColor, open_tab }
 import ./figures/layout { Layout }
 import ./link
 import ./looking { save }
-import ./picture { Picture }
+import ./picture { Picture, chunks }
 import ./plane { Point, mix, point, polar }
 import ./samples { coded, huge, scarlet, small }
 
 with test_tabs
 
-// `zoom` is how many pixels there are to each of the layout's units.
-data Saved { picture: Picture, layout: Layout, zoom: F64 }
+// `zoom` is how many pixels there are to each of the layout's units, which start from `origin`.
+data Saved { picture: Picture, density: List<u8>, layout: Layout, zoom: F64, origin: Point }
+
+fn Saved.spot(self, at: Point) -> Point { @origin + at * @zoom }
 
 fn saved_as(code: Str, sheet_code: Str, name: Str = "") -> Saved {
   sheet = link.read_sheet(sheet_code) else panic("the sheet is damaged")
-  picture = Picture(save(open_tab("/?plate={code}&sheet={sheet_code}&name={name}")).body)
-  zoom = F64(picture.width) / sheet.size().x
-  Saved { picture, layout: Layout(coded(code), sheet), zoom }
+  png = save(open_tab("/?plate={code}&sheet={sheet_code}&name={name}")).body
+  picture = Picture(png)
+  (size, share) = (point(F64(picture.width), F64(picture.height)), sheet.shrunk_share())
+  Saved {
+    picture,
+    density: chunks(png, "pHYs"),
+    layout: Layout(coded(code), sheet),
+    zoom: share * size.x / sheet.size().x,
+    origin: size * (1.0 - share) / 2.0,
+  }
 }
 
 // Dark ink and spores are sought on the ground, and pale spores on their card.
@@ -37,8 +46,7 @@ fn Saved.has(self, sought: Sought, at: Point) -> Bool {
 fn Saved.across(self, middle: Point, sought: Sought, about: F64) -> F64 {
   reaches = List.filled_by(101, spoke => {
     var reach = about / 2.0 + 12.0
-    while reach > 0.0
-        and not @has(sought, middle * @zoom + polar(reach, tau * F64(spoke) / 101.0)) {
+    while reach > 0.0 and not @has(sought, @spot(middle) + polar(reach, tau * F64(spoke) / 101.0)) {
       reach -= 0.25
     }
 
@@ -65,7 +73,7 @@ fn Saved.stripes(self, sought: Sought, walk: [Point]) -> List<F64> {
 
 // From a bar's first tick to its last. `near` is any point on its line.
 fn Saved.bar(self, near: Point) -> F64 {
-  var start = near * @zoom, end = near * @zoom
+  var start = @spot(near), end = @spot(near)
   while @has(:dark, start) { start.x -= 1.0 }
   while @has(:dark, end) { end.x += 1.0 }
   steps = (end.x - start.x).to_int_clamped(0, @picture.width) + 8
@@ -82,9 +90,8 @@ fn Saved.stated_bar(self) -> F64 {
   walk =
     List.filled_by(300, x => point((field.left + field.right) / 2.0 + F64(x), field.top - 27.0))
   @bar(
-    walk.first_where(at => every step in 0..25 {
-      @has(:dark, (at + point(F64(step), 0.0)) * @zoom)
-    }) else panic("no bar")
+    walk.first_where(at => every step in 0..25 { @has(:dark, @spot(at + point(F64(step), 0.0))) })
+      else panic("no bar")
   )
 }
 
@@ -112,7 +119,7 @@ fn Saved.rays(self, across: F64, least_rise: F64) -> Int {
   for step in 0..20_000 {
     blues = [0.002, 0.0032, 0.0044].map(
       depth => @blue_at(
-        @layout.print.at * @zoom + polar(across * (0.5 - depth), tau * F64(step) / 1e4)
+        @spot(@layout.print.at) + polar(across * (0.5 - depth), tau * F64(step) / 1e4)
       )
     )
     blue = (blues[0] + blues[1] + blues[2]) / 3.0
@@ -125,6 +132,40 @@ fn Saved.rays(self, across: F64, least_rise: F64) -> Int {
   }
 
   turns / 2
+}
+
+// A tinted ground is mottled, but is always warm and light.
+fn is_ground(color: TestColor, is_tinted: Bool) -> Bool {
+  if is_tinted {
+    color.a == 255 and 165 <= color.b < 230
+  } else {
+    color == TestColor { r: 255, g: 255, b: 255, a: 255 }
+  }
+}
+
+// How many whole rows or columns of pixels are only ground, at the left, right, top and bottom.
+fn Saved.bare_edges(self, is_tinted: Bool) -> List<Int> {
+  (width, height) = (@picture.width, @picture.height)
+  [
+    bare_lines(height, is_tinted, (depth, y) => @picture.pixel(depth, y)),
+    bare_lines(height, is_tinted, (depth, y) => @picture.pixel(width - 1 - depth, y)),
+    bare_lines(width, is_tinted, (depth, x) => @picture.pixel(x, depth)),
+    bare_lines(width, is_tinted, (depth, x) => @picture.pixel(x, height - 1 - depth)),
+  ]
+}
+
+fn bare_lines(length: Int, is_tinted: Bool, color_at: fn(Int, Int) -> TestColor) -> Int {
+  var depth = 0
+  while every along in 0..length { is_ground(color_at(depth, along), is_tinted) } { depth += 1 }
+  depth
+}
+
+// That many pixels are only ground, and the border begins within 8 more.
+fn Saved.expect_bare(self, sides: Int, ends: Int, is_tinted: Bool = false) {
+  for i, found in @bare_edges(is_tinted) {
+    least = if i < 2 { sides } else { ends }
+    expect least <= found < least + 8
+  }
 }
 
 test "on Classic, the chart and the print are each 110 mm across by their own bars" {
@@ -143,6 +184,10 @@ test "a stated scale is true in the saved picture" {
     (scarlet, "a4_wide_tinted_life", (3508, 2480), 650.0, 177.0, 125),
     (small, "letter_wide_tinted_life", (3300, 2550), 591.0, 354.0, 58),
     (small, "a2_wide_tinted_life", (7016, 4961), 591.0, 354.0, 58),
+
+    // A wider margin leaves life size as it is, and takes an A4 from a half down to a third.
+    (scarlet, "a2_wide_tinted_life_30", (7016, 4961), 1299.0, 354.0, 125),
+    (scarlet, "a4_wide_tinted_life_20", (3508, 2480), 433.0, 118.0, 125),
   )
   saved = saved_as(code, sheet)
   expect (saved.picture.width, saved.picture.height) == size
@@ -156,8 +201,37 @@ test "the largest mushroom keeps every ray on the smallest paper, at a quarter o
   set_time_limit(5m)
   saved = saved_as(huge, "in8x10_upright_white_life", name: "W".repeat(60))
   expect (saved.picture.width, saved.picture.height) == (2400, 3000)
-  expect saved.layout.stated?.of == 4 and saved.has(:dark, saved.layout.print.at * saved.zoom)
+  expect saved.layout.stated?.of == 4 and saved.has(:dark, saved.spot(saved.layout.print.at))
   expect saved.across(saved.layout.print.at, :pale, 472.0).is_near(472.0, 3.0)
   expect saved.stated_bar().is_near(89.0, 3.0)
   expect saved.rays(472.0, 20.0) == 369
+}
+
+test "a saved picture keeps its size, and its plate shrinks to leave the margin bare" {
+  set_time_limit(10m)
+  (sheet, size, sides, ends, across) = each(
+    ("a3_wide_white_fit", (4961, 3508), 118, 118, 926.0),
+    ("a3_wide_white_fit_30", (4961, 3508), 459, 354, 792.0),
+    ("a4_upright_white_fit_20", (2480, 3508), 236, 290, 493.0),
+    ("in16x20_upright_tinted_fit_30", (4800, 6000), 354, 416, 1018.0),
+  )
+  saved = saved_as(scarlet, sheet)
+  expect (saved.picture.width, saved.picture.height) == size
+  expect saved.density.be32(0) == 11811 and saved.density.be32(4) == 11811
+  saved.expect_bare(sides, ends, is_tinted: sheet.contains("tinted"))
+  print = saved.layout.print
+  expect saved.across(print.at, :dark, across).is_near(across, 3.0)
+  expect saved.rays(across, 50.0) == 125
+
+  // Its bar has shrunk with it.
+  expect saved.bar(print.caption_at() + point(0.0, 48.0)).is_near(across * 30.0 / 110.0, 3.0)
+}
+
+test "the largest mushroom, with the longest name, keeps the widest margin on the smallest paper" {
+  set_time_limit(5m)
+  saved = saved_as(huge, "in8x10_upright_white_fit_30", name: "W".repeat(60))
+  expect (saved.picture.width, saved.picture.height) == (2400, 3000)
+  saved.expect_bare(354, 419)
+  expect saved.across(saved.layout.print.at, :pale, 491.0).is_near(491.0, 3.0)
+  expect saved.rays(491.0, 20.0) == 369
 }
