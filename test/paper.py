@@ -97,8 +97,29 @@ def printout(tab):
     return base64.b64decode(tab.call("Page.printToPDF", preferCSSPageSize=True)["data"])
 
 
-def expect_one_engraved_sheet(pdf, lengths):
-    """The lengths are the sheet's width and height, and its plate's left, top, width and height."""
+def first_box(strokes, ending, page_height):
+    """The left, top, width and height of the first shape that's filled (f) or stroked (S)."""
+    shape = re.search(rb"(\S+) (\S+) m\n\S+ \S+ l\n(\S+) (\S+) l\n(?:.* l\n)+" + ending, strokes)
+
+    # Each transform before it scales and moves it, unless that's between a q and its Q.
+    transforms = [(1, 1, 0, 0)]
+    for line in strokes[:shape.start()].splitlines():
+        across, down, x, y = transforms[-1]
+        if line == b"q":
+            transforms.append(transforms[-1])
+        elif line == b"Q":
+            transforms.pop()
+        elif line.endswith(b" cm"):
+            a, _, _, d, e, f = map(float, line.split()[:6])
+            transforms[-1] = across * a, down * d, x + across * e, y + down * f
+    across, down, x, y = transforms[-1]
+    left, top, right, bottom = map(float, shape.groups())
+    return [x + across * left, page_height - y - down * top, across * (right - left), down * (top - bottom)]
+
+
+def expect_one_engraved_sheet(pdf, lengths, border=()):
+    """The lengths are the sheet's width and height, and its ground's left, top, width and height.
+    Those last four may be given for its border too."""
     [page] = re.findall(rb"/Type /Page\n.*?endobj", pdf, re.S)
     width, height = map(float, re.search(rb"/MediaBox \[0 0 (\S+) (\S+)\]", page).groups())
     contents = re.search(rb"/Contents (\d+)", page)[1]
@@ -108,17 +129,11 @@ def expect_one_engraved_sheet(pdf, lengths):
     # Only an engraved picture has these hairlines, which hatch the stems.
     assert re.search(rb"/CA \.3[45]\d*\n.{0,40}/LW \.5\n", pdf, re.S), "it's only a wash"
 
-    # The ground is the first shape. Each transform before it scales and moves it.
-    ground = re.search(rb"0 0 m\n\S+ 0 l\n(\S+) (\S+) l\n", strokes)
-    across, down, x, y = 1, 1, 0, 0
-    for transform in re.findall(rb"(.*) cm\n", strokes[:ground.start()]):
-        a, _, _, d, e, f = map(float, transform.split())
-        across, down, x, y = across * a, down * d, x + across * e, y + down * f
-    points = [width, height, x, height - y, across * float(ground[1]), -down * float(ground[2])]
+    points = [width, height, *first_box(strokes, b"f", height), *first_box(strokes, b"S", height)]
     found = [length * MM_PER_POINT for length in points]
 
     # Chromium rounds a page to its own grid, which has about three steps to the millimeter.
-    assert all(abs(a - b) < 0.4 for a, b in zip(found, lengths)), (found, lengths)
+    assert all(abs(a - b) < 0.4 for a, b in zip(found, [*lengths, *border])), (found, lengths, border)
 
 
 def a_real_paper_prints_at_full_size(tab):
@@ -130,6 +145,18 @@ def a_real_paper_prints_at_full_size(tab):
         expect_one_engraved_sheet(printout(tab), [long, short, 0, 0, long, short])
         tab.click("Upright")
         expect_one_engraved_sheet(printout(tab), [short, long, 0, 0, short, long])
+
+
+# The middle of the border's line is a little inside the margin, at the sides and at the ends.
+def a_printout_keeps_its_paper_and_has_its_margins(tab):
+    for sheet, width, height, side, end in [
+        ("a4_upright_white_fit", 210, 297, 10.45, 10.45),
+        ("a4_upright_white_fit_20", 210, 297, 20.4, 24.98),
+        ("a3_wide_tinted_life_30", 420, 297, 39.39, 30.51),
+    ]:
+        tab.visit(sheet)
+        border = [side, end, width - 2 * side, height - 2 * end]
+        expect_one_engraved_sheet(printout(tab), [width, height, 0, 0, width, height], border)
 
 
 # This printer has Letter paper, and `fitted` is from before there was a choice of sheets.
@@ -185,6 +212,7 @@ if __name__ == "__main__":
     signal.alarm(300)
     with open_tab() as tab:
         a_real_paper_prints_at_full_size(tab)
+        a_printout_keeps_its_paper_and_has_its_margins(tab)
         classic_and_the_growth_print_fitted(tab)
         a_picture_that_cannot_be_made_is_not_saved(tab)
         a_paper_with_too_many_pixels_still_prints_at_full_size(tab)
