@@ -25,12 +25,12 @@
 h1 { font: italic 1.7rem/1.2 var(--font-heading); }
 hgroup p { font-size: 0.8125rem; }
 
-/* The picture is as large as will fit beside the dials. */
+/* The picture is as large as will fit between the dials and the zoom buttons. */
 .stage {
   grid-area: stage;
   display: grid;
   place-content: center;
-  margin: 0 1.25rem 1.25rem;
+  margin: 0 3rem 1.25rem 1.25rem;
   padding: 0;
   container-type: size;
 }
@@ -40,22 +40,27 @@ hgroup p { font-size: 0.8125rem; }
 /* A whole number of pixels each way keeps the fine lines sharp. */
 .frame {
   width: round(down, min(100cqw, (100cqh - var(--player-height, 0rem)) * var(--shape)), 4px);
-  box-shadow: 0 0.5rem 2rem #0009;
 }
+
+.frame .zoomable-frame { box-shadow: 0 0.5rem 2rem #0009; }
 
 /* Zoomable shrinks to fit its picture, so the canvas takes its width from the frame. */
 .frame { container-type: inline-size; }
 canvas { display: block; width: 100cqw; aspect-ratio: var(--shape); background: #f5edd9; }
 .white canvas { background: white; }
-/* The zoom buttons cover as little of the plate as they can. */
-.frame :has(> button) { flex-direction: row-reverse; }
-.frame button:is(:disabled, [aria-disabled="true"]):not(:focus-visible) { opacity: 0; }
+
+/* The zoom buttons stand beside the sheet, so that all of its margin can be seen. */
+.frame .zoomable-buttons { inset: 0 auto auto calc(100% + 0.5rem); flex-direction: column; }
+
+/* In a low window the player is wider than the sheet, and has to stay clear of them. */
+.frame { margin-left: auto; }
+.player { max-width: 100cqw; }
 
 .studio button:not(.primary, .ghost, [role="tab"]) { background: var(--rule); }
 .studio button:not(.primary, .ghost, [role="tab"]):hover { background: #4a5a4b; }
 .player { display: flex; gap: 1rem; align-items: center; height: var(--player-height); }
 .player button { min-width: 6rem; }
-.player input { flex: 1; }
+.player input { flex: 1; min-width: 0; }
 [role="tablist"] { grid-area: views; align-self: center; margin: 0 1.25rem; }
 .export { grid-area: export; justify-content: end; align-self: center; gap: 0.25rem; padding-inline: 1.25rem; }
 
@@ -113,11 +118,12 @@ canvas { display: block; width: 100cqw; aspect-ratio: var(--shape); background: 
 .swatches input:checked { box-shadow: 0 0 0 2px var(--panel), 0 0 0 4px var(--brass); }
 .swatches input:focus-visible { outline-offset: 5px; }
 
-/* On a narrow screen, the dials go below the picture. */
+/* On a narrow screen, the zoom buttons and the dials go below the picture. */
 @media screen and (max-width: 52rem) and (orientation: portrait), screen and (width < 41rem) {
   .studio { display: block; height: auto; }
   .stage { display: block; margin: 0; container-type: normal; }
   .frame { width: 100%; }
+  .frame .zoomable-buttons { position: static; flex-direction: row; justify-content: end; padding: 0.25rem 0.5rem; }
   .player { padding-inline: 1rem; background: var(--baize); }
   .controls { padding-top: 1rem; }
   .export { justify-content: center; padding: 1rem 0.5rem; }
@@ -129,7 +135,7 @@ canvas { display: block; width: 100cqw; aspect-ratio: var(--shape); background: 
   .studio { --tallest-plate: max(80vw, 55svh); }
   .stage { position: sticky; top: 0; z-index: 1; background: var(--baize); }
   .frame { max-width: calc(var(--tallest-plate) * var(--shape)); margin-inline: auto; }
-  .controls :is(input, button) { scroll-margin-top: calc(var(--tallest-plate) + 4rem); }
+  .controls :is(input, button) { scroll-margin-top: calc(var(--tallest-plate) + 6.5rem); }
 }
 
 /* The paper's size and margins are set by easel.stet. */
@@ -137,7 +143,8 @@ canvas { display: block; width: 100cqw; aspect-ratio: var(--shape); background: 
   :root, .studio { display: block; height: auto; background: none; color-scheme: light; }
   .studio > :not(.stage), .frame button, .player { display: none; }
   .stage { display: block; margin: 0; container-type: normal; }
-  .frame { width: min(100%, 24.5cm, 24.5cm * var(--shape), 99vh * var(--shape)); margin-inline: auto; box-shadow: none; }
+  .frame { width: min(100%, 24.5cm, 24.5cm * var(--shape), 99vh * var(--shape)); margin-inline: auto; }
+  .frame .zoomable-frame { box-shadow: none; }
 
   /* It's fixed, so that rounding can't spill it onto a second sheet or make the browser shrink it. */
   .frame.full-size { position: fixed; top: 0; left: 0; width: var(--paper-width); }

@@ -1,6 +1,7 @@
-import test_tabs { css, open_tab, wait }
+import test_tabs { BrowserTab, css, open_blank_tab, open_tab, wait }
 import ./looking { colors_at, pixels }
 import ./plane { point }
+import ./samples
 
 with test_tabs
 
@@ -85,5 +86,54 @@ test "the plate on screen has its paper's shape" {
       and picture.y + picture.height <= 800.0
     expect F64(pixels(tab)) == picture.width.round()
     expect tab.attribute(css("canvas"), "height")?.to_float()?.is_near(picture.height, 1.0) == true
+  }
+}
+
+// No button lies over the sheet or another control, and the zoom's three are within the window.
+fn expect_clear_sheet(tab: BrowserTab, width: Int) {
+  sheet = tab.bounding_box(css("canvas"))
+  controls = tab.bounding_boxes(css(".stage :is(button, input), [role=tab], .export button"))
+  expect not tab.bounding_boxes(css("button")).any(button => button.overlaps(sheet))
+  for label in ["Zoom in", "Zoom out", "Show all"] {
+    button = tab.bounding_box(label)
+    expect button.width >= 24.0 and 0.0 <= button.x <= F64(width) - button.width
+    expect controls.count(other => other.overlaps(button)) == 1
+  }
+}
+
+test "no button lies over the sheet, and the buttons zoom in and back out" {
+  set_time_limit(3m)
+  (width, showing) = (each(390, 1280), each("The plate", "Watch it grow"))
+  tab = open_tab("/?plate={samples.scarlet}&sheet=a4_upright_white_fit_20")
+  tab.set_frame_rate(4)
+  tab.resize(width, 800)
+  tab.click(showing)
+  if showing == "Watch it grow" { tab.click("Pause") }
+  whole = tab.bounding_box(css("canvas"))
+  for way_out in ["Zoom out", "Show all"] {
+    expect_clear_sheet(tab, width)
+    tab.click("Zoom in")
+    wait(1s)
+    expect tab.bounding_box(css("canvas")).width.is_near(2.0 * whole.width, 0.5)
+    tab.click(way_out)
+    wait(1s)
+    expect tab.bounding_box(css("canvas")) == whole
+  }
+}
+
+test "the sheet is clear of buttons in a window of any shape, with a mouse or a touch screen" {
+  set_time_limit(5m)
+  (is_touched, showing) = (each(false, true), each("The plate", "Watch it grow"))
+  tab = open_blank_tab()
+  if is_touched { tab.add_touch_screen() }
+  tab.visit("/")
+  tab.set_frame_rate(4)
+  tab.click(showing)
+  if showing == "Watch it grow" { tab.click("Pause") }
+  for width in [320, 660, 840, 1280] {
+    for height in [280, 900] {
+      tab.resize(width, height)
+      expect_clear_sheet(tab, width)
+    }
   }
 }
