@@ -101,7 +101,7 @@ canvas { display: block; width: 100cqw; aspect-ratio: var(--shape); background: 
 .name input { grid-column: 2 / -1; font: italic 1rem var(--font-heading); }
 .switches { display: flex; flex-wrap: wrap; gap: 0 1.5rem; align-items: center; min-height: 2rem; }
 .controls .sheet { margin-top: 0.6rem; }
-.sheet select { grid-column: 2 / -1; font-size: inherit; }
+.sheet select { grid-column: 2 / -1; margin-block: 0.15rem; font-size: inherit; }
 .options { grid-column: 2 / -1; display: grid; grid-template-columns: 6rem auto; }
 .swatches { grid-column: 2 / -1; display: flex; flex-wrap: wrap; gap: 0.4rem; }
 
