@@ -61,7 +61,7 @@ Five things must hold for every mushroom and sheet:
 
 **Should a wider margin shrink the figures of a Life size plate?** The margin's ticket says that all
 inside the border shrinks together, and doesn't mention Life size. But then "Life size on A2" would be
-false by a tenth, which breaks the first rule above, so that rule wins. With Life size on, the border
+false by up to a tenth, which breaks the first rule above, so that rule wins. With Life size on, the border
 and the lettering shrink as usual, and the figures and their bar keep a true stated scale. It's the
 largest that fits inside the smaller border, so a wider margin may step it down, as from ½ to ⅓.
 
@@ -124,6 +124,7 @@ These are proved for every setting of the dials.
 | The rays go once round, and each has the places and starts of the gills on its two sides. | spore_print.stet |
 | No link or gesture can put a dial past its ends. | design.stet |
 | A sheet's size in pixels is its paper's at 300 to the inch, to the nearest pixel, and the right way up. | sheet.stet |
+| The ratio by which a plate shrinks turns a 10 mm margin into just the chosen one along the long edges, and no less along the others. It's 1 on Classic and at 10 mm, and only there. | sheet.stet |
 | Given how large the figures may be, the stated scale is the largest of 1, ¾, ½, ⅓ and so on that's no larger. | life_size.stet |
 | Given the papers that hold a mushroom life size, the one that's picked has the least area. | life_size.stet |
 | No file is saved until an engraved plate has been painted at its own sheet's size in pixels, and a canvas has passed the check for being left blank. | app.stet |
@@ -131,10 +132,10 @@ These are proved for every setting of the dials.
 The compiler also refuses any code that uses the browser's storage (package.stet).
 
 The proofs stop at the gills and rays that the page works out, and say nothing of where those are
-drawn. How large the figures may be on a paper, and so which papers hold them, is only tested. The
-rule about saving doesn't say that the file holds that painting, or whose plate it is, and it rests on
-Stet's experimental model of a page. The veil, the layout and the drawing aren't proved never to
-panic, and their indexes are checked as the page runs.
+drawn. How large the figures may be on a paper, and so which papers hold them, is only tested. So
+is drawing the plate at the margin's ratio. The rule about saving doesn't say that the file holds that
+painting, or whose plate it is, and it rests on Stet's experimental model of a page. The veil, the
+layout and the drawing aren't proved never to panic, and their indexes are checked as the page runs.
 
 These are only tested, on generated designs or at the dials' ends:
 
@@ -143,9 +144,13 @@ These are only tested, on generated designs or at the dials' ends:
 - Each bare line in the print lies where its gill is, and is as long but for its tip.
 - The cut section shows the mature cap's own gills, each as long as it grew.
 - The cap and stem have the sizes on the dials.
-- The three things that must hold on every sheet. Lettering is measured by a generous estimate, since
-  the browser chooses the typeface.
-- An upright plate that's sized to fit has no empty band as tall as a ninth of the sheet.
+- The first four things that must hold on every sheet. Lettering is measured by a generous estimate,
+  since the browser chooses the typeface.
+- With Life size off, a wider margin gives the 10 mm plate's own marks, shrunk on the same ground. At
+  10 mm nothing is shrunk. That those plates are as they were was checked once, against the older
+  build, and 32 saved pictures matched pixel for pixel.
+- An upright plate that's sized to fit has no empty band as tall as a ninth of the sheet, apart from
+  its margins.
 - The paper that the note names gives life size, and none of less area does.
 - The flesh joins the stem to the rim, and hides the gills behind it.
 - The cap's engraved lines, grooves and stipple lie on skin that's in sight.
@@ -163,13 +168,14 @@ These are only tested too, on a few designs in Chromium:
   dust under each gap and a bare line under each gill, for the usual gills, very few and very many.
 - A printout is engraved, whether it's from the browser's own command or from Print, which also
   stops the growth. It fits one sheet. Each real paper's PDF, either way up, has that paper's size
-  and a plate of that size, to 0.4 mm. Nothing has been tried on paper.
+  and a plate of that size, to 0.4 mm. The border is in its place as closely, at each of the three
+  margins. Nothing has been tried on paper.
 - In saved pictures, the chart, the print and their bars have their lengths to 3 pixels, and the rays
-  can be counted. An A4's is marked 300 to the inch, and has a bare edge.
+  can be counted. They're marked 300 to the inch, and have a bare edge as wide as the margin.
 - If the browser can't make the picture, the page says so and saves nothing.
 - The address holds the design and the sheet after every event. In a real browser, the address bar can
   be a moment behind during a long drag.
-- The plate can be made out in windows as small as 320 × 280.
+- The plate can be made out in windows as small as 320 × 280, and no button lies over the sheet.
 - Names, links, Undo and zooming work as described above.
 
 ## The code
@@ -177,6 +183,7 @@ These are only tested too, on a few designs in Chromium:
 The rules are in the files above, with the veil in veil.stet and the mushroom's shape in form.stet.
 The files in figures/ turn those into a plain list of marks, which painter.stet puts on a canvas.
 figures/layout.stet decides where each figure goes on a sheet, and at what scale.
+figures/frame.stet puts the border round them, and shrinks the whole to suit the margin.
 figures/sight.stet works out how much of a patch or of the cap's engraving can be seen.
 studio.stet and film.stet hold the state. While a dial moves or the growth plays, the finest lines
 are left out, to keep it quick.
