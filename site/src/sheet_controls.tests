@@ -31,7 +31,7 @@ fn margin(tab: BrowserTab) -> Text {
 // The colors along lines through the picture, from one side to the other.
 fn glance(tab: BrowserTab) -> List<TestColor> {
   wait(1s)
-  colors_at(tab, [100.0, 400.0, 850.0].flat_map(y => sweep(100, t => point(2.0 + 1596.0 * t, y))))
+  colors_at(tab, [90.0, 400.0, 850.0].flat_map(y => sweep(100, t => point(2.0 + 1596.0 * t, y))))
 }
 
 fn note(tab: BrowserTab) -> Text { tab.texts(css(".sheet small")).join("") }
@@ -167,8 +167,9 @@ test "the plate on screen follows the margin, but Classic and Watch it grow don'
   tab.type("Margin", "30 mm")
   at_30 = glance(tab)
 
-  // The first line is 26 mm from the top, and runs through the name at 10 mm.
-  expect at_30[..101].all(color => color == white) and at_10[..101].any(color => color != white)
+  // The first line is 24 mm from the top, and runs through the name's letters at 10 mm.
+  expect at_30[..101].all(color => color == white)
+    and at_10[..101].count(color => color != white) > 5
   tab.type("Paper", "Classic")
   expect tab.is_disabled("Margin") and margin(tab) == "30 mm" and glance(tab) == classic
   tab.type("Paper", "A3")
