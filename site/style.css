@@ -135,7 +135,7 @@ canvas { display: block; width: 100cqw; aspect-ratio: var(--shape); background: 
   .studio { --tallest-plate: max(80vw, 55svh); }
   .stage { position: sticky; top: 0; z-index: 1; background: var(--baize); }
   .frame { max-width: calc(var(--tallest-plate) * var(--shape)); margin-inline: auto; }
-  .controls :is(input, button) { scroll-margin-top: calc(var(--tallest-plate) + 6.5rem); }
+  .controls :is(input, select, button) { scroll-margin-top: calc(var(--tallest-plate) + 6.5rem); }
 }
 
 /* The paper's size and margins are set by easel.stet. */
