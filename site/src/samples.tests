@@ -80,7 +80,13 @@ pub fn every_sheet() -> List<Sheet> {
     for way_up in WayUp.all {
       for ground in Ground.all {
         for wants_life_size in [false, true] {
-          sheets += Margin.all.map(margin => Sheet { paper, margin, way_up, ground, wants_life_size })
+          sheets += Margin.all.map(margin => Sheet {
+            paper,
+            margin,
+            way_up,
+            ground,
+            wants_life_size,
+          })
         }
       }
     }

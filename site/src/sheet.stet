@@ -34,9 +34,9 @@ pub table Ground | label: Str {
 
 // How wide a real paper's margin is, along its two long edges.
 pub table Margin | millimeters: Int {
-  narrow | 10
-  medium | 20
-  broad | 30
+  narrow         | 10
+  medium         | 20
+  broad          | 30
 }
 
 pub data Sheet {
@@ -79,7 +79,8 @@ fn Sheet.shrunk_ratio(self) -> (Int, Int) {
 
   // A mount of the chosen width covers nothing but ground, on any side.
   claim if @paper != :classic {
-    excess_margin(@sides().0, result, @margin) >= 0 and excess_margin(@sides().1, result, @margin) >= 0
+    excess_margin(@sides().0, result, @margin) >= 0
+      and excess_margin(@sides().1, result, @margin) >= 0
   }
 
   if @paper == :classic { return (1, 1) }
