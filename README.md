@@ -110,32 +110,36 @@ The owner has accepted these as they're built.
 
 ## The rules
 
-These are proved for every setting of the dials.
+These are proved for every setting of the dials, and for every sheet.
 
 | Rule | Where, in site/src |
 |-|-|
 | A new gill starts only where the gap between its neighbors passes the chosen width. | gills.stet |
 | No gap at the rim is left wider than that, and no two gills are in the same place. | gills.stet |
-| Growing a cap's gills always ends, never panics, and gives the same ones whatever its steps. | gills.stet |
+| Working out a cap's gills always ends and never crashes. It gives the same gills whether the cap grows in small steps or large ones. | gills.stet |
 | Every gill at one age is still there at the next, in the same place. | specimen.stet |
-| In Watch it grow, those rules hold at every moment, and from any moment to a later one. At each of the five ages its gills are just the plate's. | specimen.stet |
+| Those rules hold at every moment of Watch it grow, where no gill ever moves or goes. At each of the five ages, it has the same gills as the plate. | specimen.stet |
 | The rim that the gills fill starts as wide as the stem, keeps widening from each age to the next, and ends at the chosen width. | specimen.stet |
 | The spore print has exactly as many rays as the oldest cap has gaps. Each lies under a gap of its own, with no gill along it, and one shape is made for each. | spore_print.stet, figures/dust.stet |
-| The rays go once round, and each has the places and starts of the gills on its two sides. | spore_print.stet |
+| The rays go once round the print. Each side of a ray is one of the oldest cap's gills, in its place and of its length. | spore_print.stet |
 | No link or gesture can put a dial past its ends. | design.stet |
 | A sheet's size in pixels is its paper's at 300 to the inch, to the nearest pixel, and the right way up. | sheet.stet |
-| The ratio by which a plate shrinks turns a 10 mm margin into just the chosen one along the long edges, and no less along the others. It's 1 on Classic and at 10 mm, and only there. | sheet.stet |
-| Given how large the figures may be, the stated scale is the largest of 1, ¾, ½, ⅓ and so on that's no larger. | life_size.stet |
+| The amount to shrink a plate by is right: it widens a 10 mm margin to just the chosen one along the long edges, and to at least that along the others. Classic and 10 mm need no shrinking. | sheet.stet |
+| Given the room that a layout has for its figures, its scale is the largest of 1, ¾, ½, ⅓ and so on that fits. | life_size.stet |
 | Given the papers that hold a mushroom life size, the one that's picked has the least area. | life_size.stet |
-| No file is saved until an engraved plate has been painted at its own sheet's size in pixels, and a canvas has passed the check for being left blank. | app.stet |
+| No file is saved until the page has tried to paint an engraved plate at its sheet's full size, and a check for a blank picture has passed. | app.stet |
 
 The compiler also refuses any code that uses the browser's storage (package.stet).
 
-The proofs stop at the gills and rays that the page works out, and say nothing of where those are
-drawn. How large the figures may be on a paper, and so which papers hold them, is only tested. So
-is drawing the plate at the margin's ratio. The rule about saving doesn't say that the file holds that
-painting, or whose plate it is, and it rests on Stet's experimental model of a page. The veil, the
-layout and the drawing aren't proved never to panic, and their indexes are checked as the page runs.
+The proofs cover the numbers that the page works out, and not the picture that's drawn from them.
+They leave out these things:
+
+- Where the gills, the rays and the border are drawn. So the margin on the finished sheet is only tested.
+- How much room a paper has, which layout is chosen, and so which papers hold a mushroom life size.
+  That the plate is drawn at the scale that it states is only tested too.
+- What the saved file holds. The check for a blank picture looks at just one pixel, in a corner. The
+  rule about saving also rests on Stet's experimental model of a page.
+- That the veil, the layout and the drawing never crash.
 
 These are only tested, on generated designs or at the dials' ends:
 
@@ -144,8 +148,8 @@ These are only tested, on generated designs or at the dials' ends:
 - Each bare line in the print lies where its gill is, and is as long but for its tip.
 - The cut section shows the mature cap's own gills, each as long as it grew.
 - The cap and stem have the sizes on the dials.
-- The first four things that must hold on every sheet. Lettering is measured by a generous estimate,
-  since the browser chooses the typeface.
+- The first four things that must hold on every sheet. Lettering is measured by an estimate, since the
+  browser chooses the typeface. That doesn't allow for a name with many accents on one letter.
 - With Life size off, a wider margin gives the 10 mm plate's own marks, shrunk on the same ground. At
   10 mm nothing is shrunk. That those plates are as they were was checked once, against the older
   build, and 32 saved pictures matched pixel for pixel.
