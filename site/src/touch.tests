@@ -1,5 +1,8 @@
 // A finger on the sliders, which lie in the way of anyone who scrolls on a phone.
+import random
 import test_tabs { BrowserTab, css, open_blank_tab }
+import ./design { Dial }
+import ./plane { Outline, point }
 import ./samples { scarlet }
 
 with test_tabs
@@ -55,4 +58,82 @@ test "a tap on a track or a sideways drag sets the dial, as one step" {
   expect scrolled(tab) == 0.0
   tab.click("Undo")
   expect tab.value("Cap width") == "110" and tab.is_disabled("Undo")
+}
+
+// All that a slider can change.
+fn state(tab: BrowserTab, slider: Str) -> (Text, Text, Text, Bool, Bool) {
+  picture = tab.name_of(css("canvas"))
+  (tab.value(slider), picture, tab.address(), tab.is_enabled("Undo"), tab.is_enabled("Redo"))
+}
+
+// The ways that a finger goes to scroll: straight, at a slant, just diagonally, and after a wobble.
+fn swipes(edit dice: random.Rng) -> List<Outline> {
+  slant = 130.0 * dice.float() - 65.0
+  wobble = point(20.0 * dice.float() - 10.0, 0.0)
+  [
+    [point(0.0, -80.0)],
+    [point(slant, 80.0)],
+    [point(-80.0, -80.0)],
+    [wobble, wobble + point(0.0, 80.0)],
+  ]
+}
+
+test "no swipe that scrolls changes anything, wherever on any slider it starts" {
+  set_time_limit(5m)
+  tab = open_phone()
+  tab.set_reduced_motion(true)
+  tab.click("Watch it grow")
+  tab.click("Find another")
+  found = tab.address()
+  tab.click("Undo")
+  sliders = Dial.all.map(dial => Text(dial.label)) + ["Age"]
+  expect sliders.size == tab.count(css("input[type=range]"))
+  var dice = random.new(1)
+  for slider in sliders {
+    before = state(tab, slider)
+    for swipe in swipes(edit dice) {
+      tab.focus(slider)
+      (top, track) = (scrolled(tab), tab.bounding_box(slider))
+      start = point(1.0 + (track.width - 2.0) * dice.float(), track.height / 2.0)
+      tab.finger_down(slider, start.x, start.y)
+      for way in swipe { tab.finger_move(slider, start.x + way.x, start.y + way.y) }
+      expect state(tab, slider) == before
+      tab.finger_up()
+      expect state(tab, slider) == before and scrolled(tab) != top
+    }
+  }
+
+  tab.click("Redo")
+  expect tab.address() == found
+}
+
+test "a slider still takes the keys, a tap and the mouse after a swipe, each as a step" {
+  set_time_limit(2m)
+  tab = open_phone()
+  var settings: List<Text> = [Text("110")]
+  for way in 0..3 {
+    tab.finger_down("Cap width", 20.0, 12.0)
+    tab.finger_move("Cap width", 20.0, -20.0)
+    tab.finger_up()
+    match way {
+      0 => tab.press_in("Cap width", "end")
+      1 => tab.tap("Cap width")
+      else => {
+        tab.point_at("Cap width", 80.0, 12.0)
+        tab.pointer_down()
+        tab.point_at("Cap width", -10.0, 60.0)
+        tab.pointer_up()
+      }
+    }
+
+    settings.push(tab.value("Cap width"))
+  }
+
+  expect settings == ["110", "160", "105", "50"]
+  for setting in reverse settings[..3] {
+    tab.click("Undo")
+    expect tab.value("Cap width") == setting
+  }
+
+  expect tab.is_disabled("Undo")
 }
