@@ -7,6 +7,8 @@ print and a Latin name.
 - **Shape it** with the dials for the cap, stem, gills and veil, or press **Find another**. You can
   name it yourself. Undo (Ctrl+Z) takes back a whole drag. If another control changes before you
   let go, the drag so far is a step of its own. Dials that then move together share a step.
+  A tap on a track or a sideways drag sets a dial. A touch that scrolls the page, or stops it gliding,
+  changes nothing, and the same goes for Age in Watch it grow.
 - **Watch it grow** shows the veil tearing, and short gills starting as the long ones spread apart.
 - Double-click or pinch the picture to look closer, or use the zoom buttons, which stay off the sheet.
 - **Sheet** chooses the paper, its margin, which way up it goes, its ground, and whether the plate is
@@ -180,6 +182,7 @@ These are only tested too, on a few designs in Chromium:
 - The address holds the design and the sheet after every event. In a real browser, the address bar can
   be a moment behind during a long drag.
 - The plate can be made out in windows as small as 320 × 280, and no button lies over the sheet.
+- A swipe from any slider changes nothing, on an emulated touch screen.
 - Names, links, Undo and zooming work as described above.
 
 ## The code
@@ -189,7 +192,7 @@ The files in figures/ turn those into a plain list of marks, which painter.stet 
 figures/layout.stet decides where each figure goes on a sheet, and at what scale.
 figures/frame.stet puts the border round them, and shrinks the whole to suit the margin.
 figures/sight.stet works out how much of a patch or of the cap's engraving can be seen.
-studio.stet and film.stet hold the state. While a dial moves or the growth plays, the finest lines
+slider.stet tells a swipe from a tap or a drag. studio.stet and film.stet hold the state. While a dial moves or the growth plays, the finest lines
 are left out, to keep it quick.
 
 Of Stet's parts, it uses the look, icons, tabs, toasts, tooltips, shortcuts, extra/undo and

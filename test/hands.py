@@ -24,6 +24,7 @@ def a_touch_that_stops_a_glide_turns_no_dial(tab):
     tab.call("Emulation.setTouchEmulationEnabled", enabled=True)
     for y in range(400, 790, 7):
         tab.visit("classic_wide_tinted_fit")
+        tab.run("scrollTo(0, 0)")
         tab.run(WATCH_LANDINGS)
         address, start = tab.run("location.search"), time.time()
         touch(tab, "touchStart", (50, 700), timestamp=start)

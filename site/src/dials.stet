@@ -1,6 +1,7 @@
 // The controls that shape the mushroom.
 import colors { Color }
 import ./design { Dial, Pigment, Spores }
+import ./slider { Slider }
 import ./studio
 import ./words
 
@@ -84,16 +85,15 @@ view Sliders(dials: [Dial], is_disabled: Bool = false) {
     reading = words.reading(dial, studio.design.get(dial))
     <div class="dial" class.off={is_disabled}>
       <label for="dial-{dial.name}">{dial.label}</label>
-      <input
-        type="range"
+      <Slider
         id="dial-{dial.name}"
         min={dial.low}
         max={dial.high}
         disabled={is_disabled}
         aria-valuetext={reading}
-        value={studio.design.get(dial)}
-        on.input={studio.try_out(:dial(dial), it => it.turn(dial, value))}
-        on.change={studio.settle()}
+        setting={studio.design.get(dial)}
+        on.slide={studio.try_out(:dial(dial), it => it.turn(dial, value))}
+        on.let_go={studio.settle()}
       />
       <span class="reading" aria-hidden="true">{reading}</span>
     </div>

@@ -1,6 +1,7 @@
 // The growth from button to old age, to play or to wind through by hand.
 import icons { Icon }
 import ./figures/marks { Finish }
+import ./slider { Slider }
 import ./specimen { Age, Spread, age_reached }
 import ./studio
 
@@ -46,14 +47,13 @@ pub view Player() {
     <button on.click={if @is_playing { pause() } else { play() }}>
       if @is_playing { <Icon name={icons.pause}/>"Pause" } else { <Icon name={icons.play}/>"Play" }
     </button>
-    <input
-      type="range"
+    <Slider
       aria-label="Age"
       aria-valuetext={age_reached(@spread).label}
       min={Age.button.spread}
       max={Age.elder.spread}
-      value={@spread}
-      on.input={wind_to(value)}
+      setting={@spread}
+      on.slide={wind_to(value)}
     />
   </div>
 }

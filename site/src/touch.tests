@@ -61,9 +61,10 @@ test "a tap on a track or a sideways drag sets the dial, as one step" {
 }
 
 // All that a slider can change.
-fn state(tab: BrowserTab, slider: Str) -> (Text, Text, Text, Bool, Bool) {
+fn state(tab: BrowserTab, slider: Str) -> (Text?, Text, Text, Bool, Bool) {
+  reading = tab.attribute(slider, "aria-valuetext")
   picture = tab.name_of(css("canvas"))
-  (tab.value(slider), picture, tab.address(), tab.is_enabled("Undo"), tab.is_enabled("Redo"))
+  (reading, picture, tab.address(), tab.is_enabled("Undo"), tab.is_enabled("Redo"))
 }
 
 // The ways that a finger goes to scroll: straight, at a slant, just diagonally, and after a wobble.
@@ -90,16 +91,23 @@ test "no swipe that scrolls changes anything, wherever on any slider it starts" 
   expect sliders.size == tab.count(css("input[type=range]"))
   var dice = random.new(1)
   for slider in sliders {
-    before = state(tab, slider)
+    // This leaves room to swipe either way. Age stays put, with the picture.
+    if slider != "Age" {
+      tab.scroll_by(css("canvas"), 0.0, tab.bounding_box(slider).y - 540.0)
+    }
+
+    (before, knob) = (state(tab, slider), tab.value(slider))
     for swipe in swipes(edit dice) {
-      tab.focus(slider)
       (top, track) = (scrolled(tab), tab.bounding_box(slider))
-      start = point(1.0 + (track.width - 2.0) * dice.float(), track.height / 2.0)
+
+      // It's on a whole pixel, or rounding could make the browser take a diagonal for a drag.
+      along = track.x + 1.0 + (track.width - 2.0) * dice.float()
+      start = point(along.round() - track.x, (track.y + track.height / 2.0).round() - track.y)
       tab.finger_down(slider, start.x, start.y)
       for way in swipe { tab.finger_move(slider, start.x + way.x, start.y + way.y) }
       expect state(tab, slider) == before
       tab.finger_up()
-      expect state(tab, slider) == before and scrolled(tab) != top
+      expect state(tab, slider) == before and tab.value(slider) == knob and scrolled(tab) != top
     }
   }
 
