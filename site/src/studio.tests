@@ -1,4 +1,5 @@
 import test_tabs { BrowserTab, css, open_tab, wait }
+import ./samples { scarlet }
 
 with test_tabs
 
@@ -18,6 +19,40 @@ test "Find another gives a new mushroom each time, and Undo brings hers back" {
   expect tab.is_checked("Verdigris cap") and tab.value("Cap width") == "110"
   tab.press("ctrl+shift+z")
   expect tab.name_of(css("canvas")) == found
+}
+
+// Names Scarlet and finds another, whose address is returned.
+fn name_and_find_another(tab: BrowserTab) -> Text {
+  tab.type("Name", "Morel")
+  tab.click("Find another")
+  tab.address()
+}
+
+test "in Name, the keys take back a name and bring back a mushroom that was undone" {
+  set_time_limit(2m)
+  tab = open_tab("/?plate={scarlet}")
+  found = name_and_find_another(tab)
+  tab.click("Undo")
+  tab.click("Name")
+  tab.press("ctrl+z")
+  expect tab.address() == "/?plate={scarlet}" and tab.value("Name") == ""
+  tab.press("ctrl+shift+z")
+  expect tab.address() == "/?plate={scarlet}&name=Morel" and tab.value("Name") == "Morel"
+  tab.press("ctrl+shift+z")
+  expect tab.address() == found
+}
+
+test "in Name, the keys go back past Find another, and forward again" {
+  set_time_limit(2m)
+  tab = open_tab("/?plate={scarlet}")
+  found = name_and_find_another(tab)
+  tab.click("Name")
+  tab.press("ctrl+z")
+  expect tab.address() == "/?plate={scarlet}&name=Morel" and tab.value("Name") == "Morel"
+  tab.press("ctrl+z")
+  expect tab.value("Name") == "" and tab.is_disabled("Undo")
+  for _ in 0..2 { tab.press("ctrl+shift+z") }
+  expect tab.address() == found and tab.value("Name") == ""
 }
 
 test "a whole drag is one step, and a new change ends what could be redone" {
