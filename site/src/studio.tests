@@ -1,3 +1,4 @@
+import random
 import test_tabs { BrowserTab, css, open_tab, wait }
 import ./samples { scarlet }
 
@@ -53,6 +54,43 @@ test "in Name, the keys go back past Find another, and forward again" {
   expect tab.value("Name") == "" and tab.is_disabled("Undo")
   for _ in 0..2 { tab.press("ctrl+shift+z") }
   expect tab.address() == found and tab.value("Name") == ""
+}
+
+test "wherever the focus is, the keys walk through just what she chose, and lose none of it" {
+  set_time_limit(5m)
+  tab = open_tab("/?plate={scarlet}")
+  places = ["Name", "Cap width", "Name", "Paper", "Name", "Stem ring", "Name", "Save the plate"]
+  var dice = random.new(1), at = 0
+  var chosen: List<(Text, Text)> = [(tab.address(), "")]
+  for turn in 0..48 {
+    place = places[turn % places.size]
+    match dice.below(8) {
+      0..=2 => {
+        tab.press_in(place, "ctrl+z")
+        at = max(at - 1, 0)
+      }
+      3..=5 => {
+        tab.press_in(place, "ctrl+shift+z")
+        at = min(at + 1, chosen.size - 1)
+      }
+      else => {
+        // Leaving the field first ends any name that was being typed. This one is left unfinished.
+        if place == "Name" {
+          tab.focus("Dome")
+          tab.type("Name", "N{turn}")
+        } else {
+          tab.click("Find another")
+        }
+
+        at += 1
+        chosen.truncate(at)
+        chosen.push((tab.address(), tab.value("Name")))
+      }
+    }
+
+    expect (tab.address(), tab.value("Name")) == chosen[at]
+    expect tab.is_enabled("Undo") == (at > 0) and tab.is_enabled("Redo") == (at < chosen.size - 1)
+  }
 }
 
 test "a whole drag is one step, and a new change ends what could be redone" {
