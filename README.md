@@ -7,6 +7,8 @@ print and a Latin name.
 - **Shape it** with the dials for the cap, stem, gills and veil, or press **Find another**. You can
   name it yourself. Undo (Ctrl+Z) takes back a whole drag. If another control changes before you
   let go, the drag so far is a step of its own. Dials that then move together share a step.
+  Ctrl+Z and Ctrl+Shift+Z do just what the Undo and Redo buttons do, in Name too. The browser's own
+  undo and redo, by its menus or Ctrl+Y, do nothing.
   A tap on a track or a sideways drag sets a dial. A touch that scrolls the page, or stops it gliding,
   changes nothing, and the same goes for Age in Watch it grow.
 - **Watch it grow** shows the veil tearing, and short gills starting as the long ones spread apart.

@@ -40,8 +40,9 @@ var listener = shortcuts.Listener()
 live scale_words =
   studio.stated_scale.map(scale => " {words.statement(scale, studio.sheet.paper)}.") else ""
 
+// The listener would leave these keys to a text field, but the name is part of the page's history.
 fn press(event: KeyEvent) {
-  step = @listener.press(event, commands) else return
+  step = @listener.press(KeyEvent { ..event, in_text_field: false }, commands) else return
   match step {
     :back => studio.step_back()
     :forward => studio.step_forward()

@@ -1,4 +1,5 @@
 // The controls that shape the mushroom.
+import browser
 import colors { Color }
 import ./design { Dial, Pigment, Spores }
 import ./slider { Slider }
@@ -65,6 +66,12 @@ view Veil() {
   </fieldset>
 }
 
+// The browser keeps a history of its own for a field, which knows nothing of Undo or Find another.
+fn is_browsers_undo(handle: EventHandle) -> Bool {
+  browser.event_of(handle)?.as<InputEvent>()?.input_type is some("historyUndo" | "historyRedo")
+}
+
+// That history is refused beforehand, or else turned down if the browser doesn't ask first.
 pub view NameField() {
   <label class="name">
     "Name"
@@ -74,7 +81,11 @@ pub view NameField() {
       spellcheck="false"
       placeholder={words.latin_name(studio.design)}
       value={studio.design.name}
-      on.input={studio.try_out(:name, it => it.name = copy value)}
+      on.beforeinput={if is_browsers_undo(event.handle) { event.prevent_default() }}
+      on.input={
+        if is_browsers_undo(event.handle) { return }
+        studio.try_out(:name, it => it.name = copy value)
+      }
       on.change={studio.settle()}
     />
   </label>

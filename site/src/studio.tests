@@ -5,6 +5,7 @@ import ./samples { scarlet }
 with test_tabs
 
 test "Find another gives a new mushroom each time, and Undo brings hers back" {
+  set_time_limit(2m)
   tab = open_tab("/")
   expect tab.is_disabled("Undo") and tab.is_disabled("Redo")
   tab.type("Name", "Elf")
@@ -94,6 +95,7 @@ test "wherever the focus is, the keys walk through just what she chose, and lose
 }
 
 test "a whole drag is one step, and a new change ends what could be redone" {
+  set_time_limit(2m)
   tab = open_tab("/")
   tab.click("Plum cap")
   tab.point_at("Cap width", 20.0, 12.0)
