@@ -1,4 +1,6 @@
-import ./samples { coded, scarlet }
+import ./figures/section
+import ./plane { Outline, Point }
+import ./samples { coded, scarlet, seeded }
 import ./specimen { grow }
 
 expect roman(27) == "XXVII" and roman(409) == "CDIX" and roman(994) == "CMXCIV"
@@ -51,6 +53,72 @@ test "a bell with a sunken crown keeps its Latin name and its dials' readings" {
   design = coded("27_scarlet_rust_veil_ring_110_100_-20_35_115_16_55_25_40_20_45")
   expect latin_name(design) == "Nusquamita rubrocampanula"
   expect (say(design, :dome), say(design, :crown)) == ("bell-shaped", "dished")
+}
+
+// Lays a ruler on the cut section as it's drawn. This gives its hollow and its height above the
+// rim, each as a share of its width.
+fn measure_section(design: Design) -> (F64, F64) {
+  var flesh = Outline()
+  for mark in section.draw(grow(design), Point.zero(), 4.0) {
+    if mark is :fill(outlines, _) { flesh = outlines[0] }
+  }
+
+  rim = flesh.max_by(at => at.x) else panic("nothing is drawn")
+  highest = flesh.min_by(at => at.y) else panic("nothing is drawn")
+  middle = flesh.first_where(at => at.x == 0.0) else panic("the skin has no middle")
+  ((middle.y - highest.y) / (2.0 * rim.x), (rim.y - highest.y) / (2.0 * rim.x))
+}
+
+// How high a section with Crown at 0 is, for its width.
+fn plain_height(dome: Int) -> F64 {
+  var design = coded(scarlet)
+  design.turn(:dome, dome)
+  design.turn(:crown, 0)
+  measure_section(design).1
+}
+
+fn expect_true_shape(design: Design, domed_from: F64, bell_from: F64) {
+  shape = sentences(design)[0].replace(".", ",").split(',').list()[2].trim()
+  (hollow, height) = measure_section(design)
+
+  // Whatever the rule, she's never told of a hollow that isn't there.
+  expect if shape == "dished" { hollow >= 0.01 }
+  expect if shape == "funneled" { hollow >= 0.05 }
+
+  expect shape
+    == if design.get(:crown) > -20 {
+      reading(:dome, design.get(:dome))
+    } else if design.get(:crown) <= -60 and hollow >= 0.05 {
+      "funneled"
+    } else if hollow >= 0.01 {
+      "dished"
+    } else if height >= bell_from {
+      "bell-shaped"
+    } else if height >= domed_from {
+      "domed"
+    } else {
+      "flat"
+    }
+}
+
+test "at every Dome and every sunken Crown, the description agrees with the cut section" {
+  set_time_limit(5m)
+  (domed_from, bell_from) = (plain_height(20), plain_height(75))
+  expect (96.84 * domed_from).is_near(15.3, 0.05) and (96.84 * bell_from).is_near(45.9, 0.05)
+  var design = coded(samples.small)
+  design.has_veil = false
+  for dome in 0..=100 {
+    for crown in -100..=-19 {
+      design.turn(:dome, dome)
+      design.turn(:crown, crown)
+      expect_true_shape(design, domed_from, bell_from)
+    }
+  }
+}
+
+test "whatever the other dials, the description agrees with the cut section" (seed: u32) {
+  set_time_limit(2m)
+  expect_true_shape(seeded(seed), plain_height(20), plain_height(75))
 }
 
 test "a scale is stated as a fraction of life size, with its paper" {
