@@ -61,6 +61,18 @@ Five things must hold for every mushroom and sheet:
 4. On a real paper, only the ground comes within the chosen margin of any edge.
 5. With a margin of 10 mm, a plate is just as it was before there was a choice of margin.
 
+## The cap's word
+
+The description calls a cap flat, domed or bell-shaped by its Dome, unless Crown is -20 or less. Then
+it goes by the cut section, whose hollow is how far the middle of its skin lies below the highest point.
+
+- **Funneled** needs a Crown of -60 or less, and a hollow of at least a twentieth of the section's width.
+- Otherwise, a hollow of at least a hundredth is **dished**.
+- With less, it has the word of a cap with Crown at 0 whose section is as high for its width.
+
+So a cap that's described as dished or funneled always has that hollow in its cut section. The Latin
+name and the readings beside the dials go by the dials alone.
+
 ## A question for the owner
 
 **Should a wider margin shrink the figures of a Life size plate?** The margin's ticket says that all
@@ -151,6 +163,8 @@ These are only tested, on generated designs or at the dials' ends:
   on the plate and in Watch it grow. The captions count them.
 - Each bare line in the print lies where its gill is, and is as long but for its tip.
 - The cut section shows the mature cap's own gills, each as long as it grew.
+- The cap's word agrees with the cut section as it's drawn. That's tried at every Dome with every
+  Crown of -20 or less.
 - The cap and stem have the sizes on the dials.
 - The first four things that must hold on every sheet. Lettering is measured by an estimate, since the
   browser chooses the typeface. That doesn't allow for a name with many accents on one letter.

@@ -1,5 +1,6 @@
 // Names a mushroom and describes it, as a field guide would.
 import ./design { Design, Dial, PlateNumber }
+import ./figures/section
 import ./life_size { Fraction }
 import ./sheet { Margin, Paper }
 import ./specimen { Age, Specimen, Spread, age_reached }
@@ -75,15 +76,34 @@ fn description(design: Design) -> Text { sentences(design).join(" ") }
 pub fn sentences(design: Design) -> List<Text> {
   veil = if design.has_veil { ", patched with veil" } else { "" }
   ring = if design.has_ring { ", ringed" } else { "" }
-
-  // A hollow crown takes the dome away with it.
-  shape = if design.get(:crown) <= -20 { Dial.crown } else { Dial.dome }
   [
-    "Cap {say(design, :cap_width)}, {design.pigment.name}, {say(design, shape)}{veil}.",
+    "Cap {say(design, :cap_width)}, {design.pigment.name}, {cap_shape(design)}{veil}.",
     "Stem {design.get(:stem_height)} × {say(design, :stem_width)}, {say(design, :foot)}{ring}.",
     "Gills {say(design, :gill_reach)}, at most {say(design, :gill_spacing)} apart.",
     "Spores {design.spores.name}.",
   ]
+}
+
+// A sunken crown lowers the dome before it makes a hollow, so then the cut section decides.
+fn cap_shape(design: Design) -> Text {
+  crown = design.get(:crown)
+  if crown > -20 { return say(design, :dome) }
+
+  profile = section.profile(design)
+  if crown <= -60 and profile.hollow >= 1.0 / 20.0 { return "funneled" }
+  if profile.hollow >= 1.0 / 100.0 { return "dished" }
+
+  // It takes the word of the highest Dome that it's as high as. Lower than them all, it's flat.
+  domes = List.filled_by(Dial.dome.high, i => i + 1)
+  word(:dome, domes.partition_point(dome => plain_height(dome) <= profile.height))
+}
+
+// How high the section of a cap with Crown at 0 is, for its width.
+fn plain_height(dome: Int) -> F64 {
+  var plain = Design()
+  plain.turn(:dome, dome)
+  plain.turn(:crown, 0)
+  section.profile(plain).height
 }
 
 // What the plate shows, for someone who can't see it.

@@ -70,7 +70,7 @@ fn measure_section(design: Design) -> (F64, F64) {
 }
 
 // How high a section with Crown at 0 is, for its width.
-fn plain_height(dome: Int) -> F64 {
+fn drawn_height(dome: Int) -> F64 {
   var design = coded(scarlet)
   design.turn(:dome, dome)
   design.turn(:crown, 0)
@@ -103,7 +103,7 @@ fn expect_true_shape(design: Design, domed_from: F64, bell_from: F64) {
 
 test "at every Dome and every sunken Crown, the description agrees with the cut section" {
   set_time_limit(5m)
-  (domed_from, bell_from) = (plain_height(20), plain_height(75))
+  (domed_from, bell_from) = (drawn_height(20), drawn_height(75))
   expect (96.84 * domed_from).is_near(15.3, 0.05) and (96.84 * bell_from).is_near(45.9, 0.05)
   var design = coded(samples.small)
   design.has_veil = false
@@ -118,7 +118,7 @@ test "at every Dome and every sunken Crown, the description agrees with the cut 
 
 test "whatever the other dials, the description agrees with the cut section" (seed: u32) {
   set_time_limit(2m)
-  expect_true_shape(seeded(seed), plain_height(20), plain_height(75))
+  expect_true_shape(seeded(seed), drawn_height(20), drawn_height(75))
 }
 
 test "a scale is stated as a fraction of life size, with its paper" {

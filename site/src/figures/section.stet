@@ -34,6 +34,17 @@ pub fn extent(design: Design) -> Point {
   point(2.0 * form.radius, top - bottom)
 }
 
+// How high the skin rises above the rim, and how far its middle lies below that. Each is a share of
+// the section's width.
+pub data Profile { height: F64, hollow: F64 }
+
+pub fn profile(design: Design) -> Profile {
+  form = Form(design, Age.mature.spread)
+  heights = skin_distances(form).map(distance => form.top(distance) / (2.0 * form.radius))
+  height = heights.max() else panic("the skin has no points")
+  Profile { height, hollow: height - heights[0] }
+}
+
 fn top_and_bottom(form: Form) -> (F64, F64) {
   top = sweep(20, t => form.top(t * form.radius)).max() else 0.0
   (top, max(form.neck() - 0.85 * form.radius, -0.8 * form.rim_height()))
@@ -101,9 +112,11 @@ fn flesh(cut: Cut) -> Marks {
   inked(outline, :flat(cream), detail: grain)
 }
 
+// Where the skin's line has its points, from the middle out to the rim.
+fn skin_distances(form: Form) -> List<F64> { sweep(40, t => form.distance_at(t)) }
+
 fn skin_line(cut: Cut, side: F64) -> Outline {
-  sweep(40, t => cut.form.distance_at(t))
-    .map(distance => cut.at(side * distance, cut.form.top(distance)))
+  skin_distances(cut.form).map(distance => cut.at(side * distance, cut.form.top(distance)))
 }
 
 // From the crown out to the rim, back under the cap, and down the stem.
