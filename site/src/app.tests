@@ -1,7 +1,8 @@
-import test_tabs { css, open_tab, wait }
+import test_tabs { BrowserTab, css, open_blank_tab, open_tab, wait }
 import ./design { Design }
 import ./looking { stripes_round }
 import ./plane { point }
+import ./samples { scarlet }
 import ./specimen { grow }
 
 with test_tabs
@@ -64,4 +65,44 @@ test "on a phone, an upright plate leaves room for the dials under it" {
   tab.resize(360, 740)
   plate = tab.bounding_box(css("canvas"))
   expect 370.0 < plate.height < 440.0 and (plate.width / plate.height).is_near(210.0 / 297.0, 0.002)
+}
+
+type OnShow = growth | wide | upright
+
+fn open_touch_screen(width: Int, height: Int, shown: OnShow) -> BrowserTab {
+  tab = open_blank_tab()
+  tab.add_touch_screen()
+  tab.resize(width, height)
+  tab.set_reduced_motion(true)
+  sheet = if shown == :upright { "&sheet=a4_upright_white_fit" } else { "" }
+  tab.visit("/?plate={scarlet}{sheet}")
+  if shown == :growth { tab.click("Watch it grow") }
+  tab
+}
+
+test "a phone's split screen leaves room to use the controls" {
+  set_time_limit(3m)
+  (width, height) = each((360, 370), (412, 420), (320, 330))
+  tab = open_touch_screen(width, height, each(OnShow.all))
+  sheet = tab.bounding_box(css("canvas"))
+  expect not tab.bounding_boxes(css("button")).any(button => button.overlaps(sheet))
+  tab.scroll_by(css("canvas"), 0.0, 2000.0)
+  stage = tab.bounding_box(css(".stage"))
+  expect stage.y + stage.height <= F64(height) - 120.0
+  for label in ["Save the plate", "Paper", "Name", "Cap width", "Find another"] {
+    tab.hover(label)  // This fails if it's covered.
+    control = tab.bounding_box(label)
+    expect 0.0 <= control.y <= F64(height) - control.height
+      and not control.overlaps(tab.bounding_box(css(".stage")))
+  }
+
+  tab.tap("Find another")
+  expect tab.is_enabled("Undo")
+}
+
+test "on a whole phone, the picture stays in view while the dials scroll" {
+  set_time_limit(2m)
+  tab = open_touch_screen(390, 800, each(OnShow.all))
+  tab.scroll_by(css("canvas"), 0.0, 2000.0)
+  expect tab.bounding_box(css("canvas")).y == 0.0 and tab.bounding_box("Cap width").y < 400.0
 }
