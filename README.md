@@ -13,6 +13,9 @@ print and a Latin name.
   changes nothing, and the same goes for Age in Watch it grow.
 - **Watch it grow** shows the veil tearing, and short gills starting as the long ones spread apart.
 - Double-click or pinch the picture to look closer, or use the zoom buttons, which stay off the sheet.
+- In any window from 320 × 280 up, each control can be brought wholly into view. On a phone the picture
+  stays at the top while they scroll, unless the window is too low for that to be sure of leaving them
+  120 px. Then it scrolls away.
 - **Sheet** chooses the paper, its margin, which way up it goes, its ground, and whether the plate is
   life size.
 - **Save the plate** gives a PNG. **Print** prints the picture that's showing.
@@ -198,6 +201,7 @@ These are only tested too, on a few designs in Chromium:
 - The address holds the design and the sheet after every event. In a real browser, the address bar can
   be a moment behind during a long drag.
 - The plate can be made out in windows as small as 320 × 280, and no button lies over the sheet.
+  In 82 sizes of window, with and without touch, each control can be scrolled clear of all else.
 - A swipe from any slider changes nothing, on an emulated touch screen.
 - Names, links, Undo and zooming work as described above.
 

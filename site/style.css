@@ -12,11 +12,12 @@
   background: var(--baize);
 }
 
+/* The dials give up a little width before the tabs and the buttons beside them would meet. */
 .studio {
   display: grid;
   grid-template:
     "title views export" auto
-    "controls stage stage" minmax(0, 1fr) / 23rem auto minmax(0, 1fr);
+    "controls stage stage" minmax(0, 1fr) / min(23rem, 100vw - 20rem) auto minmax(0, 1fr);
   height: 100dvh;
   background: var(--baize);
 }
@@ -130,11 +131,15 @@ canvas { display: block; width: 100cqw; aspect-ratio: var(--shape); background: 
   .dial, .switches { min-height: 2.5rem; }
 }
 
-/* If it's tall enough, the picture stays in view while they scroll under it. */
 @media screen and (max-width: 52rem) and (orientation: portrait) {
   .studio { --tallest-plate: max(80vw, 55svh); }
-  .stage { position: sticky; top: 0; z-index: 1; background: var(--baize); }
   .frame { max-width: calc(var(--tallest-plate) * var(--shape)); margin-inline: auto; }
+}
+
+/* The picture stays in view while they scroll under it, if that leaves them 120px. The zoom buttons
+   and the player stay with it, and take up to 6.5rem. */
+@media screen and (max-width: 52rem) and (orientation: portrait) and (min-height: calc(80vw + 6.5rem + 120px)) {
+  .stage { position: sticky; top: 0; z-index: 1; background: var(--baize); }
   .controls :is(input, select, button) { scroll-margin-top: calc(var(--tallest-plate) + 6.5rem); }
 }
 

@@ -90,7 +90,8 @@ test "a phone's split screen leaves room to use the controls" {
   stage = tab.bounding_box(css(".stage"))
   expect stage.y + stage.height <= F64(height) - 120.0
   for label in ["Save the plate", "Paper", "Name", "Cap width", "Find another"] {
-    tab.hover(label)  // This fails if it's covered.
+    tab.hover(label)  // This fails if it's covered, but may leave it a hair off the window's edge.
+    tab.scroll_by(label, 0.0, tab.bounding_box(label).y - F64(height - 80))
     control = tab.bounding_box(label)
     expect 0.0 <= control.y <= F64(height) - control.height
       and not control.overlaps(tab.bounding_box(css(".stage")))
