@@ -31,8 +31,30 @@ def the_pictures_ring_shows_on_screen_but_not_in_the_margin(tab):
     assert has_ring(tab)
 
 
+# Tab goes through all that's round the picture, and on to the first of the controls.
+def a_printout_is_the_same_wherever_the_focus_is(tab):
+    faults = []
+    for sheet, showing in [
+        ("a4_wide_white_fit_20", "The plate"),
+        ("classic_wide_tinted_fit", "The plate"),
+        ("classic_wide_tinted_fit", "Watch it grow"),
+    ]:
+        tab.visit(sheet)
+        tab.click(showing)
+        unfocused = printout(tab)
+        while not tab.run("document.activeElement.matches('.controls *')"):
+            press_tab(tab)
+            place = tab.run("document.activeElement.className || document.activeElement.ariaLabel")
+            if printout(tab) != unfocused:
+                faults.append((sheet, showing, place))
+    assert not faults, faults
+
+
 if __name__ == "__main__":
     signal.signal(signal.SIGALRM, signal.default_int_handler)
     signal.alarm(300)
     with open_tab() as tab:
+        # The growth then starts out paused.
+        tab.call("Emulation.setEmulatedMedia", features=[{"name": "prefers-reduced-motion", "value": "reduce"}])
+        a_printout_is_the_same_wherever_the_focus_is(tab)
         the_pictures_ring_shows_on_screen_but_not_in_the_margin(tab)
