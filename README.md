@@ -18,7 +18,8 @@ print and a Latin name.
   120 px. Then it scrolls away.
 - **Sheet** chooses the paper, its margin, which way up it goes, its ground, and whether the plate is
   life size.
-- **Save the plate** gives a PNG. **Print** prints the picture that's showing.
+- **Save the plate** gives a PNG. **Print** prints the picture that's showing. A printout is the same
+  wherever the keyboard's focus is.
 - The address holds the design and the sheet, so a bookmark or **Copy link** keeps them. Nothing else
   is stored.
 
@@ -194,7 +195,7 @@ These are only tested too, on a few designs in Chromium:
 - A printout is engraved, whether it's from the browser's own command or from Print, which also
   stops the growth. It fits one sheet. Each real paper's PDF, either way up, has that paper's size
   and a plate of that size, to 0.4 mm. The border is in its place as closely, at each of the three
-  margins. Nothing has been tried on paper.
+  margins. The focus doesn't change it. Nothing has been tried on paper.
 - In saved pictures, the chart, the print and their bars have their lengths to 3 pixels, and the rays
   can be counted. They're marked 300 to the inch, and have a bare edge as wide as the margin.
 - If the browser can't make the picture, the page says so and saves nothing.

@@ -150,6 +150,7 @@ canvas { display: block; width: 100cqw; aspect-ratio: var(--shape); background: 
   .stage { display: block; margin: 0; container-type: normal; }
   .frame { width: min(100%, 24.5cm, 24.5cm * var(--shape), 99vh * var(--shape)); margin-inline: auto; }
   .frame .zoomable-frame { box-shadow: none; }
+  :focus { outline: none; }
 
   /* It's fixed, so that rounding can't spill it onto a second sheet or make the browser shrink it. */
   .frame.full-size { position: fixed; top: 0; left: 0; width: var(--paper-width); }
