@@ -5,12 +5,12 @@ hand-colored plate. The plate has its five ages, a cut section, a chart of its g
 print and a Latin name.
 
 - **Shape it** with the dials for the cap, stem, gills and veil, or press **Find another**. You can
-  name it yourself. Undo (Ctrl+Z) takes back a whole drag. If another control changes before you
-  let go, the drag so far is a step of its own. Dials that then move together share a step.
-  Ctrl+Z and Ctrl+Shift+Z do just what the Undo and Redo buttons do, in Name too. The browser's own
-  undo and redo, by its menus or Ctrl+Y, do nothing.
-  A tap on a track or a sideways drag sets a dial. A touch that scrolls the page, or stops it gliding,
-  changes nothing, and the same goes for Age in Watch it grow.
+  name it yourself. A tap on a track or a sideways drag sets a dial. A touch that scrolls the page, or
+  stops it gliding, changes nothing. The same goes for Age in Watch it grow.
+- **Undo** takes back a whole drag. If another control changes before you let go, the drag so far is a
+  step of its own. Dials that then move together share a step. Ctrl+Z and Ctrl+Shift+Z do just what
+  the Undo and Redo buttons do, in Name too. The browser's own undo and redo, by its menus or Ctrl+Y,
+  do nothing.
 - **Watch it grow** shows the veil tearing, and short gills starting as the long ones spread apart.
 - Double-click or pinch the picture to look closer, or use the zoom buttons, which stay off the sheet.
 - In any window from 320 × 280 up, each control can be brought wholly into view. On a phone the picture
@@ -77,18 +77,15 @@ it goes by the cut section, whose hollow is how far the middle of its skin lies 
 So a cap that's described as dished or funneled always has that hollow in its cut section. The Latin
 name and the readings beside the dials go by the dials alone.
 
-## A question for the owner
-
-**Should a wider margin shrink the figures of a Life size plate?** The margin's ticket says that all
-inside the border shrinks together, and doesn't mention Life size. But then "Life size on A2" would be
-false by up to a tenth, which breaks the first rule above, so that rule wins. With Life size on, the border
-and the lettering shrink as usual, and the figures and their bar keep a true stated scale. It's the
-largest that fits inside the smaller border, so a wider margin may step it down, as from ½ to ⅓.
-
 ## Limits
 
-The owner has settled these as they're built.
+The owner has settled these as they're built, and no question is open.
 
+- A stated scale stays true at every margin, even where it has to step down, as from ½ to ⅓. With Life
+  size on, the border and the lettering shrink as usual, and the figures and their bar take the largest
+  scale that fits inside the smaller border.
+- Each notch of a held arrow key is an Undo step.
+- A link with a damaged mushroom loses its name.
 - Gaps are measured on the flat circle. With Wavy edge at its end, gills "at most 4.0 mm apart" are up
   to 5.7 mm apart along the frill.
 - Rays may merge toward the stem, where a short gill ends, so the full count is seen only at the rim.
@@ -213,7 +210,8 @@ The files in figures/ turn those into a plain list of marks, which painter.stet 
 figures/layout.stet decides where each figure goes on a sheet, and at what scale.
 figures/frame.stet puts the border round them, and shrinks the whole to suit the margin.
 figures/sight.stet works out how much of a patch or of the cap's engraving can be seen.
-slider.stet tells a swipe from a tap or a drag. studio.stet and film.stet hold the state. While a dial moves or the growth plays, the finest lines
+slider.stet tells a swipe from a tap or a drag.
+studio.stet and film.stet hold the state. While a dial moves or the growth plays, the finest lines
 are left out, to keep it quick.
 
 Of Stet's parts, it uses the look, icons, tabs, toasts, tooltips, shortcuts, extra/undo and

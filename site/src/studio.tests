@@ -111,6 +111,21 @@ test "a whole drag is one step, and a new change ends what could be redone" {
   expect tab.is_disabled("Redo")
 }
 
+test "each notch of a held arrow key is a step" {
+  set_time_limit(2m)
+  tab = open_tab("/")
+  tab.focus("Lean")
+  tab.key_down("right")
+  for _ in 0..2 { tab.key_repeat("right") }
+  tab.key_up("right")
+  for lean in ["28", "27", "26"] {
+    expect tab.value("Lean") == lean
+    tab.press("ctrl+z")
+  }
+
+  expect tab.value("Lean") == "25" and tab.is_disabled("Undo")
+}
+
 type Interruption = swatch | switch | find_another | dial | name
 
 // A finger leaves the mouse and the keys free, and stays down whatever those do.
@@ -216,4 +231,8 @@ test "a damaged link says so, and still gives a mushroom" {
   tab = open_tab("/?plate=27_plum")
   expect tab.has_text(css(".toast"), "That link is damaged")
   expect tab.is_checked("Verdigris cap")
+}
+
+test "a link with a damaged mushroom loses its name" {
+  expect open_tab("/?plate=27_plum&name=Elf").value("Name") == ""
 }
