@@ -93,6 +93,15 @@ The owner has settled these as they're built, and no question is open.
 - The knife stays put, beside the first gill, so a small cap on a stout stem may show no short gill.
 - A hollow's brink isn't inked. Only a faint hairline parts two patches there.
 
+These faults are known, and haven't been fixed.
+
+- After the browser resets its graphics, the plate is blank until something changes.
+- In a high-contrast theme, the swatches look alike, and none shows as chosen.
+- A name with many stacked accents can cross the border, into the margin.
+- A name of only dots saves as a file called `png`.
+- In Watch it grow, the bar measures the standing mushroom, and not the chart.
+- On a low, wide touch screen, such as 700 × 280, an upright plate is under 100 px wide.
+
 ## How the brief was read
 
 - A gap's width is measured along the rim, which is taken as a flat circle even if it's wavy.
