@@ -55,9 +55,10 @@ class Tab:
         while not self.run(f"Boolean({condition})"):
             time.sleep(0.05)
 
-    def visit(self, sheet):
+    def visit(self, sheet=None):
+        """Opens Scarlet, on this sheet if there is one."""
         self.run("window.isStale = true")
-        self.call("Page.navigate", url=f"{self.site}/?plate={SCARLET}&sheet={sheet}")
+        self.call("Page.navigate", url=f"{self.site}/?plate={SCARLET}" + (f"&sheet={sheet}" if sheet else ""))
         self.wait_for("!window.isStale && document.querySelector('canvas')?.hasAttribute('width')")
 
     def click(self, label):

@@ -1,9 +1,9 @@
 #!/usr/bin/env python3
-"""Tries what a page test can't: a page that glides, and the browser's own Undo and Redo."""
+"""Tries what a page test can't: a page that glides, the browser's own Undo and a refused clipboard."""
 import signal
 import time
 
-from driver import open_tab
+from driver import SCARLET, open_tab
 
 
 def touch(tab, kind, *places, **more):
@@ -76,9 +76,20 @@ def the_browsers_own_undo_and_redo_change_nothing(tab):
         assert tab.run(state) == found, (tab.run(state), found)
 
 
+def a_link_that_cannot_be_copied_is_still_in_the_address_bar(tab):
+    tab.visit()
+    tab.run("navigator.clipboard.writeText = async () => { throw new DOMException('', 'NotAllowedError') }")
+    tab.click("Copy link")
+    tab.wait_for("document.querySelector('.toast')")
+    said = tab.run("document.querySelector('.toast').textContent").removesuffix("×")  # That closes it.
+    assert said == "This browser wouldn't copy it. The link is in the address bar.", said
+    assert tab.run("location.search") == f"?plate={SCARLET}"
+
+
 if __name__ == "__main__":
     signal.signal(signal.SIGALRM, signal.default_int_handler)
     signal.alarm(300)
     with open_tab() as tab:
         the_browsers_own_undo_and_redo_change_nothing(tab)
+        a_link_that_cannot_be_copied_is_still_in_the_address_bar(tab)
         a_touch_that_stops_a_glide_turns_no_dial(tab)

@@ -40,6 +40,14 @@ test "the saved plate is a large PNG with the mushroom's name" {
   expect file.body.be32(16) == 4500 and file.body.be32(20) == 3375
 }
 
+test "a saved file has the Latin name if Name is empty, and no spaces at its ends" {
+  set_time_limit(2m)
+  (name, file_name) = each(("", "Nusquamita rubrovelata.png"), (" Moon cup ", "Moon cup.png"))
+  tab = open_tab("/?plate={samples.scarlet}")
+  tab.type("Name", name)
+  expect save(tab).name == file_name
+}
+
 test "an upright Classic is saved turned" {
   set_time_limit(2m)
   tab = open_tab("/?plate={samples.scarlet}")

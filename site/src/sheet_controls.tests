@@ -68,6 +68,18 @@ test "a link with only its sheet damaged opens its mushroom on the usual sheet, 
   expect choices(tab) == "classic Wide Tinted"
 }
 
+test "a link with a damaged mushroom keeps a sound sheet, and has one warning either way" {
+  (sheet, chosen, width) = each(
+    ("a3_upright_white_life_20", "a3 Upright White Life size", "20 mm"),
+    ("a3_upright_wh", "classic Wide Tinted", "10 mm"),
+  )
+  tab = open_tab("/?plate=27_plum&sheet={sheet}")
+  expect tab.name_of(css("canvas")).starts_with("A plate of Nusquamita glaucovelata.")
+  expect choices(tab) == chosen and margin(tab) == width
+  expect tab.count(css(".toast")) == 1
+  expect tab.is_visible("That link is damaged, so here is a mushroom to start from.")
+}
+
 test "an old link is Classic, Wide and Tinted, and each choice is one Undo step" {
   set_time_limit(3m)
   tab = open_tab("/?plate={scarlet}")

@@ -236,3 +236,10 @@ test "a damaged link says so, and still gives a mushroom" {
 test "a link with a damaged mushroom loses its name" {
   expect open_tab("/?plate=27_plum&name=Elf").value("Name") == ""
 }
+
+test "a link's name is cut to 240 bytes, between two characters and with no warning" {
+  (given, kept) =
+    each(("a".repeat(250), "a".repeat(240)), ("a" + "茸".repeat(80), "a" + "茸".repeat(79)))
+  tab = open_tab("/?plate={scarlet}&name={given}")
+  expect tab.value("Name") == kept and tab.count(css(".toast")) == 0
+}

@@ -60,6 +60,18 @@ test "a tap on a track or a sideways drag sets the dial, as one step" {
   expect tab.value("Cap width") == "110" and tab.is_disabled("Undo")
 }
 
+test "a tap on the right end of Age shows old age, and changes neither the address nor Undo" {
+  set_time_limit(2m)
+  tab = open_phone()
+  tab.click("Watch it grow")
+  tab.click("Pause")
+  track = tab.bounding_box("Age")
+  tab.finger_down("Age", track.width - 1.0, track.height / 2.0)
+  tab.finger_up()
+  expect tab.name_of(css("canvas")) == "Nusquamita rubrovelata as it grows. Old, with 125 gills."
+  expect tab.address() == "/?plate={scarlet}" and tab.is_disabled("Undo")
+}
+
 // All that a slider can change.
 fn state(tab: BrowserTab, slider: Str) -> (Text?, Text, Text, Bool, Bool) {
   reading = tab.attribute(slider, "aria-valuetext")

@@ -17,6 +17,45 @@ test "the name follows the mushroom's looks, until it's given one" {
   expect name(design) == "Moon cup"
 }
 
+test "the Latin name changes just where a feature begins" {
+  (settings, expected) = each<(List<(Dial, Int)>, Str)>(
+    ([(:crown, -30)], "Nusquamocybe rubropileata"),
+    ([(:crown, -29)], "Nusquamaria rubropileata"),
+    ([(:crown, 39)], "Nusquamaria rubropileata"),
+    ([(:crown, 40)], "Nusquamella rubropileata"),
+    ([(:crown, 60)], "Nusquamella rubroumbonata"),
+    ([(:crown, 60), (:waves, 70)], "Nusquamella rubroundulata"),
+    ([(:stem_height, 112), (:stem_width, 8)], "Nusquamaria rubrogracilis"),
+    ([(:stem_height, 111), (:stem_width, 8)], "Nusquamaria rubropileata"),
+  )
+  var design = coded(scarlet)
+  design.has_veil = false
+  for (dial, setting) in settings { design.turn(dial, setting) }
+  expect name(design) == expected
+}
+
+// Each of a dial's readings, after the lowest setting that has it.
+fn readings(dial: Dial) -> Text {
+  var found = List<Text>()
+  for setting in dial.low..=dial.high {
+    if setting == dial.low or reading(dial, setting) != reading(dial, setting - 1) {
+      found.push("{setting} {reading(dial, setting)}")
+    }
+  }
+
+  found.join(", ")
+}
+
+test "the reading beside a dial changes at just these settings" {
+  expect readings(:dome) == "0 flat, 20 domed, 75 bell-shaped"
+  expect readings(:crown) == "-100 funneled, -59 dished, -19 rounded, 30 peaked"
+  expect readings(:waves) == "0 even, 25 wavy, 70 frilled"
+  expect readings(:foot) == "-50 tapering, -19 plain, 30 bulbous"
+  expect readings(:lean) == "-100 left, -14 upright, 15 right"
+  expect readings(:gill_reach) == "0 free, 10 attached, 40 running down"
+  expect readings(:patch_size) == "0 small, 34 medium, 67 large"
+}
+
 test "the description gives the dials' settings" {
   var design = Design()
   expect description(design)
