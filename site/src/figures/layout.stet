@@ -9,11 +9,6 @@ import ./frame
 import ./portrait { Reach }
 import ./section
 
-// Each age has at least this much of its row, beside its own width. Ages stand closer if that saves
-// stepping down to a smaller stated scale.
-const elbow_room = 56.0
-const least_elbow_room = 30.0
-
 // A row's spare width is shared among its ages, and this much of a share goes between two of them.
 const between_ages = 0.95
 
@@ -85,23 +80,22 @@ table Studies | section_x: F64 | chart_x: F64 | print_x: F64 | section_width: F6
   stack      | 0.5            | 0.26           | 0.74            | 0.6            | 0.44
 }
 
-// What goes in each row, and how large it is.
-data Plan {
-  rows: List<List<Reach>>,
-  studies: Studies,
-  stated: Fraction? = none,
-  ages_scale: F64 = 0.0,
-  section_scale: F64 = 0.0,
-  disc_scale: F64 = 0.0,
+// The figures are either sized to fit, with a bar under each study, or all at one stated scale.
+// Each age has at least `elbow_room` of its row, beside its own width. At a stated scale they may
+// stand closer, since that can save stepping down to a smaller one.
+table Sizing | elbow_room: F64 | bar_room: F64 {
+  to_fit     | 56.0            | study_bars
+  to_life    | 30.0            | 0.0
 }
+
+// A candidate, which says what goes in each row and not how large it is.
+data Arrangement { rows: List<List<Reach>>, studies: Studies, sizing: Sizing }
 
 // How far it is from the bottom of a row of studies to the top of the next.
-fn Plan.under_studies(self) -> F64 {
-  study_captions + row_gap + if @stated is none { study_bars } else { 0.0 }
-}
+fn Arrangement.under_studies(self) -> F64 { study_captions + @sizing.bar_room + row_gap }
 
 // How much of the field's height is left for figures by the captions and the gaps.
-fn Plan.free_height(self, field: Rect) -> F64 {
+fn Arrangement.free_height(self, field: Rect) -> F64 {
   study_rows = if @studies == :stack { 2.0 } else { 1.0 }
   field.height()
     + row_gap
@@ -111,15 +105,12 @@ fn Plan.free_height(self, field: Rect) -> F64 {
 
 // The largest scale at which the ages fit a space, apart from their captions. They share its
 // height with `others`, which is in millimeters at the same scale.
-fn Plan.largest_ages(self, wide: F64, tall: F64, others: F64 = 0.0) -> F64 {
+fn Arrangement.largest_ages(self, wide: F64, tall: F64, others: F64 = 0.0) -> F64 {
   (heights, count) = (total(@rows.map(row => height(row))) + others, F64(@rows.size))
   var scale = (tall - count * toe_room) / heights
   for row in @rows {
     scale = min(scale, tall / (heights + count * depth(row)))
-    scale = min(
-      scale,
-      largest_abreast(row, wide, if @stated is none { elbow_room } else { least_elbow_room }),
-    )
+    scale = min(scale, largest_abreast(row, wide, @sizing.elbow_room))
   }
 
   scale
@@ -139,17 +130,36 @@ fn largest_abreast(row: [Reach], wide: F64, elbow: F64) -> F64 {
   scale
 }
 
-fn Plan.age_heights(self) -> List<F64> {
-  @rows.map(row => height(row) * @ages_scale + max(toe_room, depth(row) * @ages_scale))
+fn Arrangement.age_heights(self, scale: F64) -> List<F64> {
+  @rows.map(row => height(row) * scale + max(toe_room, depth(row) * scale))
 }
 
-fn Plan.study_heights(self, sizes: Sizes) -> List<F64> {
-  (cut, disc) = (sizes.section.y * @section_scale, sizes.disc * @disc_scale)
+// How tall each row of studies is, given how tall the section and a disc are.
+fn Arrangement.study_heights(self, cut: F64, disc: F64) -> List<F64> {
   if @studies == :stack { [cut, disc] } else { [max(cut, disc)] }
 }
 
 // How much taller the first row would have to be, to give the fern its usual height.
-fn Plan.fern_want(self) -> F64 { max(fern_headroom + toe_room - @age_heights()[0], 0.0) }
+fn fern_want(age_heights: [F64]) -> F64 { max(fern_headroom + toe_room - age_heights[0], 0.0) }
+
+// A finished answer, which is an arrangement and the scales that it's drawn at.
+data Plan {
+  arrangement: Arrangement,
+  ages_scale: F64,
+  section_scale: F64,
+  disc_scale: F64,
+  stated: Fraction?,
+}
+
+fn Plan.age_heights(self) -> List<F64> { @arrangement.age_heights(@ages_scale) }
+
+fn Plan.study_heights(self, sizes: Sizes) -> List<F64> {
+  @arrangement.study_heights(sizes.section.y * @section_scale, sizes.disc * @disc_scale)
+}
+
+fn Plan.spare_height(self, sizes: Sizes, field: Rect) -> F64 {
+  @arrangement.free_height(field) - total(@age_heights() + @study_heights(sizes))
+}
 
 // The ways that the ages may be shared among rows.
 fn groupings(ages: [Reach], way_up: WayUp) -> List<List<List<Reach>>> {
@@ -162,49 +172,61 @@ fn groupings(ages: [Reach], way_up: WayUp) -> List<List<List<Reach>>> {
 // The ages are as large as they'll go, once the studies have the least that they need. The studies
 // then grow into what's left.
 fn sized_to_fit(sizes: Sizes, field: Rect, way_up: WayUp) -> Plan {
-  var plans = groupings(sizes.ages, way_up)
-    .map(rows => Plan { rows, studies: if way_up == :wide { :wide_row } else { :narrow_row } })
+  (in_row, ages_scale) = fit_ages(sizes.ages, field, way_up)
+  (studies, disc) = fit_studies(in_row, in_row.age_heights(ages_scale), sizes, field)
+  Plan {
+    arrangement: Arrangement { ..in_row, studies },
+    ages_scale,
+    section_scale: min(
+      sizes.section_per_disc() * disc,
+      studies.section_width * field.width() / sizes.section.x,
+    ),
+    disc_scale: disc / sizes.disc,
+    stated: none,
+  }
+}
 
-  // A wide Classic has 767 to share out, and its discs are 300 across.
-  least = if way_up == :wide {
-    plans[0].free_height(field) * 300.0 / 767.0
+// The arrangement that has the largest ages over one row of the smallest studies, and their scale.
+fn fit_ages(ages: [Reach], field: Rect, way_up: WayUp) -> (Arrangement, F64) {
+  studies: Studies = if way_up == :wide { :wide_row } else { :narrow_row }
+  fitted = groupings(ages, way_up).map(rows => {
+    arrangement = Arrangement { rows, studies, sizing: :to_fit }
+    tall = arrangement.free_height(field) - arrangement.least_disc(field)
+    (arrangement, arrangement.largest_ages(field.width(), tall))
+  })
+
+  fitted.max_by(((_, scale)) => scale) else panic("there's always an arrangement")
+}
+
+// How to set out the studies under ages of these heights, and how wide a disc then is. A narrow row
+// becomes a stack if there's room for that.
+fn fit_studies(
+  in_row: Arrangement,
+  age_heights: [F64],
+  sizes: Sizes,
+  field: Rect,
+) -> (Studies, F64) {
+  least = in_row.least_disc(field)
+  room = max(in_row.free_height(field) - (total(age_heights) + fern_want(age_heights)), least)
+  stacked = (room - in_row.under_studies()) / (1.0 + sizes.section_per_disc() * sizes.section.y)
+  (studies, disc) = if in_row.studies == :narrow_row and stacked >= least {
+    (Studies.stack, stacked)
   } else {
-    0.27 * field.width()
+    (in_row.studies, room)
   }
 
-  for edit plan in plans {
-    plan.ages_scale = plan.largest_ages(field.width(), plan.free_height(field) - least)
-  }
-
-  var best = plans.max_by(plan => plan.ages_scale) else panic("there's always a plan")
-  taken = total(best.age_heights()) + best.fern_want()
-
-  // The section is no taller than a disc, and at most 1.4 times as wide.
-  section_per_disc = min(1.4 / sizes.section.x, 1.0 / sizes.section.y)
-  in_row = max(best.free_height(field) - taken, least)
-  in_stack = (in_row - best.under_studies()) / (1.0 + section_per_disc * sizes.section.y)
-  if way_up == :upright and in_stack >= least { best.studies = :stack }
-  disc = min(
-    if best.studies == :stack { in_stack } else { in_row },
-    best.studies.disc_width * field.width(),
-  )
-  best.disc_scale = disc / sizes.disc
-  best.section_scale =
-    min(section_per_disc * disc, best.studies.section_width * field.width() / sizes.section.x)
-  best
+  (studies, min(disc, studies.disc_width * field.width()))
 }
 
-// The largest scale that all eight figures can share on this sheet.
-fn Plan.limit(self, sizes: Sizes, sheet: Sheet) -> life_size.Limit {
-  field = frame.field(sheet)
-  studies = Plan { ..self, section_scale: 1.0, disc_scale: 1.0 }.study_heights(sizes)
-  scale = min(
-    @largest_ages(field.width(), @free_height(field), others: total(studies)),
-    field.width() * min(@studies.section_width / sizes.section.x, @studies.disc_width / sizes.disc),
-  )
-  (scale / sheet.inner_units_per_mm() * F64(million)).floor().to_int()
-    else panic("a figure has no size")
+// The height that the ages must leave for a disc. A wide Classic has 767 to share out, and its
+// discs are 300 across.
+fn Arrangement.least_disc(self, field: Rect) -> F64 {
+  if @studies == :wide_row { @free_height(field) * 300.0 / 767.0 } else { 0.27 * field.width() }
 }
+
+// The section's scale for each unit of a disc's width. That makes it no taller than a disc, and at
+// most 1.4 times as wide.
+fn Sizes.section_per_disc(self) -> F64 { min(1.4 / @section.x, 1.0 / @section.y) }
 
 // Of the plans that allow the largest stated scale, this is the one that best fills the sheet.
 fn sized_to_life(sizes: Sizes, sheet: Sheet) -> Plan {
@@ -212,17 +234,15 @@ fn sized_to_life(sizes: Sizes, sheet: Sheet) -> Plan {
   var plans = List<Plan>()
   for rows in groupings(sizes.ages, sheet.way_up) {
     for studies in choices {
-      stated = life_size.largest_within(
-        Plan { rows, studies, stated: life_size.whole }.limit(sizes, sheet)
-      )
+      arrangement = Arrangement { rows, studies, sizing: :to_life }
+      stated = life_size.largest_within(arrangement.limit(sizes, sheet))
       scale = stated.share() * sheet.inner_units_per_mm()
       plans.push(Plan {
-        rows,
-        studies,
-        stated,
+        arrangement,
         ages_scale: scale,
         section_scale: scale,
         disc_scale: scale,
+        stated,
       })
     }
   }
@@ -231,8 +251,16 @@ fn sized_to_life(sizes: Sizes, sheet: Sheet) -> Plan {
     else panic("there's always a plan")
 }
 
-fn Plan.spare_height(self, sizes: Sizes, field: Rect) -> F64 {
-  @free_height(field) - total(@age_heights() + @study_heights(sizes))
+// The largest scale that all eight figures can share on this sheet.
+fn Arrangement.limit(self, sizes: Sizes, sheet: Sheet) -> life_size.Limit {
+  field = frame.field(sheet)
+  studies_mm = total(@study_heights(sizes.section.y, sizes.disc))
+  scale = min(
+    @largest_ages(field.width(), @free_height(field), others: studies_mm),
+    field.width() * min(@studies.section_width / sizes.section.x, @studies.disc_width / sizes.disc),
+  )
+  (scale / sheet.inner_units_per_mm() * F64(million)).floor().to_int()
+    else panic("a figure has no size")
 }
 
 pub fn Layout.new(design: Design, sheet: Sheet) -> Layout {
@@ -261,24 +289,27 @@ pub fn smallest_life_size_paper(design: Design, way_up: WayUp, margin: Margin) -
 
 // Spare height goes first to the fern, and then evenly above, between and below the rows.
 fn set_out(plan: Plan, sizes: Sizes, field: Rect) -> Layout {
+  Arrangement { rows, studies, .. } = plan.arrangement
   (age_heights, study_heights) = (plan.age_heights(), plan.study_heights(sizes))
   spare = plan.spare_height(sizes, field)
-  for_fern = min(plan.fern_want(), spare)
+  for_fern = min(fern_want(age_heights), spare)
   air = (spare - for_fern) / F64(age_heights.size + study_heights.size + 1)
   var y = field.top + for_fern + air, ages = List<Place>()
   for i, tall in age_heights {
-    ages += stand(plan.rows[i], plan.ages_scale, field, y + tall, has_fern: i == 0)
+    ages += stand(rows[i], plan.ages_scale, field, y + tall, has_fern: i == 0)
     y += tall + age_captions + row_gap + air
   }
 
-  studies = plan.studies
   cut = lay(
     mix(field.left, field.right, studies.section_x),
     y,
     study_heights[0],
     plan.section_scale,
   )
-  if studies == :stack { y += study_heights[0] + plan.under_studies() + air }
+  if studies == :stack {
+    y += study_heights[0] + plan.arrangement.under_studies() + air
+  }
+
   last = study_heights[study_heights.size - 1]
   Layout {
     field,
