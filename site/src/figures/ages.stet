@@ -66,6 +66,6 @@ pub fn captions(specimen: Specimen, layout: Layout) -> Marks {
   Age.all.flat_map(age => {
     at = layout.ages[Int(age)].caption_at()
     caption(at, "{Int(age) + 1}. {age.label}", "{specimen.at(age).gills.size} gills")
-      + chart.key(age, at + point(-50.0, 19.0))
+      + chart.key(age, at + point(-50.0, frame.detail_drop - 6.0))
   })
 }

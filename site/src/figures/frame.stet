@@ -106,18 +106,25 @@ fn lettering(design: Design, sheet: Sheet) -> Marks {
   marks
 }
 
+// How far below a caption's title its next two baselines are. The layout leaves room by these.
+pub const detail_drop = 25.0
+pub const bar_drop = detail_drop + 24.0
+
 // A figure's title, and a line of detail under it.
 pub fn caption(at: Point, title: Str, detail: Str) -> Marks {
-  [label(title, at, 23.0), label(detail, at + point(0.0, 25.0), 20.0, lettering: :italic)]
+  [label(title, at, 23.0), label(detail, at + point(0.0, detail_drop), 20.0, lettering: :italic)]
 }
+
+// A scale bar as a third line, for the caption that's at this point.
+pub fn caption_bar(at: Point, scale: F64) -> Marks { inline_bar(at + point(0.0, bar_drop), scale) }
 
 // A bar three centimeters long, for a figure that's drawn at `scale` to the millimeter.
 pub fn scale_bar(left: Point, scale: F64) -> Marks {
   [ruler(left, scale), label("3 cm", left + point(15.0 * scale, 24.0), 20.0, lettering: :italic)]
 }
 
-// The same as one line of a caption, with its length beside it. `middle` is on the baseline.
-pub fn caption_bar(middle: Point, scale: F64) -> Marks {
+// The same as one line, with its length beside it. `middle` is on the baseline.
+fn inline_bar(middle: Point, scale: F64) -> Marks {
   left = middle - point(15.0 * scale + 24.0, 0.0)
   [
     ruler(left - point(0.0, 1.0), scale),
@@ -130,7 +137,7 @@ pub fn stated_bar(statement: Str, sheet: Sheet, scale: F64) -> Marks {
   (words_width, bar_width) = (10.0 * F64(statement.char_count()), 30.0 * scale + 48.0)
   middle = point(sheet.size().x / 2.0, field(sheet).top - 26.0)
   [label(statement, middle - point(bar_width / 2.0 + 8.0, 0.0), 21.0, room: words_width + 16.0)]
-    + caption_bar(middle + point(words_width / 2.0 + 8.0, 0.0), scale)
+    + inline_bar(middle + point(words_width / 2.0 + 8.0, 0.0), scale)
 }
 
 fn ruler(left: Point, scale: F64) -> Mark {

@@ -21,10 +21,15 @@ const toe_room = 27.0
 // Over short mushrooms, the fern is given this much height if there's any to spare.
 const fern_headroom = 440.0
 
-// The captions take this much under a row, and then there's a gap before the next.
-const age_captions = 71.0
-const study_captions = 64.0
-const study_bars = 24.0
+// How far below its row a caption's title has its baseline.
+const age_title_drop = 37.0
+const study_title_drop = 33.0
+
+// The captions take this much under a row, which is a little past their last baseline. A study's
+// own bar adds a line, and then there's a gap before the next row.
+const age_captions = age_title_drop + frame.detail_drop + 9.0
+const study_captions = study_title_drop + frame.detail_drop + 6.0
+const study_bars = frame.bar_drop - frame.detail_drop
 const row_gap = 24.0
 
 // `at` is an age's foot, or a study's middle.
@@ -324,12 +329,12 @@ fn set_out(plan: Plan, sizes: Sizes, field: Rect) -> Layout {
 
 // Stands a row of ages side by side, with their toes no lower than `floor`.
 fn stand(row: [Reach], scale: F64, field: Rect, floor: F64, has_fern: Bool) -> List<Place> {
-  ground = floor - max(toe_room, depth(row) * scale)
+  (ground, caption_y) = (floor - max(toe_room, depth(row) * scale), floor + age_title_drop)
   space = (field.width() - breadth(row) * scale) / F64(row.size)
   before = if has_fern { 0.75 } else { 1.0 - between_ages / 2.0 }  // That centers a pair.
   var x = field.left + space * before, places = List<Place>()
   for age in row {
-    places.push(Place { at: point(x + age.left * scale, ground), scale, caption_y: floor + 37.0 })
+    places.push(Place { at: point(x + age.left * scale, ground), scale, caption_y })
     x += (age.left + age.right) * scale + space * between_ages
   }
 
@@ -338,5 +343,5 @@ fn stand(row: [Reach], scale: F64, field: Rect, floor: F64, has_fern: Bool) -> L
 
 // Lays a study halfway down its row.
 fn lay(x: F64, top: F64, tall: F64, scale: F64) -> Place {
-  Place { at: point(x, top + tall / 2.0), scale, caption_y: top + tall + 33.0 }
+  Place { at: point(x, top + tall / 2.0), scale, caption_y: top + tall + study_title_drop }
 }

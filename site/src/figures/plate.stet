@@ -54,6 +54,6 @@ fn bars(layout: Layout, sheet: Sheet) -> Marks {
   // The ages' bar is in the corner above them, and each study's is under its caption.
   scale_bar(point(layout.field.left, layout.field.top + 4.0), layout.ages[0].scale)
     + [layout.section, layout.chart, layout.print].flat_map(
-      study => caption_bar(study.caption_at() + point(0.0, 49.0), study.scale)
+      study => caption_bar(study.caption_at(), study.scale)
     )
 }
