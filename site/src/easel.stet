@@ -22,7 +22,7 @@ fn Subject.draw(self, finish: Finish) -> Marks {
 fn Subject.sheet(self) -> Sheet {
   match self {
     :plate(_, sheet) => sheet
-    :growth(_, _, ground) => Sheet { ground }
+    :growth(_, _, ground) => growth.sheet_for(ground)
   }
 }
 
@@ -38,7 +38,7 @@ fn screen_pixels_for(sheet: Sheet, wanted: F64) -> (Int, Int) {
 // pixel. At 300 to the inch, that would shrink the plate by 2.3%. So these are a hair over a whole
 // number of `sixty_fourths`, of which 20 give 307 to the inch.
 fn printer_pixels_for(sheet: Sheet, sixty_fourths: Int) -> (Int, Int) {
-  if sheet.paper == :classic { return sheet.pixels() }
+  if not sheet.paper.is_real { return sheet.pixels() }
 
   (width, height) = sheet.sides()
   (per_inch, hair) = (96 * 64, 20)
@@ -55,14 +55,11 @@ task adopt_page_styles {
   document.adopted_style_sheets = document.adopted_style_sheets + [@page_styles]
 }
 
-// Classic is fitted to whatever paper the printer has.
 fn page_rule(sheet: Sheet) -> Text {
   size = sheet.millimeters()
-  match (sheet.paper, sheet.way_up) {
-    (:classic, :wide) => "@page \{ size: landscape; margin: 1cm }"
-    (:classic, :upright) => "@page \{ size: portrait; margin: 1cm }"
-    else => "@page \{ size: {size.x}mm {size.y}mm; margin: 0 }"
-  }
+  if sheet.paper.is_real { return "@page \{ size: {size.x}mm {size.y}mm; margin: 0 }" }
+  way_up = if sheet.way_up == :wide { "landscape" } else { "portrait" }
+  "@page \{ size: {way_up}; margin: 1cm }"
 }
 
 // A canvas that shows the subject. It's painted again to suit the screen, the zoom or the printer.
@@ -123,7 +120,7 @@ pub view Easel(subject: Subject, finish: Finish, label: Str) {
 
   <div
     class="frame {@sheet.ground.name}"
-    class.full-size={@sheet.paper != :classic}
+    class.full-size={@sheet.paper.is_real}
     style.--paper-width="{@sheet.millimeters().x}mm"
     style.--shape={@sheet.size().x / @sheet.size().y}
   >

@@ -17,7 +17,7 @@ pub action save_picture() {
   painter.paint(canvas, plate.draw(studio.specimen, sheet, :engraved), sheet, sheet.pixels())
   made = if painter.is_painted(canvas) { await canvas.blob("image/png") } else { none }
   if made is some(png) {
-    picture = if sheet.paper == :classic { png } else { with_density(png) }
+    picture = if sheet.paper.is_real { with_density(png) } else { png }
     Files.download(File([picture], file_name, type: "image/png"))
   } else {
     toasts.show("This browser couldn't make the picture, so nothing was saved.", kind: :error)

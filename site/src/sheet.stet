@@ -8,18 +8,20 @@ pub const pixels_per_inch = 300
 const mm = 1000
 pub const inch = 25_400
 
-// Classic is printed to fit any paper, so its sides give only its shape and its pixels. Marks are
-// measured in units, and `units` is how many go along the long side. A small paper needs nearly as
-// many as a large one, so that its lettering leaves room for the figures.
-pub table Paper | label: Str   | short_side: Int | long_side: Int | units: Int {
-  classic       | "Classic"    | 45 * inch / 4   | 15 * inch      | 1600
-  a4            | "A4"         | 210 * mm        | 297 * mm       | 1980
-  a3            | "A3"         | 297 * mm        | 420 * mm       | 2100
-  a2            | "A2"         | 420 * mm        | 594 * mm       | 2200
-  letter        | "Letter"     | 17 * inch / 2   | 11 * inch      | 1815
-  in8x10        | "8 × 10 in"  | 8 * inch        | 10 * inch      | 1700
-  in11x14       | "11 × 14 in" | 11 * inch       | 14 * inch      | 1890
-  in16x20       | "16 × 20 in" | 16 * inch       | 20 * inch      | 1900
+// A real paper has a size of its own. One that isn't real is printed to fit whatever is in the
+// printer, so its sides give only its shape and its pixels, and it has no margin or stated scale.
+//
+// Marks are measured in units, and `units` is how many go along the long side. A small paper needs
+// nearly as many as a large one, so that its lettering leaves room for the figures.
+pub table Paper | label: Str   | is_real: Bool | short_side: Int | long_side: Int | units: Int {
+  classic       | "Classic"    | false         | 45 * inch / 4   | 15 * inch      | 1600
+  a4            | "A4"         | true          | 210 * mm        | 297 * mm       | 1980
+  a3            | "A3"         | true          | 297 * mm        | 420 * mm       | 2100
+  a2            | "A2"         | true          | 420 * mm        | 594 * mm       | 2200
+  letter        | "Letter"     | true          | 17 * inch / 2   | 11 * inch      | 1815
+  in8x10        | "8 × 10 in"  | true          | 8 * inch        | 10 * inch      | 1700
+  in11x14       | "11 × 14 in" | true          | 11 * inch       | 14 * inch      | 1890
+  in16x20       | "16 × 20 in" | true          | 16 * inch       | 20 * inch      | 1900
 }
 
 pub table WayUp | label: Str {
@@ -83,7 +85,7 @@ fn Sheet.shrunk_ratio(self) -> (Int, Int) {
       and excess_margin(@sides().1, result, @margin) >= 0
   }
 
-  if @paper == :classic { return (1, 1) }
+  if not @paper.is_real { return (1, 1) }
   (
     @paper.short_side - 2 * @margin.millimeters * mm,
     @paper.short_side - 2 * Margin.narrow.millimeters * mm,
@@ -96,11 +98,7 @@ spec fn excess_margin(side: Int, ratio: (Int, Int), margin: Margin) -> Int {
   (side - 2000 * margin.millimeters) * ratio.1 - (side - 20_000) * ratio.0
 }
 
-// Classic has no size on paper, so there the switch does nothing.
-pub fn Sheet.states_scale(self) -> Bool { @wants_life_size and @paper != :classic }
-
-// Kept links and Watch it grow are laid out as they were before there was a choice of sheets.
-pub fn Sheet.is_original(self) -> Bool { @paper == :classic and @way_up == :wide }
+pub fn Sheet.states_scale(self) -> Bool { @wants_life_size and @paper.is_real }
 
 // The width and height of its saved picture.
 pub fn Sheet.pixels(self) -> (Int, Int) {

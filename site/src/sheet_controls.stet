@@ -24,7 +24,7 @@ pub view SheetControls() {
       <select
         id="margin"
         value={studio.sheet.margin}
-        disabled={studio.sheet.paper == :classic}
+        disabled={not studio.sheet.paper.is_real}
         on.change={studio.adjust_sheet(it => it.margin = value)}
       >
         for margin in Margin.all {
@@ -56,7 +56,7 @@ pub view SheetControls() {
       <Switch
         label="Life size"
         is_on={studio.sheet.wants_life_size}
-        is_disabled={studio.sheet.paper == :classic}
+        is_disabled={not studio.sheet.paper.is_real}
         on.flip={studio.adjust_sheet(it => it.wants_life_size = value)}
       />
     </div>

@@ -10,6 +10,24 @@ import ./marks { Label, Mark, Marks, blend, ink, label, paper, thinned, umber }
 // This is at least 7 point on every paper, and 5.9 once it's shrunk to suit the margin.
 const smallest_lettering = 18.0
 
+const name_size = 50.0
+
+// The ways to set the lettering. It takes `head` and `foot` of the height inside the border. The
+// name's baseline is `name_drop` down, and it leaves `beside_name` of the width. A long name is set
+// smaller, as far as `least_name`, and is then squeezed.
+table Style    | head: F64 | foot: F64 | name_drop: F64 | beside_name: F64 | least_name: F64 {
+  wide_classic | 120.0     | 58.0      | 76.0           | 608.0            | name_size
+  wide         | 120.0     | 74.0      | 76.0           | 608.0            | smallest_lettering
+  upright      | 154.0     | 90.0      | 112.0          | 88.0             | smallest_lettering
+}
+
+fn style_of(sheet: Sheet) -> Style {
+  match sheet.way_up {
+    :wide => if sheet.paper.is_real { :wide } else { :wide_classic }
+    :upright => :upright
+  }
+}
+
 // The whole sheet, with `contents` inside its border. Only the ground keeps its size, whatever the
 // margin.
 pub fn around(contents: Marks, design: Design, sheet: Sheet) -> Marks {
@@ -33,17 +51,13 @@ fn edge(sheet: Sheet) -> Rect {
 // On a real paper, it's laid out just inside the narrow margin.
 fn border(sheet: Sheet) -> Rect {
   bare_edge = F64(Margin.narrow.millimeters) * sheet.units_per_mm()
-  edge(sheet).inset(if sheet.paper == :classic { 36.0 } else { bare_edge + 3.0 })
+  edge(sheet).inset(if sheet.paper.is_real { bare_edge + 3.0 } else { 36.0 })
 }
 
 // The part of the sheet that the lettering leaves for the figures and their captions.
 pub fn field(sheet: Sheet) -> Rect {
   Rect { left, top, right, bottom } = border(sheet)
-  (head, foot) = match sheet.way_up {
-    :wide => (120.0, if sheet.is_original() { 58.0 } else { 74.0 })
-    :upright => (154.0, 90.0)
-  }
-
+  (head, foot) = (style_of(sheet).head, style_of(sheet).foot)
   stated = if sheet.states_scale() { 22.0 } else { 0.0 }
   Rect { left: left + 54.0, top: top + head + stated, right: right - 54.0, bottom: bottom - foot }
 }
@@ -67,11 +81,7 @@ fn lettering(design: Design, sheet: Sheet) -> Marks {
   Rect { left, top, right, bottom } = border(sheet)
   (middle, width) = ((left + right) / 2.0, right - left)
   number = "PLATE {words.roman(design.number)}"
-  (name_drop, name_room) = match sheet.way_up {
-    :wide => (76.0, width - 608.0)
-    :upright => (112.0, width - 88.0)
-  }
-
+  style = style_of(sheet)
   var marks: Marks = [
     label(
       "FUNGI IMAGINARII",
@@ -88,11 +98,11 @@ fn lettering(design: Design, sheet: Sheet) -> Marks {
     ),
     :words(Label {
       text: words.name(design),
-      at: point(middle, top + name_drop),
-      size: 50.0,
-      least_size: if sheet.is_original() { 50.0 } else { smallest_lettering },
+      at: point(middle, top + style.name_drop),
+      size: name_size,
+      least_size: style.least_name,
       lettering: :italic,
-      room: name_room,
+      room: width - style.beside_name,
     }),
   ]
   lines = words.sentences(design)

@@ -14,6 +14,9 @@ import ./frame { caption, scale_bar }
 
 const caption_y = 1040.0
 
+// Every place and size in this file is for a wide Classic, whatever sheet the plate is on.
+pub fn sheet_for(ground: Ground) -> Sheet { Sheet { paper: :classic, way_up: :wide, ground } }
+
 pub fn draw(specimen: Specimen, spread: Spread, ground: Ground, finish: Finish) -> Marks {
   design = specimen.design
   underside = specimen.partway(spread)
@@ -28,7 +31,7 @@ pub fn draw(specimen: Specimen, spread: Spread, ground: Ground, finish: Finish) 
     + chart.draw_banded(design, underside, disc)
     + inks(point(disc.middle.x, 200.0))
     + caption(point(disc.middle.x, caption_y), "From below, inked by age", "{count} gills")
-  frame.around(contents, design, Sheet { ground })
+  frame.around(contents, design, sheet_for(ground))
 }
 
 // Which ink belongs to which age.
