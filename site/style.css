@@ -143,7 +143,7 @@ canvas { display: block; width: 100cqw; aspect-ratio: var(--shape); background: 
   .controls :is(input, select, button) { scroll-margin-top: calc(var(--tallest-plate) + 6.5rem); }
 }
 
-/* The paper's size and margins are set by easel.stet. */
+/* The paper's size and margins are set by printing.stet. */
 @media print {
   :root, .studio { display: block; height: auto; background: none; color-scheme: light; }
   .studio > :not(.stage), .frame button, .player { display: none; }

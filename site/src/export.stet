@@ -1,10 +1,9 @@
-// The ways to take a plate away.
+// Saves the plate as a file, and copies its link.
 import browser
 import router
 import widgets/toasts
 import ./density
 import ./figures/plate
-import ./film
 import ./painter
 import ./studio
 import ./words
@@ -30,16 +29,6 @@ fn with_density(png: Blob) -> Blob {
     Blob([Uint8Array(density.chunk())]),
     png.slice(density.header_size),
   ])
-}
-
-// This waits for the picture to rest, so that it isn't painted for the screen while it's printed.
-pub action print() {
-  skip if running
-
-  film.pause()
-  await until film.finish == :engraved
-  await next_draw()
-  Window.print()
 }
 
 pub action copy_link() {

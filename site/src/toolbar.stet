@@ -1,6 +1,7 @@
 // The buttons round the picture.
 import icons { Icon }
 import ./export
+import ./printing
 import ./studio
 
 pub view HistoryButtons() {
@@ -32,7 +33,7 @@ pub view ExportButtons() {
     <button class="ghost" on.click={export.copy_link()}>
       <Icon name={icons.link}/>"Copy link"
     </button>
-    <button class="ghost" on.click={export.print()}><Icon name={icons.printer}/>"Print"</button>
+    <button class="ghost" on.click={printing.print()}><Icon name={icons.printer}/>"Print"</button>
     <button
       class="primary"
       aria-busy={export.save_picture.running}
