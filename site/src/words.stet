@@ -1,6 +1,6 @@
 // Names a mushroom and describes it, as a field guide would.
+import ./cap_shape { crown_at, dome_at, edge_at }
 import ./design { Design, Dial, PlateNumber }
-import ./figures/section
 import ./life_size { Fraction }
 import ./sheet { Margin, Paper }
 import ./specimen { Age, Specimen, Spread, age_reached }
@@ -20,6 +20,7 @@ pub fn latin_name(design: Design) -> Text {
   "{root}{genus_ending(design.has_veil, design.get(:crown))} {design.pigment.latin}{feature(design)}"
 }
 
+// These settings of Crown are the name's own, and not those where its reading changes.
 table genus_ending(has_veil: Bool, crown: Int) -> Str {
   true  | _          => "ita"
   false | -100..=-30 => "ocybe"
@@ -27,48 +28,57 @@ table genus_ending(has_veil: Bool, crown: Int) -> Str {
   _     | _          => "aria"
 }
 
+// A peak earns a place in the name only from this setting of Crown.
+const striking_peak = 60
+
 // The Latin for what's most striking about it.
 fn feature(design: Design) -> Text {
-  if design.get(:crown) <= -60 { return "cyathea" }
-  if design.get(:dome) >= 75 { return "campanula" }
-  if design.get(:waves) >= 70 { return "undulata" }
-  if design.get(:crown) >= 60 { return "umbonata" }
+  if crown_at(design.get(:crown)) == :funneled { return "cyathea" }
+  if dome_at(design.get(:dome)) == :bell { return "campanula" }
+  if edge_at(design.get(:waves)) == :frilled { return "undulata" }
+  if design.get(:crown) >= striking_peak { return "umbonata" }
   if design.get(:stem_height) >= 14 * design.get(:stem_width) { return "gracilis" }
   if design.has_veil { "velata" } else { "pileata" }
 }
 
-// What a dial's setting means. A cap's or a stem's word has to fit the description too.
+// What's shown beside a dial, which goes by its setting alone. The description uses these for the
+// sizes, the foot and the gills, so those have to fit its sentences.
 pub fn reading(dial: Dial, setting: Int) -> Text {
   match dial {
     :cap_width | :stem_height | :stem_width => "{setting} mm"
     :gill_spacing => "{setting / 10}.{setting % 10} mm"
-    else => word(dial, setting)
+    :dome => dome_at(setting).word
+    :crown => crown_at(setting).name
+    :waves => edge_at(setting).name
+    :foot => foot_word(setting)
+    :lean => lean_word(setting)
+    :gill_reach => gill_reach_word(setting)
+    :patch_size => patch_size_word(setting)
   }
 }
 
-table word(dial: Dial, setting: Int) -> Str {
-  :dome       | 0..=19     => "flat"
-  :dome       | 20..=74    => "domed"
-  :dome       | _          => "bell-shaped"
-  :crown      | -100..=-60 => "funneled"
-  :crown      | -59..=-20  => "dished"
-  :crown      | -19..=29   => "rounded"
-  :crown      | _          => "peaked"
-  :waves      | 0..=24     => "even"
-  :waves      | 25..=69    => "wavy"
-  :waves      | _          => "frilled"
-  :foot       | -50..=-20  => "tapering"
-  :foot       | -19..=29   => "plain"
-  :foot       | _          => "bulbous"
-  :lean       | -100..=-15 => "left"
-  :lean       | -14..=14   => "upright"
-  :lean       | _          => "right"
-  :gill_reach | 0..=9      => "free"
-  :gill_reach | 10..=39    => "attached"
-  :gill_reach | _          => "running down"
-  _           | 0..=33     => "small"
-  _           | 34..=66    => "medium"
-  _           | _          => "large"
+table foot_word(setting: Int) -> Str {
+  -50..=-20 => "tapering"
+  -19..=29  => "plain"
+  _         => "bulbous"
+}
+
+table lean_word(setting: Int) -> Str {
+  -100..=-15 => "left"
+  -14..=14   => "upright"
+  _          => "right"
+}
+
+table gill_reach_word(setting: Int) -> Str {
+  0..=9   => "free"
+  10..=39 => "attached"
+  _       => "running down"
+}
+
+table patch_size_word(setting: Int) -> Str {
+  0..=33  => "small"
+  34..=66 => "medium"
+  _       => "large"
 }
 
 fn description(design: Design) -> Text { sentences(design).join(" ") }
@@ -77,33 +87,11 @@ pub fn sentences(design: Design) -> List<Text> {
   veil = if design.has_veil { ", patched with veil" } else { "" }
   ring = if design.has_ring { ", ringed" } else { "" }
   [
-    "Cap {say(design, :cap_width)}, {design.pigment.name}, {cap_shape(design)}{veil}.",
+    "Cap {say(design, :cap_width)}, {design.pigment.name}, {cap_shape.described(design)}{veil}.",
     "Stem {design.get(:stem_height)} × {say(design, :stem_width)}, {say(design, :foot)}{ring}.",
     "Gills {say(design, :gill_reach)}, at most {say(design, :gill_spacing)} apart.",
     "Spores {design.spores.name}.",
   ]
-}
-
-// A sunken crown lowers the dome before it makes a hollow, so then the cut section decides.
-fn cap_shape(design: Design) -> Text {
-  crown = design.get(:crown)
-  if crown > -20 { return say(design, :dome) }
-
-  profile = section.profile(design)
-  if crown <= -60 and profile.hollow >= 1.0 / 20.0 { return "funneled" }
-  if profile.hollow >= 1.0 / 100.0 { return "dished" }
-
-  // It takes the word of the highest Dome that it's as high as. Lower than them all, it's flat.
-  domes = List.filled_by(Dial.dome.high, i => i + 1)
-  word(:dome, domes.partition_point(dome => plain_height(dome) <= profile.height))
-}
-
-// How high the section of a cap with Crown at 0 is, for its width.
-fn plain_height(dome: Int) -> F64 {
-  var plain = Design()
-  plain.turn(:dome, dome)
-  plain.turn(:crown, 0)
-  section.profile(plain).height
 }
 
 // What the plate shows, for someone who can't see it.
