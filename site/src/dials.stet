@@ -1,6 +1,6 @@
 // The controls that shape the mushroom.
 import browser
-import colors { Color }
+import ./controls { RadioGroup, Swatch, Switch }
 import ./design { Dial, Pigment, Spores }
 import ./slider { Slider }
 import ./studio
@@ -11,17 +11,17 @@ pub view Dials() {
     <fieldset>
       <legend>"Cap"</legend>
       <Sliders dials={[:cap_width, :dome, :crown, :waves]}/>
-      <Swatches label="Color">
+      <RadioGroup label="Color" look={:swatches}>
         for pigment in Pigment.all {
           <Swatch
             name="pigment"
             label="{pigment.label} cap"
             color={pigment.color}
             is_chosen={studio.design.pigment == pigment}
-            on.choose={studio.adjust(it => it.pigment = pigment)}
+            on.choose={studio.adjust(it => it.design.pigment = pigment)}
           />
         }
-      </Swatches>
+      </RadioGroup>
     </fieldset>
     <fieldset>
       <legend>"Stem"</legend>
@@ -30,17 +30,17 @@ pub view Dials() {
     <fieldset>
       <legend>"Gills"</legend>
       <Sliders dials={[:gill_spacing, :gill_reach]}/>
-      <Swatches label="Spores">
+      <RadioGroup label="Spores" look={:swatches}>
         for spores in Spores.all {
           <Swatch
             name="spores"
             label="{spores.label} spores"
             color={spores.color}
             is_chosen={studio.design.spores == spores}
-            on.choose={studio.adjust(it => it.spores = spores)}
+            on.choose={studio.adjust(it => it.design.spores = spores)}
           />
         }
-      </Swatches>
+      </RadioGroup>
       <small>"A new gill starts wherever a gap passes the spacing."</small>
     </fieldset>
     <Veil/>
@@ -54,12 +54,12 @@ view Veil() {
       <Switch
         label="Over the young cap"
         is_on={studio.design.has_veil}
-        on.flip={studio.adjust(it => it.has_veil = value)}
+        on.flip={studio.adjust(it => it.design.has_veil = value)}
       />
       <Switch
         label="Stem ring"
         is_on={studio.design.has_ring}
-        on.flip={studio.adjust(it => it.has_ring = value)}
+        on.flip={studio.adjust(it => it.design.has_ring = value)}
       />
     </div>
     <Sliders dials={[:patch_size]} is_disabled={not studio.design.has_veil}/>
@@ -109,36 +109,4 @@ view Sliders(dials: [Dial], is_disabled: Bool = false) {
       <span class="reading" aria-hidden="true">{reading}</span>
     </div>
   }
-}
-
-view Swatches(label: Str, children: view()) {
-  <div class="dial" role="radiogroup" aria-label={label}>
-    <span>{label}</span>
-    <div class="swatches">children()</div>
-  </div>
-}
-
-view Swatch(name: HtmlName, label: Str, color: Color, is_chosen: Bool, on.choose) {
-  <input
-    type="radio"
-    name={name}
-    aria-label={label}
-    data-tip={label}
-    style.background-color="{color}"
-    checked={is_chosen}
-    on.change={on.choose()}
-  />
-}
-
-pub view Switch(label: Str, is_on: Bool, is_disabled: Bool = false, on.flip: Bool) {
-  <label>
-    <input
-      type="checkbox"
-      role="switch"
-      checked={is_on}
-      disabled={is_disabled}
-      on.change={on.flip(checked)}
-    />
-    {label}
-  </label>
 }

@@ -1,5 +1,5 @@
 // The controls that choose the sheet.
-import ./dials { Switch }
+import ./controls { Option, RadioGroup, Switch }
 import ./figures/layout
 import ./life_size
 import ./sheet { Ground, Margin, Paper, WayUp }
@@ -14,7 +14,7 @@ pub view SheetControls() {
       <select
         id="paper"
         value={studio.sheet.paper}
-        on.change={studio.adjust_sheet(it => it.paper = value)}
+        on.change={studio.adjust(it => it.sheet.paper = value)}
       >
         for paper in Paper.all { <option value={paper.name}>{paper.label}</option> }
       </select>
@@ -25,39 +25,39 @@ pub view SheetControls() {
         id="margin"
         value={studio.sheet.margin}
         disabled={not studio.sheet.paper.is_real}
-        on.change={studio.adjust_sheet(it => it.margin = value)}
+        on.change={studio.adjust(it => it.sheet.margin = value)}
       >
         for margin in Margin.all {
           <option value={margin.name}>"{margin.millimeters} mm"</option>
         }
       </select>
     </div>
-    <Options label="Way up">
+    <RadioGroup label="Way up" look={:options}>
       for way_up in WayUp.all {
         <Option
           name="way-up"
           label={way_up.label}
           is_chosen={studio.sheet.way_up == way_up}
-          on.choose={studio.adjust_sheet(it => it.way_up = way_up)}
+          on.choose={studio.adjust(it => it.sheet.way_up = way_up)}
         />
       }
-    </Options>
-    <Options label="Ground">
+    </RadioGroup>
+    <RadioGroup label="Ground" look={:options}>
       for ground in Ground.all {
         <Option
           name="ground"
           label={ground.label}
           is_chosen={studio.sheet.ground == ground}
-          on.choose={studio.adjust_sheet(it => it.ground = ground)}
+          on.choose={studio.adjust(it => it.sheet.ground = ground)}
         />
       }
-    </Options>
+    </RadioGroup>
     <div class="switches">
       <Switch
         label="Life size"
         is_on={studio.sheet.wants_life_size}
         is_disabled={not studio.sheet.paper.is_real}
-        on.flip={studio.adjust_sheet(it => it.wants_life_size = value)}
+        on.flip={studio.adjust(it => it.sheet.wants_life_size = value)}
       />
     </div>
     <small aria-live="polite">
@@ -67,17 +67,4 @@ pub view SheetControls() {
       }
     </small>
   </fieldset>
-}
-
-view Options(label: Str, children: view()) {
-  <div class="dial" role="radiogroup" aria-label={label}>
-    <span>{label}</span>
-    <div class="options">children()</div>
-  </div>
-}
-
-view Option(name: HtmlName, label: Str, is_chosen: Bool, on.choose) {
-  <label>
-    <input type="radio" name={name} checked={is_chosen} on.change={on.choose()}/>{label}
-  </label>
 }

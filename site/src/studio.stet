@@ -14,7 +14,7 @@ import ./specimen { grow }
 pub type Control = dial(Dial) | name
 
 // All that Undo takes back and the address holds.
-data Choices { design: Design, sheet: Sheet }
+pub data Choices { design: Design, sheet: Sheet }
 
 var choices = linked_choices()
 
@@ -96,21 +96,15 @@ fn keep() {
 }
 
 // A change that's a step by itself.
-pub fn adjust(change: fn(edit Design)) {
+pub fn adjust(change: fn(edit Choices)) {
   settle()
-  change(edit @choices.design)
-  settle()
-}
-
-pub fn adjust_sheet(change: fn(edit Sheet)) {
-  settle()
-  change(edit @choices.sheet)
+  change(edit @choices)
   settle()
 }
 
 pub fn find_another() {
   found = forage.find(Random.below(1 << 30))
-  adjust(it => it = found)
+  adjust(it => it.design = found)
 }
 
 pub fn step_back() {
