@@ -38,30 +38,30 @@ hgroup p { font-size: 0.8125rem; }
 
 .stage:has(.player) { --player-height: 3.25rem; }
 
-/* A whole number of pixels each way keeps the fine lines sharp. */
 .frame {
+  /* A whole number of pixels each way keeps the fine lines sharp. */
   width: round(down, min(100cqw, (100cqh - var(--player-height, 0rem)) * var(--shape)), 4px);
+
+  /* Zoomable shrinks to fit its picture, so the canvas takes its width from the frame. */
+  container-type: inline-size;
+
+  /* In a low window the player is wider than the sheet, and has to stay clear of the zoom buttons. */
+  margin-left: auto;
 }
 
 .frame .zoomable-frame { box-shadow: 0 0.5rem 2rem #0009; }
-
-/* Zoomable shrinks to fit its picture, so the canvas takes its width from the frame. */
-.frame { container-type: inline-size; }
 canvas { display: block; width: 100cqw; aspect-ratio: var(--shape); background: #f5edd9; }
 .white canvas { background: white; }
 
 /* The zoom buttons stand beside the sheet, so that all of its margin can be seen. */
 .frame .zoomable-buttons { inset: 0 auto auto calc(100% + 0.5rem); flex-direction: column; }
 
-/* In a low window the player is wider than the sheet, and has to stay clear of them. */
-.frame { margin-left: auto; }
-.player { max-width: 100cqw; }
+.player { display: flex; gap: 1rem; align-items: center; max-width: 100cqw; height: var(--player-height); }
+.player button { min-width: 6rem; }
+.player input { flex: 1; min-width: 0; }
 
 .studio button:not(.primary, .ghost, [role="tab"]) { background: var(--rule); }
 .studio button:not(.primary, .ghost, [role="tab"]):hover { background: #4a5a4b; }
-.player { display: flex; gap: 1rem; align-items: center; height: var(--player-height); }
-.player button { min-width: 6rem; }
-.player input { flex: 1; min-width: 0; }
 [role="tablist"] { grid-area: views; align-self: center; margin: 0 1.25rem; }
 .export { grid-area: export; justify-content: end; align-self: center; gap: 0.25rem; padding-inline: 1.25rem; }
 
