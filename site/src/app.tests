@@ -1,7 +1,7 @@
 import test_tabs { BrowserTab, css, open_blank_tab, open_tab, wait }
+import ./classic
 import ./design { Design }
 import ./looking { stripes_round }
-import ./plane { point }
 import ./samples { scarlet }
 import ./specimen { grow }
 
@@ -18,8 +18,8 @@ test "the painted gills, the painted rays and the page's words agree" {
   var design = Design()
   design.turn(:gill_spacing, spacing)
   gaps = grow(design).at(:elder).gaps().size
-  expect stripes_round(tab, point(815.0, 868.0), 148.5, 1200) == gaps
-  expect stripes_round(tab, point(1290.0, 868.0), 148.0, 1200) == gaps
+  expect stripes_round(tab, classic.chart_middle, classic.disc_radius - 1.5, 1200) == gaps
+  expect stripes_round(tab, classic.print_middle, classic.disc_radius - 2.0, 1200) == gaps
   expect tab.name_of(css("canvas"))
     .ends_with(", {gaps} gills, and its spore print has {gaps} rays.")
 }

@@ -6,7 +6,7 @@ import ./figures/section
 pub table Dome | word: Str = name {
   flat
   domed
-  bell | "bell-shaped"
+  bell         | "bell-shaped"
 }
 
 pub type Crown = funneled | dished | rounded | peaked

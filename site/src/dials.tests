@@ -1,5 +1,5 @@
-import test_tabs { BrowserTab, css, open_tab }
-import ./looking { colors_at }
+import test_tabs { css, open_tab }
+import ./looking { scarlet_at }
 import ./plane { point, sweep }
 
 with test_tabs
@@ -40,17 +40,15 @@ test "a name of her own replaces the Latin one, until she clears it" {
   expect tab.name_of(css("canvas")).starts_with("A plate of Nusquamita glaucovelata.")
 }
 
-// Of 21 points along a line across a cap, how many show scarlet skin.
-fn scarlet_across(tab: BrowserTab, left: F64, width: F64, y: F64) -> Int {
-  colors_at(tab, sweep(20, t => point(left + width * t, y))).count(color => color.r > color.g + 50)
-}
-
 test "the veil hides the button's color, and lets more through as it tears" {
+  // Each is 21 points along a line across a cap.
+  button = sweep(20, t => point(165.0 + 45.0 * t, 515.0))
+  opening = sweep(20, t => point(550.0 + 130.0 * t, 285.0))
   tab = open_tab("/")
   tab.click("Scarlet cap")
-  expect scarlet_across(tab, 165.0, 45.0, 515.0) == 0
-  expect 5 < scarlet_across(tab, 550.0, 130.0, 285.0) < 19
+  expect scarlet_at(tab, button, shade: :well_lit) == 0
+  expect 5 < scarlet_at(tab, opening, shade: :well_lit) < 19
   tab.click("Over the young cap")
-  expect scarlet_across(tab, 165.0, 45.0, 515.0) == 21
-  expect scarlet_across(tab, 550.0, 130.0, 285.0) == 21
+  expect scarlet_at(tab, button, shade: :well_lit) == 21
+  expect scarlet_at(tab, opening, shade: :well_lit) == 21
 }

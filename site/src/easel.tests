@@ -1,6 +1,6 @@
 import test_tabs { BrowserTab, css, open_blank_tab, open_tab, wait }
+import ./classic
 import ./looking { colors_at, pixels }
-import ./plane { point }
 import ./samples
 
 with test_tabs
@@ -53,7 +53,7 @@ test "a printout has the whole of the latest plate, and nothing else" {
   tab.click("White spores")
   tab.set_printing(true)
   expect pixels(tab) == 4500 and not tab.is_visible("Find another")
-  expect colors_at(tab, [point(1290.0, 868.0)])[0].r == 40  // That's the dark card.
+  expect colors_at(tab, [classic.print_middle])[0].r == 40  // That's the dark card.
   expect tab.bounding_box(css("canvas")).width <= tab.bounding_box(css(".frame")).width
   tab.set_printing(false)
   expect pixels(tab) == before and tab.is_visible("Find another")

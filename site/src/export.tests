@@ -1,7 +1,8 @@
 import math { tau }
 import test_tabs { TestColor, css, open_tab, wait }
+import ./classic { disc_radius, print_middle }
 import ./design { Spores }
-import ./looking { colors_at, pixels, save }
+import ./looking { colors_at, pixels, save, white }
 import ./picture { Picture, chunks }
 import ./plane { Outline, Point, circle, point, polar, sweep }
 import ./samples { coded }
@@ -9,16 +10,16 @@ import ./specimen { grow }
 
 with test_tabs
 
-const print_middle = point(1290.0, 868.0)
-
 // The middles of the nearest pixels of a picture that's 4500 wide.
 fn on_pixels(points: [Point]) -> Outline {
-  scale = 4500.0 / 1600.0
+  scale = 4500.0 / classic.width
   points.map(at => point((at.x * scale).floor() + 0.5, (at.y * scale).floor() + 0.5) / scale)
 }
 
 // Only an engraved print has grains that have drifted this far past its rim.
-fn round_the_print() -> Outline { on_pixels(circle(print_middle, 151.0, steps: 400)) }
+fn round_the_print() -> Outline {
+  on_pixels(circle(print_middle, disc_radius + 1.0, steps: 400))
+}
 
 // This runs down the growing mushroom's shaded side, across its gills, and round the plate's print.
 fn over_the_figures() -> Outline {
@@ -68,7 +69,6 @@ test "an upright A4 is saved at 300 to the inch with a bare edge, even from Watc
   (saved, marked) = (Picture(png), chunks(png, "pHYs"))
   expect saved.width == 2480 and saved.height == 3508
   expect marked.be32(0) == 11811 and marked.be32(4) == 11811 and marked[8..] == [1]
-  white = TestColor { r: 255, g: 255, b: 255, a: 255 }
   for depth in 0..118 {
     expect every x in 0..2480 {
       saved.pixel(x, depth) == white and saved.pixel(x, 3507 - depth) == white
@@ -127,7 +127,7 @@ test "the saved print has dust under every gap, and a bare line just where there
     expect middles.filter(angle => not is_dusty(saved, design.spores, angle, radius)) == []
     for gill in oldest.gills {
       // A line's tip goes 2 past its gill's end, and the stretch is 4 long.
-      past_end = 150.0 * F64(gill.start) / F64(oldest.girth) - radius
+      past_end = disc_radius * F64(gill.start) / F64(oldest.girth) - radius
       if 0.0 < past_end < 6.0 { continue }
       expect is_dusty(saved, design.spores, gill.angle, radius) == (past_end > 0.0)
     }

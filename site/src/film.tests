@@ -1,7 +1,7 @@
 import test_tabs { css, open_tab, wait }
+import ./classic
 import ./design { Design }
 import ./looking { stripes_round }
-import ./plane { point }
 import ./specimen { grow }
 
 with test_tabs
@@ -30,7 +30,7 @@ test "winding it by hand pauses it, and paints the gills of that age" {
   expect tab.value("Age") == "330" and tab.is_visible("Play")
 
   // The young cap is 16 + 0.33 × 94 mm wide, where the old one's 110 mm has a radius of 330.
-  expect stripes_round(tab, point(1170.0, 600.0), 139.5, 500)
+  expect stripes_round(tab, classic.growth_chart_middle, 139.5, 500)
     == grow(Design()).at(:young).gills.size
 }
 

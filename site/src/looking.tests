@@ -1,18 +1,21 @@
 // Helpers that read the painted canvas, as someone with a hand lens would.
 import math { tau }
 import test_tabs { BrowserTab, TestColor, TestFile, css, wait }
+import ./classic
 import ./figures/marks { Mark, Marks }
 import ./figures/pose { Pose }
 import ./plane { Outline, Point, point, polar, sweep }
+
+pub const white = TestColor { r: 255, g: 255, b: 255, a: 255 }
 
 // How many pixels wide the canvas is painted.
 pub fn pixels(tab: BrowserTab) -> Int {
   tab.attribute(css("canvas"), "width")?.to_int() else panic("the canvas has no width")
 }
 
-// The colors at these points of the sheet, which is 1600 wide.
+// The colors at these points of the picture, which is taken to be as wide as a Classic.
 pub fn colors_at(tab: BrowserTab, points: [Point]) -> List<TestColor> {
-  scale = tab.bounding_box(css("canvas")).width / 1600.0
+  scale = tab.bounding_box(css("canvas")).width / classic.width
   points.map(at => tab.color_at(css("canvas"), at.x * scale, at.y * scale))
 }
 
@@ -31,9 +34,15 @@ pub fn stripes_round(tab: BrowserTab, middle: Point, radius: F64, steps: Size) -
   stripes
 }
 
-// How many of these points show scarlet skin, even in its deepest shade.
-pub fn scarlet_at(tab: BrowserTab, points: [Point]) -> Int {
-  colors_at(tab, points).count(color => color.r > color.g + 35)
+// How much redder than green the skin has to be, to count as scarlet.
+pub table Shade | least_lead: Int {
+  deepest       | 35
+  well_lit      | 50
+}
+
+// How many of these points show scarlet skin, down to this shade.
+pub fn scarlet_at(tab: BrowserTab, points: [Point], shade: Shade = :deepest) -> Int {
+  colors_at(tab, points).count(color => color.r > color.g + shade.least_lead)
 }
 
 // Points just inside the line of ink round a cap, from one side to the other. They stop short of

@@ -1,6 +1,7 @@
 // Reads the pixels of a saved PNG. It knows only the kinds that a canvas writes.
 import gzip
 import test_tabs { TestColor }
+import ./classic
 import ./plane { Point }
 
 // Each row is a byte that says how it was packed, and then its pixels.
@@ -58,10 +59,10 @@ fn nearest(aim: Int, first: Int, second: Int, third: Int) -> Int {
   if (aim - better).abs() <= (aim - third).abs() { better } else { third }
 }
 
-// The colors at these points of the sheet, which is 1600 wide.
+// The colors at these points of a wide Classic.
 pub fn Picture.colors_at(self, points: [Point]) -> List<TestColor> {
   points.map(spot => {
-    pixel = spot * (F64(@width) / 1600.0)
+    pixel = spot * (F64(@width) / classic.width)
     (x, y) = (pixel.x.to_int_clamped(0, @width - 1), pixel.y.to_int_clamped(0, @height - 1))
     @pixel(x, y)
   })

@@ -4,7 +4,7 @@ import math { tau }
 import test_tabs { TestColor, open_tab }
 import ./figures/layout { Layout }
 import ./link
-import ./looking { save }
+import ./looking { save, white }
 import ./picture { Picture, chunks }
 import ./plane { Point, mix, point, polar }
 import ./samples { coded, huge, scarlet, small }
@@ -136,11 +136,7 @@ fn Saved.rays(self, across: F64, least_rise: F64) -> Int {
 
 // A tinted ground is mottled, but is always warm and light.
 fn is_ground(color: TestColor, is_tinted: Bool) -> Bool {
-  if is_tinted {
-    color.a == 255 and 165 <= color.b < 230
-  } else {
-    color == TestColor { r: 255, g: 255, b: 255, a: 255 }
-  }
+  if is_tinted { color.a == 255 and 165 <= color.b < 230 } else { color == white }
 }
 
 // How many whole rows or columns of pixels are only ground, at the left, right, top and bottom.

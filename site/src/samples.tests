@@ -20,7 +20,7 @@ pub fn dialed(settings: Settings, number: PlateNumber = 1) -> Design {
 
 // Generated numbers lean toward a few values, so this spreads them over all the dials. A third of
 // those are at an end.
-pub fn any_design(edit dice: random.Rng, number: PlateNumber) -> Design {
+fn any_design(edit dice: random.Rng, number: PlateNumber) -> Design {
   var settings = [u8(0); 11]
   for edit setting in settings { setting = u8((dice.below(384) - 64).clamp(0, 255)) }
   dialed(settings, number: number)
@@ -45,9 +45,10 @@ pub fn extreme(seed: u32) -> Design {
 }
 
 // A design, and a moment of its growth.
-pub fn seeded_moment(seed: u32) -> (Design, Spread) {
-  var dice = random.stream(Int(seed), 1)
-  (seeded(seed), Age.button.spread + dice.below(1001 - Age.button.spread))
+pub fn seeded_moment(seed: u32, number: PlateNumber) -> (Design, Spread) {
+  var dice = random.stream(Int(seed), number)
+  design = any_design(edit dice, number)
+  (design, Age.button.spread + dice.below(1001 - Age.button.spread))
 }
 
 // The usual design with the three dials that decide its gills at their ends, in all eight ways.

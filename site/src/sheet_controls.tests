@@ -1,11 +1,10 @@
 import test_tabs { BrowserTab, TestColor, css, open_tab, wait }
-import ./looking { colors_at }
+import ./classic
+import ./looking { colors_at, white }
 import ./plane { point, sweep }
 import ./samples { scarlet }
 
 with test_tabs
-
-const white = TestColor { r: 255, g: 255, b: 255, a: 255 }
 
 // How many of 101 points along the top edge, from corner to corner, are pure white.
 fn white_along_top(tab: BrowserTab) -> Int {
@@ -42,7 +41,7 @@ test "a white ground is pure white, in Watch it grow too, and pale spores keep t
   expect tab.is_checked("Tinted") and white_along_top(tab) == 0
   tab.click("White spores")
   tab.click("White")
-  expect white_along_top(tab) == 101 and colors_at(tab, [point(1290.0, 868.0)])[0].r == 40
+  expect white_along_top(tab) == 101 and colors_at(tab, [classic.print_middle])[0].r == 40
   tab.click("Watch it grow")
   expect white_along_top(tab) == 101
   tab.click("Undo")

@@ -1,4 +1,4 @@
-import ../design { Design, Pigment }
+import ../design { Design, Pigment, PlateNumber }
 import ../form { Form }
 import ../plane { polar }
 import ../samples { Settings, coded, dialed, seeded_moment }
@@ -80,9 +80,12 @@ test "the engraving inside a hollow doesn't show through its brink" {
   expect ghost_lines(largest(hollow, 720)) == 0
 }
 
-test "any cap's engraved lines and grooves are drawn only where they're in sight" (seed: u32) {
+test "any cap's engraved lines and grooves are drawn only where they're in sight" (
+  seed: u32,
+  number: PlateNumber,
+) {
   set_time_limit(5m)
-  (design, spread) = seeded_moment(seed)
+  (design, spread) = seeded_moment(seed, number)
   pose = largest(design, spread)
   expect ghost_lines(pose) == 0
   for some_gills in grow(design).partway(spread).gills.chunks(8) {
@@ -91,9 +94,9 @@ test "any cap's engraved lines and grooves are drawn only where they're in sight
   }
 }
 
-test "any cap's stipple lies on skin that's in sight" (seed: u32) {
+test "any cap's stipple lies on skin that's in sight" (seed: u32, number: PlateNumber) {
   set_time_limit(5m)
-  (design, spread) = seeded_moment(seed)
+  (design, spread) = seeded_moment(seed, number)
   pose = largest(design, spread)
   var dice = random.new(1)
   for dots in stipple(pose, edit dice).chunks(100) {

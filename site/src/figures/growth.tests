@@ -1,15 +1,17 @@
 import test_tabs { open_tab, wait }
+import ../classic { growth_chart_middle, growth_chart_radius }
 import ../looking { is_plain_on_top, scarlet_at, within_skyline }
 import ../plane { sweep }
 import ../samples { Settings, coded, dialed, seeded }
 import ../specimen { girth_at, grow }
 import ./blades { blades_in, expect_blades }
 import ./chart { expect_charted, gill_lines }
+import ./measuring { labels }
 
 test "the captions give the age, the width and the gills of the moment" {
   specimen = grow(Design())
   marks = draw(specimen, Age.opening.spread, :tinted, :wash)
-  texts = marks.filter_map(mark => if mark is :words(it) { some(it.text) } else { none })
+  texts = labels(marks).map(it => it.text)
   expect texts[5..7] == ["Opening", "72 mm across"]
   expect texts.last() == "{specimen.at(:opening).gills.size} gills"
 }
@@ -28,7 +30,12 @@ test "any moment shows just those of the old cap's gills that have started by th
 
   marks = draw(specimen, spread, :tinted, :wash)
   expect_blades(blades_in(marks)[0], staged(design, spread), gills)
-  expect_charted(gill_lines(marks, point(1170.0, 600.0)), 660.0 / cap, gills, radius)
+  expect_charted(
+    gill_lines(marks, growth_chart_middle),
+    2.0 * growth_chart_radius / cap,
+    gills,
+    radius,
+  )
   expect marks.last() is some(:words(count)) and count.text == "{gills.size} gills"
 }
 

@@ -1,3 +1,4 @@
+import ../classic
 import ../samples { coded, scarlet, seeded }
 
 test "Classic has its figures where it had them before there was a choice of sheets" {
@@ -7,9 +8,9 @@ test "Classic has its figures where it had them before there was a choice of she
     expect layout.ages[i].scale.is_near(3.03489, 1e-5)
   }
 
-  for (study, x) in [(layout.section, 310.0), (layout.chart, 815.0), (layout.print, 1290.0)] {
-    expect (study.at - point(x, 868.0)).length() < 0.001
-  }
+  expect (layout.section.at - classic.section_middle).length() < 0.001
+  expect (layout.chart.at - classic.chart_middle).length() < 0.001
+  expect (layout.print.at - classic.print_middle).length() < 0.001
 }
 
 test "the ages read in order, in one row or two, and share a scale" (seed: u32, sheet: Sheet) {

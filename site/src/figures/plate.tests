@@ -1,3 +1,4 @@
+import ../classic
 import ../design { Design }
 import ../plane { Outline, Point, Rect, area }
 import ../samples { coded, dialed, every_sheet, extreme, gill_extremes, seeded }
@@ -12,8 +13,7 @@ import ./measuring { bar_lengths, box_of, is_within, labels, overlap, unshrunk }
 
 test "the plate's captions give the counts of the gills that it draws" {
   specimen = grow(Design())
-  texts = draw(specimen, Sheet {}, :engraved)
-    .filter_map(mark => if mark is :words(it) { some(it.text) } else { none })
+  texts = labels(draw(specimen, Sheet {}, :engraved)).map(it => it.text)
   oldest = specimen.at(:elder).gills
   long = oldest.count(gill => gill.start <= 50_265)  // That's the girth of a 16 mm stem.
   expect texts[..3] == ["FUNGI IMAGINARII", "PLATE XXVII", "Nusquamita glaucovelata"]
@@ -36,11 +36,11 @@ test "the plate charts the oldest gills, and calls those that reach the stem lon
     oldest = specimen.at(:elder).gills
     (stem, cap) = (F64(design.get(:stem_width)), F64(design.get(:cap_width)))
     marks = draw(specimen, Sheet {}, :wash)
-    lines = gill_lines(marks, point(815.0, 868.0))
-    expect_charted(lines, 300.0 / cap, oldest, cap / 2.0)
-    long = lines.count(line => line[0].length() <= 150.0 * stem / cap)
+    lines = gill_lines(marks, classic.chart_middle)
+    expect_charted(lines, 2.0 * classic.disc_radius / cap, oldest, cap / 2.0)
+    long = lines.count(line => line[0].length() <= classic.disc_radius * stem / cap)
     counts = "{long} long and {oldest.size - long} short"
-    expect marks.any(mark => mark is :words(it) and it.text == counts)
+    expect labels(marks).any(it => it.text == counts)
   }
 }
 

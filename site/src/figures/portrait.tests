@@ -1,4 +1,4 @@
-import ../design { Design }
+import ../design { Design, PlateNumber }
 import ../looking { encloses }
 import ../plane { mix, point, sweep }
 import ../samples { coded, seeded_moment }
@@ -47,9 +47,12 @@ test "a stout funnel's cap is joined to its stem" {
   expect holes(posed(coded(samples.stout_funnel), 720)) == []
 }
 
-test "any mushroom is solid from its stem to its rim, at any moment" (seed: u32) {
+test "any mushroom is solid from its stem to its rim, at any moment" (
+  seed: u32,
+  number: PlateNumber,
+) {
   set_time_limit(5m)
-  (design, spread) = seeded_moment(seed)
+  (design, spread) = seeded_moment(seed, number)
   pose = posed(design, spread)
   expect holes(pose) == []
 

@@ -3,7 +3,7 @@
 import ../design { Design, PlateNumber }
 import ../form { Form }
 import ../looking { encloses }
-import ../samples { any_design, coded }
+import ../samples { coded, seeded_moment }
 import ../specimen { Age, Spread, grow }
 import ./ground { Tuft }
 import ./portrait
@@ -152,19 +152,12 @@ fn expect_true_patches(design: Design, spread: Spread) {
   expect study.missing_lines() == []
 }
 
-// Generated numbers lean toward a few values, so this spreads them over all the dials and ages.
-fn any_moment(seed: u32, number: PlateNumber) -> (Design, Spread) {
-  var dice = random.stream(Int(seed), number)
-  design = any_design(edit dice, number)
-  (design, Age.button.spread + dice.below(1001 - Age.button.spread))
-}
-
 test "patches are painted just where they're in sight, and lined just at their tears" (
   seed: u32,
   number: PlateNumber,
 ) {
   set_time_limit(5m)
-  (design, spread) = any_moment(seed, number)
+  (design, spread) = seeded_moment(seed, number)
   expect_true_patches(design, spread)
 }
 
@@ -190,7 +183,7 @@ test "every button is veiled from the seam at its rim to its outline" (
   number: PlateNumber,
 ) {
   set_time_limit(5m)
-  button = Study(any_moment(seed, number).0, Age.button.spread)
+  button = Study(seeded_moment(seed, number).0, Age.button.spread)
   (rim, skyline) = (button.pose.near_rim(), button.pose.skyline())
   over_seam = rim[rim.size / 2] - point(0.0, 5.0)
   for edge in skyline[2..skyline.size - 2] {

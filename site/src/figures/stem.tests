@@ -1,11 +1,13 @@
+import ../design { PlateNumber }
 import ../form { Form }
 import ../samples { seeded_moment }
 
 test "any stem is drawn at its dial's width, from where the gills meet it up to the flesh" (
   seed: u32,
+  number: PlateNumber,
 ) {
   set_time_limit(2m)
-  (design, spread) = seeded_moment(seed)
+  (design, spread) = seeded_moment(seed, number)
   form = Form(design, spread)
   pose = Pose(form, Point.zero(), 1.0)
   (low, high) = (form.gill_edge(form.stem_radius, form.stem_radius), form.roof(form.stem_radius))
