@@ -2,35 +2,13 @@ import math { tau }
 import test_tabs { TestColor, css, open_tab, wait }
 import ./classic { disc_radius, print_middle }
 import ./design { Spores }
-import ./looking { colors_at, pixels, save, white }
+import ./looking { colors_at, on_pixels, round_the_print, rust_grains, save, white }
 import ./picture { Picture, chunks }
-import ./plane { Outline, Point, circle, point, polar, sweep }
+import ./plane { point, polar, sweep }
 import ./samples { coded }
 import ./specimen { grow }
 
 with test_tabs
-
-// The middles of the nearest pixels of a picture that's 4500 wide.
-fn on_pixels(points: [Point]) -> Outline {
-  scale = 4500.0 / classic.width
-  points.map(at => point((at.x * scale).floor() + 0.5, (at.y * scale).floor() + 0.5) / scale)
-}
-
-// Only an engraved print has grains that have drifted this far past its rim.
-fn round_the_print() -> Outline {
-  on_pixels(circle(print_middle, disc_radius + 1.0, steps: 400))
-}
-
-// This runs down the growing mushroom's shaded side, across its gills, and round the plate's print.
-fn over_the_figures() -> Outline {
-  on_pixels(
-    sweep(100, t => point(460.0, 300.0 + 650.0 * t))
-      + sweep(50, t => point(1000.0 + 340.0 * t, 520.0))
-      + circle(print_middle, 100.0, steps: 50)
-  )
-}
-
-fn rust_grains(colors: [TestColor]) -> Int { colors.count(color => color.r > color.b + 50) }
 
 test "the saved plate is a large PNG with the mushroom's name" {
   set_time_limit(2m)
@@ -132,79 +110,6 @@ test "the saved print has dust under every gap, and a bare line just where there
       expect is_dusty(saved, design.spores, gill.angle, radius) == (past_end > 0.0)
     }
   }
-}
-
-// A test's browser never closes its print dialog, so the canvas stays as it was sent to the
-// printer.
-test "Print waits for the engraving of a dial that has just moved" {
-  set_time_limit(2m)
-  tab = open_tab("/")
-
-  // On a coarser screen, the pixels round the print would overlap its rays.
-  tab.resize(1280, 800, pixel_ratio: 3.0)
-  tab.type("Cap width", "77")
-  expect pixels(tab) < 4500 and rust_grains(colors_at(tab, round_the_print())) == 0
-  tab.click("Print")
-  wait(1s)
-  expect pixels(tab) == 4500 and rust_grains(colors_at(tab, round_the_print())) > 10
-}
-
-test "the browser's own print command engraves a dial that has just moved" {
-  set_time_limit(2m)
-  tab = open_tab("/")
-  tab.type("Cap width", "77")
-  tab.set_printing(true)
-  expect pixels(tab) == 4500 and rust_grains(colors_at(tab, round_the_print())) > 10
-}
-
-test "Print stops the growth, and prints that moment engraved" {
-  set_time_limit(2m)
-  tab = open_tab("/")
-  tab.set_frame_rate(4)
-  tab.click("Watch it grow")
-  wait(3s)
-  moment = tab.value("Age")
-  tab.click("Print")
-  wait(1s)
-  expect pixels(tab) == 4500 and tab.is_visible("Play") and tab.value("Age") == moment
-
-  at_rest = open_tab("/")
-  at_rest.click("Watch it grow")
-  at_rest.type("Age", moment)
-  wait(1s)
-  at_rest.set_printing(true)
-  expect colors_at(tab, over_the_figures()) == colors_at(at_rest, over_the_figures())
-}
-
-// The things that make the screen show a quick wash.
-type Haste = dial | name | playing | winding | dial_in_growth
-
-test "whatever keeps the screen to a wash, what's printed is that picture at rest" {
-  set_time_limit(5m)
-  tab = open_tab("/")
-  tab.set_frame_rate(1)
-  tab.click("Over the young cap")  // A veiled button has no engraving in sight.
-
-  // This screen is so fine that it's painted with the printer's pixels.
-  tab.resize(1400, 900, pixel_ratio: 5.0)
-  haste = each(Haste.all)
-  if haste is :playing | :winding | :dial_in_growth { tab.click("Watch it grow") }
-  if haste == :dial_in_growth { tab.click("Pause") }
-  match haste {
-    :dial | :dial_in_growth => tab.type("Cap width", "77")
-    :name => tab.type("Name", "E")
-    :winding => tab.type("Age", "600")
-    :playing => expect tab.is_visible("Pause")
-  }
-
-  washed = colors_at(tab, over_the_figures())
-  tab.set_printing(true)
-  printed = colors_at(tab, over_the_figures())
-  tab.set_printing(false)
-  if haste == :playing { tab.click("Pause") }
-  wait(1s)
-  expect pixels(tab) == 4500
-  expect printed == colors_at(tab, over_the_figures()) and printed != washed
 }
 
 test "a link that's copied straight after a change gives a friend the same mushroom" {

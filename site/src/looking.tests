@@ -4,7 +4,7 @@ import test_tabs { BrowserTab, TestColor, TestFile, css, wait }
 import ./classic
 import ./figures/marks { Mark, Marks }
 import ./figures/pose { Pose }
-import ./plane { Outline, Point, point, polar, sweep }
+import ./plane { Outline, Point, circle, point, polar, sweep }
 
 pub const white = TestColor { r: 255, g: 255, b: 255, a: 255 }
 
@@ -18,6 +18,19 @@ pub fn colors_at(tab: BrowserTab, points: [Point]) -> List<TestColor> {
   scale = tab.bounding_box(css("canvas")).width / classic.width
   points.map(at => tab.color_at(css("canvas"), at.x * scale, at.y * scale))
 }
+
+// The middles of the nearest pixels of a picture that's 4500 wide.
+pub fn on_pixels(points: [Point]) -> Outline {
+  scale = 4500.0 / classic.width
+  points.map(at => point((at.x * scale).floor() + 0.5, (at.y * scale).floor() + 0.5) / scale)
+}
+
+// Only an engraved print has grains that have drifted this far past its rim.
+pub fn round_the_print() -> Outline {
+  on_pixels(circle(classic.print_middle, classic.disc_radius + 1.0, steps: 400))
+}
+
+pub fn rust_grains(colors: [TestColor]) -> Int { colors.count(color => color.r > color.b + 50) }
 
 // How many dark stripes a walk round this circle crosses.
 pub fn stripes_round(tab: BrowserTab, middle: Point, radius: F64, steps: Size) -> Int {

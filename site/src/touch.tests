@@ -7,11 +7,21 @@ import ./samples { scarlet }
 
 with test_tabs
 
-fn open_phone() -> BrowserTab {
+// The plate on a wide Classic or an upright A4, or Watch it grow, paused at the button.
+pub type OnShow = wide | upright | growth
+
+// Opens Scarlet. The usual size is a phone's.
+pub fn open_touch_screen(width: Int = 390, height: Int = 800, shown: OnShow = :wide) -> BrowserTab {
   tab = open_blank_tab()
   tab.add_touch_screen()
-  tab.resize(390, 800)
-  tab.visit("/?plate={scarlet}")
+  tab.resize(width, height)
+  sheet = if shown == :upright { "&sheet=a4_upright_white_fit" } else { "" }
+  tab.visit("/?plate={scarlet}{sheet}")
+  if shown == :growth {
+    tab.set_reduced_motion(true)  // Then it doesn't start to play.
+    tab.click("Watch it grow")
+  }
+
   tab
 }
 
@@ -26,7 +36,7 @@ fn on_cap_track(tab: BrowserTab) -> (F64, F64) {
 
 test "a swipe up from Cap width's track scrolls, and keeps the mushroom and Redo" {
   set_time_limit(2m)
-  tab = open_phone()
+  tab = open_touch_screen()
   tab.click("Find another")
   found = tab.address()
   tab.click("Undo")
@@ -43,7 +53,7 @@ test "a swipe up from Cap width's track scrolls, and keeps the mushroom and Redo
 
 test "a tap on a track or a sideways drag sets the dial, as one step" {
   set_time_limit(2m)
-  tab = open_phone()
+  tab = open_touch_screen()
   (x, y) = on_cap_track(tab)
   if each(true, false) {
     tab.finger_down("Cap width", x, y)
@@ -62,7 +72,7 @@ test "a tap on a track or a sideways drag sets the dial, as one step" {
 
 test "a tap on the right end of Age shows old age, and changes neither the address nor Undo" {
   set_time_limit(2m)
-  tab = open_phone()
+  tab = open_touch_screen()
   tab.click("Watch it grow")
   tab.click("Pause")
   track = tab.bounding_box("Age")
@@ -93,9 +103,7 @@ fn swipes(edit dice: random.Rng) -> List<Outline> {
 
 test "no swipe that scrolls changes anything, wherever on any slider it starts" {
   set_time_limit(5m)
-  tab = open_phone()
-  tab.set_reduced_motion(true)
-  tab.click("Watch it grow")
+  tab = open_touch_screen(shown: :growth)
   tab.click("Find another")
   found = tab.address()
   tab.click("Undo")
@@ -129,7 +137,7 @@ test "no swipe that scrolls changes anything, wherever on any slider it starts" 
 
 test "a slider still takes the keys, a tap and the mouse after a swipe, each as a step" {
   set_time_limit(2m)
-  tab = open_phone()
+  tab = open_touch_screen()
   var settings: List<Text> = [Text("110")]
   for way in 0..3 {
     tab.finger_down("Cap width", 20.0, 12.0)
