@@ -23,7 +23,7 @@ test "the painted gills, the painted rays and the page's words agree" {
     .ends_with(", {gaps} gills, and its spore print has {gaps} rays.")
 }
 
-test "nothing that a wandering hand does breaks it" {
+test "the page survives random clicks, typing and reloads" {
   set_time_limit(5m)
   tab = open_tab("/")
   tab.set_frame_rate(4)

@@ -6,7 +6,7 @@ import ./specimen { grow }
 
 with test_tabs
 
-test "it plays from the button to old age, stops there, and can start over" {
+test "Watch it grow plays from the button to old age, stops there, and can start over" {
   set_time_limit(2m)
   specimen = grow(Design())
   tab = open_tab("/")
@@ -20,7 +20,7 @@ test "it plays from the button to old age, stops there, and can start over" {
   expect tab.name_of(css("canvas")).contains("Button") and tab.is_visible("Pause")
 }
 
-test "winding it by hand pauses it, and paints the gills of that age" {
+test "winding Age by hand pauses the growth, and paints the gills of that age" {
   set_time_limit(2m)
   tab = open_tab("/")
   tab.resize(1280, 800, pixel_ratio: 2.0)
@@ -34,7 +34,7 @@ test "winding it by hand pauses it, and paints the gills of that age" {
     == grow(Design()).at(:young).gills.size
 }
 
-test "it waits while the plate is showing" {
+test "the growth waits while the plate is showing" {
   tab = open_tab("/")
   tab.set_frame_rate(4)
   tab.click("Watch it grow")
@@ -44,7 +44,7 @@ test "it waits while the plate is showing" {
   expect tab.name_of(css("canvas")).contains("Button")
 }
 
-test "it doesn't start by itself for someone who asks for less motion" {
+test "the growth doesn't start by itself for someone who asks for less motion" {
   tab = open_tab("/")
   tab.set_reduced_motion(true)
   tab.click("Watch it grow")

@@ -19,7 +19,7 @@ test "the gaps go once round the cap" (spacing: Spacing, girth: Girth) {
   expect grown(spacing, girth).gaps().sum(gap => gap.to - gap.from) == full_turn
 }
 
-test "stopping on the way changes no gill" (spacing: Spacing, a: Girth, b: Girth, seed: Int) {
+test "a pause in a cap's growth changes no gill" (spacing: Spacing, a: Girth, b: Girth, seed: Int) {
   var underside = grown(spacing, min(a, b), seed: seed)
   underside.grow_to(max(a, b))
   expect underside == grown(spacing, max(a, b), seed: seed)

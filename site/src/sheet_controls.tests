@@ -79,7 +79,7 @@ test "a link with a damaged mushroom keeps a sound sheet, and has one warning ei
   expect tab.is_visible("That link is damaged, so here is a mushroom to start from.")
 }
 
-test "an old link is Classic, Wide and Tinted, and each choice is one Undo step" {
+test "a link with no sheet is Classic, Wide and Tinted, and each choice is one Undo step" {
   set_time_limit(3m)
   tab = open_tab("/?plate={scarlet}")
   expect choices(tab) == "classic Wide Tinted" and tab.is_disabled("Life size")
@@ -137,7 +137,7 @@ test "the sheet stays through Find another, Classic and Undo, a reload and a cop
   expect open_tab(tab.address(), browser: "friend").name_of(css("canvas")) == hers
 }
 
-test "a fresh page and a kept link have a margin of 10 mm, with no warning" {
+test "a fresh page and a link that names no margin have 10 mm, with no warning" {
   tab = open_tab(each("/", "/?plate={scarlet}", "/?plate={scarlet}&sheet=a3_wide_white_fit"))
   expect margin(tab) == "10 mm" and tab.count(css(".toast")) == 0
   expect tab.texts(css("#margin option")) == ["10 mm", "20 mm", "30 mm"]

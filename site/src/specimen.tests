@@ -22,7 +22,7 @@ test "a specimen's veil follows its own design" {
   expect grow(design).veil.is_empty()
 }
 
-test "the extremes all have long gills and short ones" {
+test "with the dials at their ends, a cap still has long gills and short ones" {
   var design = Design()
   for dial in [Dial.cap_width, Dial.stem_width, Dial.gill_spacing] {
     design.turn(dial, if each(true, false) { dial.low } else { dial.high })

@@ -30,7 +30,7 @@ fn name_and_find_another(tab: BrowserTab) -> Text {
   tab.address()
 }
 
-test "in Name, the keys take back a name and bring back a mushroom that was undone" {
+test "in Name, the Undo keys take back a name and bring back a mushroom that was undone" {
   set_time_limit(2m)
   tab = open_tab("/?plate={scarlet}")
   found = name_and_find_another(tab)
@@ -44,7 +44,7 @@ test "in Name, the keys take back a name and bring back a mushroom that was undo
   expect tab.address() == found
 }
 
-test "in Name, the keys go back past Find another, and forward again" {
+test "in Name, the Undo keys go back past Find another, and forward again" {
   set_time_limit(2m)
   tab = open_tab("/?plate={scarlet}")
   found = name_and_find_another(tab)
@@ -57,7 +57,7 @@ test "in Name, the keys go back past Find another, and forward again" {
   expect tab.address() == found and tab.value("Name") == ""
 }
 
-test "wherever the focus is, the keys walk through just what she chose, and lose none of it" {
+test "wherever the focus is, the Undo keys walk through just what she chose, and lose none of it" {
   set_time_limit(5m)
   tab = open_tab("/?plate={scarlet}")
   places = ["Name", "Cap width", "Name", "Paper", "Name", "Stem ring", "Name", "Save the plate"]

@@ -5,7 +5,7 @@ import ./touch { OnShow, open_touch_screen }
 
 with test_tabs
 
-test "it fits a phone either way up, and a small laptop" {
+test "the plate fits a phone either way up, and a small laptop" {
   (width, height) = each((360, 740), (844, 390), (1024, 600))
   tab = open_tab("/")
   tab.resize(width, height)

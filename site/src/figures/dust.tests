@@ -78,7 +78,7 @@ fn expect_line_under(gill: Gill, line: Arc, past_end: F64, breadth: F64) {
   expect if past_end >= 2.01 { breadth.abs() < 1e-6 }
 }
 
-test "each bare line lies where its gill is, and is as long" (seed: u32) {
+test "each bare line in a spore print lies where its gill is, and is as long" (seed: u32) {
   set_time_limit(2m)
   expect_true_print(seeded(seed))
 }

@@ -8,7 +8,7 @@ import ./blades { blades_in, expect_blades }
 import ./chart { expect_charted, gill_lines }
 import ./measuring { labels }
 
-test "the captions give the age, the width and the gills of the moment" {
+test "the growth's captions give the age, the width and the gills of the moment" {
   specimen = grow(Design())
   marks = draw(specimen, Age.opening.spread, :tinted, :wash)
   texts = labels(marks).map(it => it.text)
@@ -39,7 +39,10 @@ test "any moment shows just those of the old cap's gills that have started by th
   expect marks.last() is some(:words(count)) and count.text == "{gills.size} gills"
 }
 
-test "the cap stays clear of the border and the chart" (settings: Settings, spread: Spread) {
+test "the growing cap stays clear of the border and the chart" (
+  settings: Settings,
+  spread: Spread,
+) {
   set_time_limit(2m)
   pose = staged(dialed(settings), max(spread, Age.button.spread))
   expect pose.skyline().all(at => 45.0 < at.x < 830.0 and at.y > 130.0)

@@ -1,7 +1,7 @@
 import ../classic
 import ../samples { coded, scarlet, seeded }
 
-test "Classic has its figures where it had them before there was a choice of sheets" {
+test "a fresh page's figures have their fixed places on a wide Classic" {
   layout = Layout(Design(), Sheet {})
   for i, x in [185.375, 372.233, 601.908, 921.0, 1314.38] {
     expect (layout.ages[i].at - point(x, 596.0)).length() < 0.001
@@ -27,7 +27,7 @@ test "Scarlet's old cap is at least 50 mm across on an upright A4" {
   expect 110.0 * Layout(coded(scarlet), sheet).ages[4].scale / sheet.size().x * 210.0 >= 50.0
 }
 
-test "the ticket's mushrooms get the scales that it gives" {
+test "Scarlet is life size on A2 and half on A4, and a small mushroom is never enlarged" {
   (code, paper, of) = each(
     (scarlet, Paper.a2, 1),
     (scarlet, Paper.a4, 2),

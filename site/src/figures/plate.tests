@@ -186,7 +186,10 @@ test "any plate has true bars, and all its parts apart and inside the border" (
   expect_sound(grow(seeded(seed)), sheet)
 }
 
-test "so has a plate with its dials at their ends" (seed: u32, sheet: Sheet) {
+test "with its dials at their ends, a plate has true bars, and its parts apart and inside" (
+  seed: u32,
+  sheet: Sheet,
+) {
   set_time_limit(5m)
   expect_sound(grow(extreme(seed)), sheet)
 }
