@@ -1,16 +1,21 @@
 """Opens the built page in Chromium, for the scripts beside this one."""
+import base64
 import contextlib
 import functools
 import http.server
 import json
 import os
+import re
 import shutil
+import signal
 import subprocess
 import tempfile
 import threading
 import time
 
 SCARLET = "27_scarlet_rust_veil_ring_110_45_20_35_115_16_55_25_40_20_45"
+CTRL = 2
+TIME_LIMIT_SECONDS = 300
 
 
 class Site(http.server.SimpleHTTPRequestHandler):
@@ -64,11 +69,34 @@ class Tab:
     def click(self, label):
         controls = "[...document.querySelectorAll('button, label')]"
         self.run(f"{controls}.find(it => it.textContent == {label!r}).click()")
+        self.next_frame()
+
+    def next_frame(self):
         self.run("new Promise(requestAnimationFrame)")
+
+    def press(self, key, modifiers=0, **on_the_way_down):
+        """The key is a letter, or "Tab"."""
+        code, number = ("Tab", 9) if key == "Tab" else (f"Key{key.upper()}", ord(key.upper()))
+        event = {"key": key, "code": code, "windowsVirtualKeyCode": number, "modifiers": modifiers}
+        self.call("Input.dispatchKeyEvent", type="keyDown", **event, **on_the_way_down)
+        self.call("Input.dispatchKeyEvent", type="keyUp", **event)
+
+    def reduce_motion(self):
+        """Watch it grow then starts out paused."""
+        self.call("Emulation.setEmulatedMedia", features=[{"name": "prefers-reduced-motion", "value": "reduce"}])
+
+    def printout(self):
+        """The browser's own printout, as a PDF. Its dates are blanked, so that two can be compared."""
+        pdf = base64.b64decode(self.call("Page.printToPDF", preferCSSPageSize=True)["data"])
+        return re.sub(rb"/(Creation|Mod)Date \(.*?\)", b"", pdf)
 
 
 @contextlib.contextmanager
 def open_tab():
+    # A script that hangs is interrupted, so that it still stops Chromium on its way out.
+    signal.signal(signal.SIGALRM, signal.default_int_handler)
+    signal.alarm(TIME_LIMIT_SECONDS)
+
     handler = functools.partial(Site, directory=os.environ["SITE"])
     server = http.server.ThreadingHTTPServer(("127.0.0.1", 0), handler)
     threading.Thread(target=server.serve_forever, daemon=True).start()

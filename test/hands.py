@@ -1,9 +1,8 @@
 #!/usr/bin/env python3
 """Tries what a page test can't: a page that glides, the browser's own Undo and a refused clipboard."""
-import signal
 import time
 
-from driver import SCARLET, open_tab
+from driver import CTRL, SCARLET, open_tab
 
 
 def touch(tab, kind, *places, **more):
@@ -41,38 +40,33 @@ def a_touch_that_stops_a_glide_turns_no_dial(tab):
     assert False, "no finger landed on a gliding slider"
 
 
-def press(tab, letter, modifiers=0, **more):
-    key = {"key": letter, "code": f"Key{letter.upper()}", "windowsVirtualKeyCode": ord(letter.upper())}
-    tab.call("Input.dispatchKeyEvent", type="keyDown", modifiers=modifiers, **key, **more)
-    tab.call("Input.dispatchKeyEvent", type="keyUp", modifiers=modifiers, **key)
-
-
 # The browser keeps a history of the field, which its menus, Ctrl+Y and its extensions can replay.
 def the_browsers_own_undo_and_redo_change_nothing(tab):
-    name, ctrl = "document.querySelector('.name input')", 2
+    name = "document.querySelector('.name input')"
     state = f"[location.search, {name}.value, ...[...document.querySelectorAll('.icon')].map(it => it.disabled)].join()"
     for focus in [name, "document.querySelector('#dial-dome')"]:
         tab.visit("a4_wide_white_fit")
         tab.run(f"{name}.focus()")
         for letter in "morel":
-            press(tab, letter, text=letter)
+            tab.press(letter, text=letter)
         tab.click("Find another")
         found = tab.run(state)
         tab.run("document.querySelector('[aria-label=Undo]').click()")
         tab.wait_for(f"{name}.value == 'morel'")
         before = tab.run(state)
         for replay in [
-            lambda: press(tab, "q", commands=["undo"]),
-            lambda: press(tab, "q", commands=["redo"]),
+            lambda: tab.press("q", commands=["undo"]),
+            lambda: tab.press("q", commands=["redo"]),
             lambda: tab.run("document.execCommand('undo')"),
-            lambda: press(tab, "y", ctrl),
+            lambda: tab.press("y", CTRL),
             lambda: tab.run("document.execCommand('redo')"),
         ]:
             tab.run(f"{focus}.focus()")
             replay()
-            tab.run("new Promise(requestAnimationFrame)")
+            tab.next_frame()
             assert tab.run(state) == before, (tab.run(state), before)
-        tab.run("document.querySelector('[aria-label=Redo]').click(); new Promise(requestAnimationFrame)")
+        tab.run("document.querySelector('[aria-label=Redo]').click()")
+        tab.next_frame()
         assert tab.run(state) == found, (tab.run(state), found)
 
 
@@ -87,8 +81,6 @@ def a_link_that_cannot_be_copied_is_still_in_the_address_bar(tab):
 
 
 if __name__ == "__main__":
-    signal.signal(signal.SIGALRM, signal.default_int_handler)
-    signal.alarm(300)
     with open_tab() as tab:
         the_browsers_own_undo_and_redo_change_nothing(tab)
         a_link_that_cannot_be_copied_is_still_in_the_address_bar(tab)

@@ -1,17 +1,11 @@
 #!/usr/bin/env python3
 """Tries what a page test can't: real printouts, as PDFs, and a browser that can't make a picture."""
-import base64
 import re
-import signal
 import zlib
 
 from driver import open_tab
 
 MM_PER_POINT = 25.4 / 72
-
-
-def printout(tab):
-    return base64.b64decode(tab.call("Page.printToPDF", preferCSSPageSize=True)["data"])
 
 
 def first_box(strokes, ending, page_height):
@@ -59,9 +53,9 @@ def a_real_paper_prints_at_full_size(tab):
         ("in8x10", 203.2, 254), ("in11x14", 279.4, 355.6), ("in16x20", 406.4, 508),
     ]:
         tab.visit(f"{paper}_wide_white_fit")
-        expect_one_engraved_sheet(printout(tab), [long, short, 0, 0, long, short])
+        expect_one_engraved_sheet(tab.printout(), [long, short, 0, 0, long, short])
         tab.click("Upright")
-        expect_one_engraved_sheet(printout(tab), [short, long, 0, 0, short, long])
+        expect_one_engraved_sheet(tab.printout(), [short, long, 0, 0, short, long])
 
 
 # The middle of the border's line is a little inside the margin, at the sides and at the ends.
@@ -73,21 +67,21 @@ def a_printout_keeps_its_paper_and_has_its_margins(tab):
     ]:
         tab.visit(sheet)
         border = [side, end, width - 2 * side, height - 2 * end]
-        expect_one_engraved_sheet(printout(tab), [width, height, 0, 0, width, height], border)
+        expect_one_engraved_sheet(tab.printout(), [width, height, 0, 0, width, height], border)
 
 
-# This printer has Letter paper, and `fitted` is from before there was a choice of sheets.
+# This printer has Letter paper.
 def classic_and_the_growth_print_fitted(tab):
     fitted = [279.4, 215.9, 17.3, 10, 241.8, 181.4]
     tab.visit("classic_wide_tinted_fit")
-    expect_one_engraved_sheet(printout(tab), fitted)
+    expect_one_engraved_sheet(tab.printout(), fitted)
     tab.click("Upright")
-    expect_one_engraved_sheet(printout(tab), [215.9, 279.4, 16.2, 10, 181.4, 241.8])
+    expect_one_engraved_sheet(tab.printout(), [215.9, 279.4, 16.2, 10, 181.4, 241.8])
     tab.visit("a4_upright_white_fit")
     tab.click("Watch it grow")
-    expect_one_engraved_sheet(printout(tab), fitted)
+    expect_one_engraved_sheet(tab.printout(), fitted)
     tab.click("The plate")
-    expect_one_engraved_sheet(printout(tab), [210, 297, 0, 0, 210, 297])
+    expect_one_engraved_sheet(tab.printout(), [210, 297, 0, 0, 210, 297])
 
 
 # Some browsers leave a canvas blank if it has too many pixels, and don't say so.
@@ -121,12 +115,10 @@ def a_picture_that_cannot_be_made_is_not_saved(tab):
 def a_paper_with_too_many_pixels_still_prints_at_full_size(tab):
     tab.visit("a3_wide_white_fit")
     tab.run(BLANK_IF_LARGE)
-    expect_one_engraved_sheet(printout(tab), [420, 297, 0, 0, 420, 297])
+    expect_one_engraved_sheet(tab.printout(), [420, 297, 0, 0, 420, 297])
 
 
 if __name__ == "__main__":
-    signal.signal(signal.SIGALRM, signal.default_int_handler)
-    signal.alarm(300)
     with open_tab() as tab:
         a_real_paper_prints_at_full_size(tab)
         a_printout_keeps_its_paper_and_has_its_margins(tab)

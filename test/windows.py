@@ -1,7 +1,6 @@
 #!/usr/bin/env python3
 """Tries every control in windows of many sizes, by asking the browser what lies on top."""
 import random
-import signal
 
 from driver import open_tab
 
@@ -53,15 +52,13 @@ def every_control_can_be_brought_wholly_into_view(tab):
             for width, height in window_sizes():
                 size = {"width": width, "height": height, "deviceScaleFactor": 1}
                 tab.call("Emulation.setDeviceMetricsOverride", mobile=is_touched, **size)
-                tab.run("new Promise(requestAnimationFrame)")
+                tab.next_frame()
                 if fault := tab.run(INSPECT):
                     faults.append(f"{width} × {height}, {is_touched=}, {sheet}, {showing}: {fault}")
     assert not faults, "\n".join([f"{len(faults)} windows are at fault", *faults])
 
 
 if __name__ == "__main__":
-    signal.signal(signal.SIGALRM, signal.default_int_handler)
-    signal.alarm(300)
     with open_tab() as tab:
-        tab.call("Emulation.setEmulatedMedia", features=[{"name": "prefers-reduced-motion", "value": "reduce"}])
+        tab.reduce_motion()
         every_control_can_be_brought_wholly_into_view(tab)
